@@ -1,0 +1,22 @@
+# Notes
+
+## Open questions
+SPEC.md is silent on these. Each has the answer that the program uses.
+
+- **May the tour set off late?** No. The group meets, fresh, at the start time. Time spent at the
+  start after that is a wait like any other, so it counts toward the limit unless it's a rest.
+- **Is there a time to be back by?** Yes. The finish is a place and a latest time on the same day.
+- **May the group walk through a place without touring it?** Yes, as often as it likes. That needs
+  no slot and earns no interest, and it may rest there if there's seating.
+- **Does a visit to a stop with seating count as a rest?** No. Only a wait does.
+- **Does a walk with no stops count as a tour?** No. If no stop fits, then nothing fits.
+
+## Rules that must always hold
+1. We never miss a timed entry: we're at the door by the slot, and go in at exactly that time.
+2. My group never goes longer than its limit without a rest. Walking, touring and standing in line
+   all count, and a wait is only a rest if there's seating and it lasts long enough.
+3. The day can be walked as it's printed: it runs from my start to my finish on time, every walk
+   and visit gets its full time, and no stop is toured or counted twice.
+4. No plan has more interest than mine, unless I'm told that the search was cut short.
+5. I'm told that nothing fits only when nothing does.
+6. A mistake in my files is pointed out, and never planned around.
