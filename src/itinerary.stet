@@ -1,0 +1,213 @@
+// The rules of a day's tour. An Itinerary can only be made by checking its steps here, so none of
+// these rules depends on the search being right.
+import ./tour { PlaceId, Time, Tour }
+
+pub type Activity = walk | wait | visit
+
+// For a walk, `place` is where it leads.
+pub data Step { activity: Activity, place: PlaceId, begins: Time, ends: Time } where begins <= ends
+
+pub type Itinerary { pub readonly tour: Tour, pub readonly steps: List<Step> }
+  // The day runs from the start to the finish with no gaps, and ends on time.
+  claim every i, step in @steps { step.begins == time_after(@tour, @steps, i) }
+  claim place_after(@tour, @steps, @steps.size) == @tour.finish
+  claim time_after(@tour, @steps, @steps.size) <= @tour.finish_by
+  // Every walk and visit gets its full time, and a timed stop is entered at one of its slots.
+  claim every i, step in @steps { can_follow(@tour, place_after(@tour, @steps, i), step) }
+  // No stop is toured twice.
+  claim is_without_repeats(@steps)
+  // The group never exceeds its limit between rests.
+  claim is_rested_enough(@tour, @steps)
+
+// Where the group is once it has taken `count` steps.
+spec fn place_after(tour: Tour, steps: [Step], count: Int) -> Int {
+  if 0 < count <= steps.size { steps[count - 1].place } else { tour.start }
+}
+
+spec fn time_after(tour: Tour, steps: [Step], count: Int) -> Int {
+  if 0 < count <= steps.size { steps[count - 1].ends } else { tour.start_time }
+}
+
+spec fn can_follow(tour: Tour, from: Int, step: Step) -> Bool {
+  if not (0 <= from < tour.places.size and step.place < tour.places.size) { return false }
+
+  match step.activity {
+    :walk =>
+      tour.walks.get((from, step.place)) is some(minutes) and step.ends == step.begins + minutes
+    :wait => step.place == from
+    :visit => step.place == from
+      and tour.places[from].stop is some(stop)
+      and step.ends == step.begins + stop.visit_minutes
+      and (stop.slots.size == 0 or any slot in stop.slots { slot == step.begins })
+  }
+}
+
+spec fn is_without_repeats(steps: [Step]) -> Bool {
+  every j in 0..steps.size {
+    every i in 0..j {
+      if steps[i].activity is :visit and steps[j].activity is :visit {
+        steps[i].place != steps[j].place
+      }
+    }
+  }
+}
+
+spec fn is_long_seated_wait(tour: Tour, step: Step) -> Bool {
+  step.activity is :wait
+    and step.place < tour.places.size
+    and tour.places[step.place].has_seating
+    and step.ends >= step.begins + tour.rest_minutes
+}
+
+// Any run of steps that's longer than the limit has a rest in it.
+spec fn is_rested_enough(tour: Tour, steps: [Step]) -> Bool {
+  every last in 0..steps.size {
+    every first in 0..=last {
+      if steps[last].ends - steps[first].begins > tour.max_between_rests {
+        any i in first..=last { is_long_seated_wait(tour, steps[i]) }
+      }
+    }
+  }
+}
+
+pub type Violation = gap | impossible_step | repeated_stop | too_long_without_rest | bad_finish
+
+pub fn Itinerary.check(tour: Tour, steps: [Step]) -> Itinerary {
+  claim if succeeds { identical(result.tour, tour) and result.steps == steps }
+
+  var place = tour.start, now = tour.start_time
+  for i, step in steps {
+    invariant place == place_after(tour, steps, i) and now == time_after(tour, steps, i)
+    invariant every j in 0..i { steps[j].begins == time_after(tour, steps, j) }
+    invariant every j in 0..i { can_follow(tour, place_after(tour, steps, j), steps[j]) }
+
+    if step.begins != now { fail Violation.gap }
+    if not step.is_possible(tour, place) { fail Violation.impossible_step }
+    (place, now) = (step.place, step.ends)
+  }
+
+  if place != tour.finish or now > tour.finish_by { fail Violation.bad_finish }
+  if repeats_a_stop(steps) { fail Violation.repeated_stop }
+  if longest_stretch(tour, steps) > tour.max_between_rests { fail Violation.too_long_without_rest }
+  Itinerary { tour, steps: copy steps }
+}
+
+pub fn Step.minutes(self) -> Int { @ends - @begins }
+
+pub fn Step.is_rest(self, tour: Tour) -> Bool {
+  claim result == is_long_seated_wait(tour, self)
+
+  @activity is :wait and tour.places[@place].has_seating and @minutes() >= tour.rest_minutes
+}
+
+fn Step.is_possible(self, tour: Tour, from: PlaceId) -> Bool {
+  claim result == can_follow(tour, from, self)
+
+  if from >= tour.places.size or @place >= tour.places.size { return false }
+
+  match @activity {
+    :walk => tour.walks.get((from, @place)) is some(minutes) and minutes == @minutes()
+    :wait => @place == from
+    :visit => {
+      stop = tour.places[@place].stop else return false
+      is_admitted = stop.slots.is_empty() or stop.slots.has(@begins)
+      @place == from and is_admitted and stop.visit_minutes == @minutes()
+    }
+  }
+}
+
+fn repeats_a_stop(steps: [Step]) -> Bool {
+  claim result == not is_without_repeats(steps)
+
+  for i, step in steps {
+    if step.activity is not :visit { continue }
+    if steps[..i].any(other => other.activity is :visit and other.place == step.place) {
+      return true
+    }
+  }
+
+  false
+}
+
+// The most minutes that pass without a rest.
+pub fn longest_stretch(tour: Tour, steps: [Step]) -> Int {
+  proved require every i, step in steps { step.begins == time_after(tour, steps, i) }
+  claim if result <= tour.max_between_rests { is_rested_enough(tour, steps) }
+
+  var longest = 0, rested_at = tour.start_time
+  spec var since = 0  // The position of the first step after the latest rest.
+  for at, step in steps {
+    invariant 0 <= since <= at and rested_at == time_after(tour, steps, since)
+    invariant since == 0 or is_long_seated_wait(tour, steps[since - 1])
+    invariant rested_at <= time_after(tour, steps, at)
+    invariant every i in since..at { rested_at <= steps[i].begins }
+    invariant every last in 0..at {
+      every first in 0..=last {
+        if steps[last].ends - steps[first].begins > longest {
+          any i in first..=last { is_long_seated_wait(tour, steps[i]) }
+        }
+      }
+    }
+
+    if step.is_rest(tour) {
+      rested_at = step.ends
+      spec since = at + 1
+    }
+
+    longest = max(longest, step.ends - rested_at)
+  }
+
+  longest
+}
+
+// The harm that the limit is there to prevent, told by the clock: pick any part of the day that's
+// longer than the limit, and the group spends one of its minutes on a proper rest.
+pub proof fn nobody_is_worn_out(day: Itinerary, from: Time, until: Time) {
+  require day.tour.start_time <= from and until <= time_after(day.tour, day.steps, day.steps.size)
+  require until - from > day.tour.max_between_rests
+
+  claim any step in day.steps {
+    is_long_seated_wait(day.tour, step) and step.begins < until and from < step.ends
+  }
+
+  first = step_during(day, from, day.steps.size)
+  last = step_during(day, until - 1, day.steps.size)
+  in_time_order(day, day.steps.size)
+  prove first <= last
+  prove any i in first..=last { is_long_seated_wait(day.tour, day.steps[i]) }
+}
+
+// The position of the step, among the first `count`, that's under way in the given minute.
+spec fn step_during(day: Itinerary, minute: Int, count: Int) -> Int {
+  claim if 0 <= count <= day.steps.size
+      and day.tour.start_time <= minute < time_after(day.tour, day.steps, count) {
+    0 <= result < count and day.steps[result].begins <= minute < day.steps[result].ends
+  }
+
+  if not (0 < count <= day.steps.size) { return 0 }
+  if day.steps[count - 1].begins <= minute {
+    count - 1
+  } else {
+    step_during(day, minute, count - 1)
+  }
+}
+
+proof fn in_time_order(day: Itinerary, count: Int) {
+  require 0 <= count <= day.steps.size
+
+  claim every j in 0..count {
+    every i in 0..j { day.steps[i].ends <= day.steps[j].begins }
+  }
+
+  if count > 0 { in_time_order(day, count - 1) }
+}
+
+pub fn Itinerary.interest(self) -> Int {
+  @steps.sum(step => {
+    if step.activity is :visit and @tour.places[step.place].stop is some(stop) {
+      stop.interest
+    } else {
+      0
+    }
+  })
+}

@@ -1,0 +1,29 @@
+// What the guide knows about the town and the group. Everything is in whole minutes.
+
+pub const minutes_in_day = 24 * 60
+
+// A time of day, in minutes since midnight.
+pub type Time = Int where 0 <= it <= minutes_in_day
+pub type Minutes = Int where 0 <= it < 1 << 32
+pub type Interest = Int where 0 <= it < 1 << 32
+
+// A position in `Tour.places`.
+pub type PlaceId = Size
+
+// A stop with no slots admits a group at any time.
+pub data Stop { interest: Interest, visit_minutes: Minutes, slots: List<Time> = [] }
+  where slots.is_sorted()
+
+// A place with no stop is only somewhere to start, finish, sit or pass through.
+pub data Place { name: Text, has_seating: Bool = false, stop: Stop? = none }
+
+pub data Tour {
+  places: List<Place>,
+  walks: Map<(PlaceId, PlaceId), Minutes>,  // The key is (from, to).
+  start: PlaceId,
+  start_time: Time,
+  finish: PlaceId,
+  finish_by: Time,
+  rest_minutes: Minutes,
+  max_between_rests: Minutes,
+} where start < places.size, finish < places.size, start_time <= finish_by, rest_minutes > 0
