@@ -1,0 +1,65 @@
+// Turns the choices that a search makes into steps with times.
+import ./itinerary { Activity, Step }
+import ./routes { Routes }
+import ./tour { PlaceId, Time, Tour }
+
+// Each move begins with the quickest walk to its place.
+pub data Move { place: PlaceId, action: Action }
+pub type Action = rest | visit | visit_at(Time)
+
+type Schedule {
+  steps: List<Step> = [],
+  place: PlaceId,
+  now: Time,
+  // The position of the latest rest, unless a timed entry has followed it.
+  open_rest: Size? = none,
+}
+
+// Returns the steps that make these moves and then walk to the finish. Time to spare before a timed
+// entry is added to the rest before it where it can be, as `Group.at_slot` supposes.
+pub fn steps_for(moves: [Move], tour: Tour, routes: Routes) -> List<Step> {
+  var schedule = Schedule { place: tour.start, now: tour.start_time }
+  for move in moves {
+    schedule.walk_to(move.place, tour, routes)
+    if move.action is :rest {
+      schedule.open_rest = schedule.steps.size
+      schedule.add(:wait, tour.rest_minutes)
+      continue
+    }
+
+    if move.action is :visit_at(slot) { schedule.wait_for(slot) }
+    stop = tour.places[move.place].stop else panic("only a stop is visited")
+    schedule.add(:visit, stop.visit_minutes)
+  }
+
+  schedule.walk_to(tour.finish, tour, routes)
+  schedule.steps
+}
+
+fn Schedule.add(edit self, activity: Activity, minutes: Int) {
+  @steps.push(Step { activity, place: @place, begins: @now, ends: @now + minutes })
+  @now += minutes
+}
+
+fn Schedule.walk_to(edit self, goal: PlaceId, tour: Tour, routes: Routes) {
+  way = routes.places(@place, goal) else panic("a move has a route")
+  for next in way[1..] {
+    minutes = tour.walks[(@place, next)]
+    @place = next
+    @add(:walk, minutes)
+  }
+}
+
+fn Schedule.wait_for(edit self, slot: Time) {
+  spare = slot - @now
+  if @open_rest.take() is some(rest) {
+    @steps[rest].ends += spare
+    for edit step in @steps[rest + 1..] {
+      step = Step { ..step, begins: step.begins + spare, ends: step.ends + spare }
+    }
+
+    @now = slot
+  } else if spare > 0 {
+    @add(:wait, spare)
+  }
+}

@@ -1,0 +1,32 @@
+import ./sample { bench, corner, sight, street }
+
+fn timetable(moves: [Move], tour: Tour) -> Text {
+  steps = steps_for(moves, tour, Routes(tour))
+  steps.map(step => "{step.begins}-{step.ends} {step.activity.name} {step.place}").join(", ")
+}
+
+test "a walk has a step for each place on its way" {
+  tour = street([corner(), corner(), sight(1, 5), corner()])
+  expect timetable([Move { place: 2, action: :visit }], tour)
+    == "0-10 walk 1, 10-20 walk 2, 20-25 visit 2, 25-35 walk 3"
+}
+
+test "with no rest before it, the group stands in line for a slot" {
+  tour = street([corner(), sight(1, 5, [10, 25])])
+  expect timetable([Move { place: 1, action: :visit_at(10) }], tour) == "0-10 walk 1, 10-15 visit 1"
+  expect timetable([Move { place: 1, action: :visit_at(25) }], tour)
+    == "0-10 walk 1, 10-25 wait 1, 25-30 visit 1"
+}
+
+test "spare time goes to the last rest, but never moves an earlier timed entry" {
+  tour = street([bench(), sight(1, 5), sight(1, 5, [60]), sight(1, 5, [80])])
+  moves = [
+    Move { place: 0, action: :rest },
+    Move { place: 1, action: :visit },
+    Move { place: 2, action: :visit_at(60) },
+    Move { place: 3, action: :visit_at(80) },
+  ]
+  expect timetable(moves, tour)
+    == "0-35 wait 0, 35-45 walk 1, 45-50 visit 1, 50-60 walk 2, 60-65 visit 2, 65-75 walk 3, "
+      + "75-80 wait 3, 80-85 visit 3"
+}
