@@ -1,0 +1,100 @@
+// A slow planner, written from SPEC.md alone, and random tours to compare the real one on.
+import random
+import ./tour { Place, Stop, Time, Tour }
+
+pub data Best { interest: Int, finish_time: Int }
+
+data State { place: Int, time: Int, on_feet: Int, toured: Int }
+
+// Tries every walk, every visit and every length of wait, from every state that can be reached.
+pub fn best_by_brute_force(tour: Tour) -> Best? {
+  start = State { place: tour.start, time: tour.start_time, on_feet: 0, toured: 0 }
+  var seen = Set.of([start]), pending: List<State> = [start], endings = List<Best>()
+  while pending.pop() is some(state) {
+    if state.place == tour.finish and state.toured != 0 {
+      endings.push(Best { interest: interest_of(state.toured, tour), finish_time: state.time })
+    }
+
+    for next in successors(state, tour) {
+      is_allowed = next.time <= tour.finish_by and next.on_feet <= tour.max_between_rests
+      if is_allowed and seen.add(next) { pending.push(next) }
+    }
+  }
+
+  try endings.max_by(ending => (ending.interest, -ending.finish_time))
+}
+
+fn successors(state: State, tour: Tour) -> List<State> {
+  var next = List<State>()
+  here = tour.places[state.place]
+  for (from, to), minutes in tour.walks {
+    if from == state.place { next.push(State { ..later(state, minutes), place: to }) }
+  }
+
+  next.push(later(state, 1))
+  if here.has_seating {
+    for time in state.time + tour.rest_minutes..=tour.finish_by {
+      next.push(State { ..state, time, on_feet: 0 })
+    }
+  }
+
+  bit = 1 << state.place
+  if here.stop is some(stop) and (state.toured & bit) == 0 {
+    if stop.slots.is_empty() or stop.slots.any(slot => slot == state.time) {
+      next.push(State { ..later(state, stop.visit_minutes), toured: state.toured | bit })
+    }
+  }
+
+  next
+}
+
+fn later(state: State, minutes: Int) -> State {
+  State { ..state, time: state.time + minutes, on_feet: state.on_feet + minutes }
+}
+
+fn interest_of(toured: Int, tour: Tour) -> Int {
+  var total = 0
+  for id, place in tour.places {
+    if ((toured >> id) & 1) == 1 and place.stop is some(stop) { total += stop.interest }
+  }
+
+  total
+}
+
+// The numbers are small, so that limits are often met exactly and plans often tie. Walks may be
+// missing, take no time, or differ by direction.
+pub fn random_tour(seed: u64, max_places: Int = 6) -> Tour {
+  var rng = random.new(seed)
+  count = 1 + max(rng.below(max_places), rng.below(max_places))
+  start_time = rng.below(3)
+  finish_by = start_time + 8 + rng.below(30)
+  var tour = Tour {
+    places: List.filled_by(count, id => random_place(edit rng, id, finish_by)),
+    walks: Map(),
+    start: rng.below(count),
+    start_time,
+    finish: rng.below(count),
+    finish_by,
+    rest_minutes: 1 + rng.below(4),
+    max_between_rests: 3 + rng.below(14),
+  }
+
+  for from in 0..count {
+    for to in 0..count {
+      if from != to and rng.below(3) > 0 { tour.walks[(from, to)] = rng.below(7) }
+    }
+  }
+
+  tour
+}
+
+fn random_place(edit rng: random.Rng, id: Int, finish_by: Int) -> Place {
+  slot_count = if rng.below(2) == 0 { 0 } else { 1 + rng.below(3) }
+  slots: List<Time> = List.filled_by(slot_count, _ => Time(rng.below(finish_by + 2)))
+  stop = Stop { interest: rng.below(10), visit_minutes: rng.below(6), slots: slots.sorted() }
+  Place {
+    name: "Place {id}",
+    has_seating: rng.below(3) == 0,
+    stop: if rng.below(6) > 0 { stop } else { none },
+  }
+}

@@ -1,0 +1,48 @@
+import ./model { Best, best_by_brute_force, random_tour }
+import ./sample { bench, corner, sight, street, with_seats }
+
+fn summary(day: Itinerary) -> Best {
+  last = day.steps.last() else panic("a plan has a stop")
+  Best { interest: day.interest(), finish_time: last.ends }
+}
+
+fn best_interest(tour: Tour) -> Int? { plan(tour).map(day => day.interest()) }
+
+test "the plan has the most interest, and none is found only if none exists" (seed: u64) {
+  tour = random_tour(seed)
+  expect plan(tour).map(day => summary(day)) == best_by_brute_force(tour)
+}
+
+test "two lesser stops beat one great one" {
+  places = [corner(), sight(5, 30), sight(3, 15), sight(3, 15)]
+  expect best_interest(street(places, finish_by: 60)) == 6
+  expect best_interest(street(places, finish_by: 59)) == 3
+}
+
+test "a long wait for a slot needs a seat" {
+  gallery = sight(1, 10, [100])
+  expect best_interest(street([corner(), gallery], limit: 30)) is none
+  expect best_interest(street([corner(), with_seats(gallery)], limit: 30)) == 1
+  expect best_interest(street([bench(), gallery], limit: 30)) == 1
+}
+
+test "a seated wait that's a minute too short isn't a rest" {
+  expect best_interest(street([corner(), with_seats(sight(1, 20, [20]))], limit: 25)) == 1
+  expect best_interest(street([corner(), with_seats(sight(1, 20, [19]))], limit: 25)) is none
+}
+
+test "a later slot is taken when the first would mean standing too long at the next stop" {
+  places = [bench(), sight(1, 5, [20, 80]), sight(1, 5, [100])]
+  expect best_interest(street(places, finish_by: 105, limit: 35)) == 2
+}
+
+test "the group goes back to the same bench as often as it needs" {
+  places = [sight(1, 10), bench(), sight(1, 10)]
+  tour = Tour { ..street(places, limit: 30), start: 1, finish: 1 }
+  expect best_interest(tour) == 2
+}
+
+test "a stop is left out if the finish can't be reached after it" {
+  expect best_interest(street([corner(), sight(1, 10), corner()], limit: 30)) == 1
+  expect best_interest(street([corner(), sight(1, 11), corner()], limit: 30)) is none
+}
