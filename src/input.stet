@@ -1,0 +1,101 @@
+// Reads a tour from the guide's three files. README.md describes them.
+import unicode
+import ./sheet { Row, Sheet }
+import ./tour { Minutes, Place, PlaceId, Stop, Tour }
+
+pub fn read_tour(day: Sheet, places: Sheet, walks: Sheet) -> Tour {
+  var town = Town {}
+  places.each_row(["name", "seating", "interest", "visit_minutes", "slots"], row => {
+    town.add_place(row)
+  })
+
+  walks.each_row(["from", "to", "minutes"], row => town.add_walk(row))
+
+  var found: Tour? = none
+  day.each_row(day_columns, row => {
+    if found is not none {
+      fail row.mistake("there must be only one row below the headings")
+    }
+
+    found = town.tour(row)
+  })
+
+  found else fail day.mistake("there must be a row below the headings")
+}
+
+const day_columns: [Str] = [
+  "start",
+  "start_time",
+  "finish",
+  "finish_by",
+  "rest_minutes",
+  "max_minutes_between_rests",
+]
+
+type Town {
+  places: List<Place> = [],
+  ids: Map<Text, PlaceId> = Map(),  // By `unicode.name_key`, so that case doesn't matter.
+  listed_walks: Map<(PlaceId, PlaceId), Minutes> = Map(),
+}
+
+fn Town.add_place(edit self, row: Row) {
+  name = row.cell("name")
+  if name.is_empty() { fail row.mistake("the place has no name") }
+  if @ids.put(unicode.name_key(name), @places.size) is not none {
+    fail row.mistake("\"{name}\" is listed twice")
+  }
+
+  @places.push(Place { name, has_seating: row.is_yes("seating"), stop: read_stop(row) })
+}
+
+fn read_stop(row: Row) -> Stop? {
+  if ["interest", "visit_minutes", "slots"].all(column => row.cell(column).is_empty()) {
+    return none
+  }
+
+  Stop {
+    interest: row.number("interest"),
+    visit_minutes: row.number("visit_minutes"),
+    slots: row.times("slots"),
+  }
+}
+
+fn Town.add_walk(edit self, row: Row) {
+  ends = (@place_in(row, "from"), @place_in(row, "to"))
+  minutes = row.number("minutes")
+  if ends.0 == ends.1 and minutes > 0 { fail row.mistake("the walk leads from a place to itself") }
+  if @listed_walks.put(ends, minutes) is some(earlier) and earlier != minutes {
+    fail row.mistake("this walk is already listed as taking {earlier} minutes")
+  }
+}
+
+fn Town.place_in(self, row: Row, column: Str) -> PlaceId {
+  @ids.get(unicode.name_key(row.cell(column))) else fail row.misfit(column, "one of the places")
+}
+
+// A walk takes as long in both directions, unless the way back is listed too.
+fn Town.walks(self) -> Map<(PlaceId, PlaceId), Minutes> {
+  var walks = copy @listed_walks
+  for (from, to), minutes in @listed_walks {
+    if not walks.has((to, from)) { walks[(to, from)] = minutes }
+  }
+
+  walks
+}
+
+fn Town.tour(self, row: Row) -> Tour {
+  start_time = row.time("start_time")
+  finish_by = row.time("finish_by")
+  if finish_by < start_time { fail row.mistake("finish_by is before start_time") }
+
+  Tour {
+    places: @places,
+    walks: @walks(),
+    start: @place_in(row, "start"),
+    start_time,
+    finish: @place_in(row, "finish"),
+    finish_by,
+    rest_minutes: row.number("rest_minutes", least: 1),
+    max_between_rests: row.number("max_minutes_between_rests", least: 1),
+  }
+}

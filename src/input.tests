@@ -1,0 +1,69 @@
+import ./sheet { Mistake }
+
+const good_day = "Gate,9:00,café,12:30,10,45"
+const good_places = "Gate,,,,\nCafé,yes,,,\nTower,no,7,20,11:00 9:30"
+const good_walks = "Gate,Tower,5\nTOWER,Café,8\nCafé,Tower,12"
+
+fn read(day: Str = good_day, places: Str = good_places, walks: Str = good_walks) -> Tour {
+  read_tour(
+    Sheet { name: "day", text: "{day_columns.join(",")}\n{day}" },
+    Sheet { name: "places", text: "name,seating,interest,visit_minutes,slots\n{places}" },
+    Sheet { name: "walks", text: "from,to,minutes\n{walks}" },
+  )
+}
+
+fn mistake(day: Str = good_day, places: Str = good_places, walks: Str = good_walks) -> Text {
+  _ = read(day, places, walks) catch Mistake(found) { return found.describe() }
+  "no mistake"
+}
+
+test "three files make a tour" {
+  expect read() == Tour {
+    places: [
+      Place { name: "Gate" },
+      Place { name: "Café", has_seating: true },
+      Place { name: "Tower", stop: Stop { interest: 7, visit_minutes: 20, slots: [570, 660] } },
+    ],
+    walks: Map.of_pairs([((0, 2), 5), ((2, 0), 5), ((2, 1), 8), ((1, 2), 12)]),
+    start: 0,
+    start_time: 540,
+    finish: 1,
+    finish_by: 750,
+    rest_minutes: 10,
+    max_between_rests: 45,
+  }
+}
+
+test "mistakes in the places" {
+  expect mistake(places: ",yes,,,") == "places: line 2: the place has no name"
+  expect mistake(places: "Gate,,,,\ngate,,,,") == `places: line 3: "gate" is listed twice`
+  expect mistake(places: "Gate,,3,,").starts_with("places: line 2: visit_minutes must be")
+  expect mistake(places: each("Gate,,,5,", "Gate,,,,9:00"))
+    .starts_with("places: line 2: interest must be")
+}
+
+test "mistakes in the walks" {
+  expect mistake(walks: "Gate,Towr,5")
+    == `walks: line 2: to must be one of the places, but is "Towr"`
+  expect mistake(walks: "Gate,Gate,5") == "walks: line 2: the walk leads from a place to itself"
+  expect mistake(walks: "Gate,Tower,5\nGate,Tower,6")
+    == "walks: line 3: this walk is already listed as taking 5 minutes"
+  expect mistake(walks: "Gate,Gate,0\nGate,Tower,5\nGate,Tower,5") == "no mistake"
+}
+
+test "mistakes in the day" {
+  expect mistake(day: "") == "day: there must be a row below the headings"
+  expect mistake(day: "{good_day}\n{good_day}")
+    == "day: line 3: there must be only one row below the headings"
+  expect mistake(day: "Gate,9:00,Gate,5:00,10,45") == "day: line 2: finish_by is before start_time"
+  expect mistake(day: "Pier,9:00,Gate,9:00,10,45").starts_with("day: line 2: start must be one of")
+  expect mistake(day: "Gate,9:00,Gate,9:00,0,45").starts_with("day: line 2: rest_minutes must be")
+}
+
+test "a damaged file is read or refused, with no panic" (file: u8, position: u8, patch: Text) {
+  var texts: List<Text> = [good_day, good_places, good_walks]
+  edit text = texts[file % 3]
+  at = Int(position) % text.size
+  text = "{text.first_bytes(at)}{patch}{text.last_bytes(text.size - at - 1)}"
+  _ = mistake(texts[0], texts[1], texts[2])
+}
