@@ -1,8 +1,10 @@
 // Finds the plan with the most interest.
 //
 // The search works in layers: first the plans with one stop, then those with two, and so on. Plans
-// that have toured the same stops share a branch, where the ones that are beaten are dropped.
+// that have toured the same stops share a branch, where the ones that are beaten are dropped. So is
+// any plan whose ceiling is below the best so far.
 import bitset { BitSet }
+import ./ceiling { Ceilings }
 import ./itinerary { Itinerary }
 import ./partial { Partial, visits, with_rests }
 import ./routes { Routes }
@@ -19,49 +21,82 @@ pub fn plan(tour: Tour) -> Itinerary? {
 // The plans that have toured just these stops, and have done nothing since the last of them.
 type Branch { toured: BitSet, interest: Int, arrivals: List<Partial> }
 
+// A plan for the next layer. `parent` is the position of its branch in this one.
+type Candidate { parent: Size, plan: Partial, interest: Int }
+
 // A plan that only needs the walk to the finish.
 type Finished { interest: Int, time: Time, plan: Frozen<Partial> }
 
 type Search {
   tour: read Tour,
   routes: Routes,
+  ceilings: Ceilings,
   seats: List<PlaceId>,
   stops: List<(PlaceId, Stop)>,
   best: Finished? = none,
 }
 
 fn Search.new(tour: Tour) -> Search {
-  var seats = List<PlaceId>(), stops = List<(PlaceId, Stop)>()
-  for id, place in tour.places {
-    if place.has_seating { seats.push(id) }
-    if place.stop is some(stop) { stops.push((id, stop)) }
-  }
-
-  Search { tour, routes: Routes(tour), seats, stops }
+  routes = Routes(tour)
+  ceilings = Ceilings(tour, routes)
+  Search { tour, routes, ceilings, seats: tour.seats(), stops: tour.stops() }
 }
 
 fn Search.run(edit self) {
   start = Branch { toured: BitSet(), interest: 0, arrivals: [Partial.at_start(@tour)] }
   var layer: List<Branch> = [start]
   while not layer.is_empty() {
-    var next = Map<List<u64>, Branch>()
-    for branch in layer {
+    var candidates = List<Candidate>()
+    for parent, branch in layer {
       plans = with_rests(branch.arrivals, @seats, @tour, @routes)
       if not branch.toured.is_empty() { @try_finishing(plans, branch.interest) }
-
-      for (place, stop) in @stops {
-        if branch.toured.has(place) { continue }
-        for arrival in visits(plans, place, stop, @tour, @routes) {
-          var toured = copy branch.toured
-          toured.add(place)
-          grown = Branch { toured, interest: branch.interest + stop.interest, arrivals: [] }
-          next.get_or_insert(toured.key(), grown).arrivals.push(arrival)
-        }
-      }
+      @each_candidate(parent, branch, plans, candidate => candidates.push(candidate))
     }
 
-    layer = next.values()
+    layer = branches_of(candidates, layer)
   }
+}
+
+// Offers each way to add a stop to the branch that could still match the best plan.
+fn Search.each_candidate(
+  self,
+  parent: Size,
+  branch: Branch,
+  plans: [Frozen<Partial>],
+  offer: fn(Candidate),
+) {
+  var arrivals = List<(Partial, Int)>(), reachable = BitSet()
+  for (place, stop) in @stops {
+    if branch.toured.has(place) { continue }
+    for arrival in take visits(plans, place, stop, @tour, @routes) {
+      arrivals.push((arrival, branch.interest + stop.interest))
+      reachable.add(place)
+    }
+  }
+
+  // A stop that can't come next can't come later either, since a visit is no rest.
+  open = @ceilings.prospects.filter(prospect => reachable.has(prospect.place))
+  for (plan, interest) in take arrivals {
+    ceiling = interest + @ceilings.gain(plan.place, plan.group, open, @tour, @routes)
+    if @best is some(best) and ceiling < best.interest { continue }
+    offer(Candidate { parent, plan, interest })
+  }
+}
+
+fn branches_of(take candidates: List<Candidate>, parents: [Branch]) -> List<Branch> {
+  var branches = List<Branch>(), positions = Map<List<u64>, Size>()
+  for candidate in take candidates {
+    var toured = copy parents[candidate.parent].toured
+    toured.add(candidate.plan.place)
+    at = positions.get_or_insert(toured.key(), branches.size)
+    if at == branches.size {
+      branches.push(Branch { toured, interest: candidate.interest, arrivals: [] })
+    }
+
+    branches[at].arrivals.push(take candidate.plan)
+  }
+
+  branches
 }
 
 // Of two plans with the same interest, the one that finishes sooner is kept.

@@ -27,3 +27,21 @@ pub data Tour {
   rest_minutes: Minutes,
   max_between_rests: Minutes,
 } where start < places.size, finish < places.size, start_time <= finish_by, rest_minutes > 0
+
+pub fn Tour.stops(self) -> List<(PlaceId, Stop)> {
+  var stops = List<(PlaceId, Stop)>()
+  for id, place in @places {
+    if place.stop is some(stop) { stops.push((id, stop)) }
+  }
+
+  stops
+}
+
+pub fn Tour.seats(self) -> List<PlaceId> {
+  var seats = List<PlaceId>()
+  for id, place in @places {
+    if place.has_seating { seats.push(id) }
+  }
+
+  seats
+}

@@ -1,0 +1,29 @@
+import ./sample { corner, sight, street }
+
+// The ceiling for a group that has toured the street's first place by minute 0.
+fn gain_from_first(tour: Tour) -> Int {
+  routes = Routes(tour)
+  ceilings = Ceilings(tour, routes)
+  ceilings.gain(0, Group.at_start(tour), ceilings.prospects, tour, routes)
+}
+
+test "the ceiling is exact when the other stops just fit, and falls when they don't" {
+  places = [sight(50, 0), sight(8, 10), sight(6, 10), sight(4, 10)]
+  expect gain_from_first(street(places, finish_by: 60)) == 18
+  expect gain_from_first(street(places, finish_by: 59)) == 17
+  expect gain_from_first(street(places, finish_by: 60, limit: 30)) == 15
+}
+
+test "a stop whose last slot is out of reach adds nothing" {
+  expect gain_from_first(street([sight(1, 0), sight(8, 10, [10]), corner()])) == 8
+  expect gain_from_first(street([sight(1, 0), sight(8, 10, [9, 990]), corner()])) == 0
+}
+
+test "rests are taken out of the time that's left" {
+  group = Group { time: 0, strain: 10, can_linger: false }
+  on_foot = [20, 25, 30, 31, 60, 70, 71].map(finish_by => {
+    most_minutes_on_foot(group, street([corner()], finish_by, limit: 30))
+  })
+
+  expect on_foot == [20, 20, 20, 21, 50, 50, 51]
+}
