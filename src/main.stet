@@ -1,11 +1,12 @@
-// tourplan DAY PLACES WALKS
+// tourplan DAY PLACES WALKS [--time-limit DURATION]
 import cli
 import io
 import system
 import ./input
 import ./report
-import ./search
+import ./search { Outcome }
 import ./sheet { Mistake, Sheet }
+import ./tour { Tour }
 
 // Picks and orders a walking tour's stops for the most interest, while meeting timed entries and
 // resting the group often enough. The three files are CSV, with these columns.
@@ -13,6 +14,7 @@ data Options {
   day: cli.File,  // start, start_time, finish, finish_by, rest_minutes, max_minutes_between_rests
   places: cli.File,  // name, seating, interest, visit_minutes, slots
   walks: cli.File,  // from, to, minutes
+  time_limit: Duration = 10s,  // how long to search, such as 30s or 5m
 }
 
 Options is cli.Cli { day as "DAY", places as "PLACES", walks as "WALKS" }
@@ -22,9 +24,20 @@ table Exit     | code: u8 {
   nothing_fits | 1
   bad_input    | 2
   output_lost  | 3
+  undecided    | 4  // The search was cut short before it found any plan.
 }
 
 fn load(file: cli.File) -> Sheet { Sheet { name: file.text(), text: io.read_text(file.path()) } }
+
+fn search_for(time_limit: Duration, tour: Tour) -> Outcome {
+  began = Clock.monotonic()
+  search.plan(tour, () => Clock.monotonic() - began >= time_limit)
+}
+
+fn exit_for(outcome: Outcome) -> Exit {
+  if outcome.best is not none { return :planned }
+  if outcome.ending is :complete { :nothing_fits } else { :undecided }
+}
 
 fn complain(exit: Exit, message: Str) -> u8 {
   io.report(exit.code, "tourplan: {system.unquoted_line(message)}")
@@ -39,10 +52,10 @@ fn main() -> u8 {
     }
   }
 
-  plan = search.plan(tour)
-  io.with_stdout(add => add(report.describe(plan))) catch e {
+  outcome = search_for(options.time_limit, tour)
+  io.with_stdout(add => add(report.describe(outcome))) catch e {
     return complain(:output_lost, "the output is incomplete: {e.text()}")
   }
 
-  if plan is none { Exit.nothing_fits.code } else { Exit.planned.code }
+  exit_for(outcome).code
 }

@@ -55,7 +55,7 @@ const best_timetable = """
 test "the best plan is printed" with scenarios {
   with_tool(() => {
     expect run_command("day places walks")
-      == CommandResult { stdout: "Total interest: 16. No plan has more.\n\n{best_timetable}\n" }
+      == CommandResult { stdout: "Total interest: 16\nNo plan has more.\n\n{best_timetable}\n" }
   })
 }
 
@@ -68,6 +68,15 @@ test "the guide is told when nothing fits" with scenarios {
     expect run_command("day places walks") == CommandResult {
       exit_code: 1,
       stdout: "Nothing fits: no stop can be toured within these times and limits.\n",
+    }
+  })
+}
+
+test "a search that has no time doesn't say that nothing fits" with scenarios {
+  with_tool(() => {
+    expect run_command("day places walks --time-limit 0s") == CommandResult {
+      exit_code: 4,
+      stdout: "The search was cut short with no plan, but one may exist. Try a longer --time-limit.\n",
     }
   })
 }

@@ -3,11 +3,22 @@ import printf
 import unicode
 import ./clock
 import ./itinerary { Itinerary, Step, longest_stretch }
+import ./search { Ending, Outcome }
 import ./tour { PlaceId, Tour }
 
-pub fn describe(plan: Itinerary?) -> Text {
-  day = plan else return "Nothing fits: no stop can be toured within these times and limits.\n"
-  "Total interest: {day.interest()}. No plan has more.\n\n{timetable(day)}\n{footnotes(day)}"
+pub fn describe(outcome: Outcome) -> Text {
+  verdict = verdict_on(outcome.ending, outcome.best is not none)
+  day = outcome.best else return "{verdict}\n"
+  "Total interest: {day.interest()}\n{verdict}\n\n{timetable(day)}\n{footnotes(day)}"
+}
+
+table verdict_on(ending: Ending, has_plan: Bool) -> Str {
+  :complete    | true  => "No plan has more."
+  :complete    | false => "Nothing fits: no stop can be toured within these times and limits."
+  :stopped     | true  => "The search was cut short, so a better plan may exist. Try a longer --time-limit."
+  :stopped     | false => "The search was cut short with no plan, but one may exist. Try a longer --time-limit."
+  :out_of_room | true  => "The search was cut short by its size, so a better plan may exist. Try fewer stops."
+  :out_of_room | false => "The search was cut short by its size with no plan, but one may exist. Try fewer stops."
 }
 
 fn timetable(day: Itinerary) -> Text {

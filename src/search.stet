@@ -3,7 +3,11 @@
 // The search works in layers: first the plans with one stop, then those with two, and so on. Plans
 // that have toured the same stops share a branch, where the ones that are beaten are dropped. So is
 // any plan whose ceiling is below the best so far.
+//
+// A pass keeps only so many plans in each layer, and each pass is wider than the last. So a good
+// plan comes early, and it's known to be the best once a pass drops nothing that could beat it.
 import bitset { BitSet }
+import ./beam { Beam, Rank, Width }
 import ./ceiling { Ceilings }
 import ./itinerary { Itinerary }
 import ./partial { Partial, visits, with_rests }
@@ -11,12 +15,39 @@ import ./routes { Routes }
 import ./schedule { steps_for }
 import ./tour { PlaceId, Stop, Time, Tour }
 
-// Returns none if no stop fits.
-pub fn plan(tour: Tour) -> Itinerary? {
-  var search = Search(tour)
-  search.run()
-  search.itinerary()
+// `best` is none if no plan was found. Only a complete search shows that there's nothing better.
+pub data Outcome { best: Itinerary?, ending: Ending }
+pub type Ending = complete | stopped | out_of_room
+
+// This bounds the search's memory, however long it's given.
+const widest_pass = 1 << 20
+
+// Passes go on to this width even when the interest can't be beaten, to look for an earlier finish.
+const tie_breaking_width = 1 << 12
+
+// `should_stop` is asked often.
+pub fn plan(tour: Tour, should_stop: fn() -> Bool, max_width: Width = widest_pass) -> Outcome {
+  var search = Search(tour), width = 1, is_settled = false
+  loop {
+    highest_dropped = search.pass(width, should_stop) catch Stopped {} {
+      return search.outcome(if is_settled { :complete } else { :stopped })
+    }
+
+    ceiling = highest_dropped else break
+    if search.best is some(best) and best.interest >= ceiling {
+      is_settled = true
+      if best.interest > ceiling { break }
+    }
+
+    if is_settled and width >= min(tie_breaking_width, max_width) { break }
+    if width >= max_width { return search.outcome(:out_of_room) }
+    width = min(width * 4, max_width)
+  }
+
+  search.outcome(:complete)
 }
+
+type Stopped {}
 
 // The plans that have toured just these stops, and have done nothing since the last of them.
 type Branch { toured: BitSet, interest: Int, arrivals: List<Partial> }
@@ -42,28 +73,33 @@ fn Search.new(tour: Tour) -> Search {
   Search { tour, routes, ceilings, seats: tour.seats(), stops: tour.stops() }
 }
 
-fn Search.run(edit self) {
+// Returns the highest ceiling among the plans that there wasn't room for, if there were any.
+fn Search.pass(edit self, width: Width, should_stop: fn() -> Bool) -> Int? {
   start = Branch { toured: BitSet(), interest: 0, arrivals: [Partial.at_start(@tour)] }
-  var layer: List<Branch> = [start]
+  var layer: List<Branch> = [start], dropped = List<Int>()
   while not layer.is_empty() {
-    var candidates = List<Candidate>()
+    var beam = Beam.new<Candidate>(width)
     for parent, branch in layer {
+      if should_stop() { fail Stopped {} }
       plans = with_rests(branch.arrivals, @seats, @tour, @routes)
       if not branch.toured.is_empty() { @try_finishing(plans, branch.interest) }
-      @each_candidate(parent, branch, plans, candidate => candidates.push(candidate))
+      @add_candidates(parent, branch, plans, edit beam)
     }
 
-    layer = branches_of(candidates, layer)
+    if beam.highest_dropped is some(ceiling) { dropped.push(ceiling) }
+    layer = branches_of(beam.into_items(), layer)
   }
+
+  dropped.max()
 }
 
 // Offers each way to add a stop to the branch that could still match the best plan.
-fn Search.each_candidate(
+fn Search.add_candidates(
   self,
   parent: Size,
   branch: Branch,
   plans: [Frozen<Partial>],
-  offer: fn(Candidate),
+  edit beam: Beam<Candidate>,
 ) {
   var arrivals = List<(Partial, Int)>(), reachable = BitSet()
   for (place, stop) in @stops {
@@ -79,7 +115,7 @@ fn Search.each_candidate(
   for (plan, interest) in take arrivals {
     ceiling = interest + @ceilings.gain(plan.place, plan.group, open, @tour, @routes)
     if @best is some(best) and ceiling < best.interest { continue }
-    offer(Candidate { parent, plan, interest })
+    beam.offer(Rank { ceiling, time: plan.group.time }, Candidate { parent, plan, interest })
   }
 }
 
@@ -108,9 +144,12 @@ fn Search.try_finishing(edit self, plans: [Frozen<Partial>], interest: Int) {
   }
 }
 
-fn Search.itinerary(self) -> Itinerary? {
-  best = try @best
-  Itinerary.check(@tour, steps_for(best.plan.moves(), @tour, @routes)) catch violation {
+fn Search.outcome(self, ending: Ending) -> Outcome {
+  best = @best else return Outcome { best: none, ending }
+  steps = steps_for(best.plan.moves(), @tour, @routes)
+  day = Itinerary.check(@tour, steps) catch violation {
     panic("the search's plan breaks a rule: {violation}")
   }
+
+  Outcome { best: day, ending }
 }

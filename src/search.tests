@@ -6,11 +6,52 @@ fn summary(day: Itinerary) -> Best {
   Best { interest: day.interest(), finish_time: last.ends }
 }
 
-fn best_interest(tour: Tour) -> Int? { plan(tour).map(day => day.interest()) }
+fn best_plan(tour: Tour) -> Itinerary? {
+  outcome = plan(tour, () => false)
+  expect outcome.ending == :complete
+  outcome.best
+}
+
+fn best_interest(tour: Tour) -> Int? { best_plan(tour).map(day => day.interest()) }
+
+fn is_honest(outcome: Outcome, tour: Tour) -> Bool {
+  found = outcome.best.map(day => day.interest())
+  outcome.ending != :complete or found == best_by_brute_force(tour).map(best => best.interest)
+}
 
 test "the plan has the most interest, and none is found only if none exists" (seed: u64) {
   tour = random_tour(seed)
-  expect plan(tour).map(day => summary(day)) == best_by_brute_force(tour)
+  expect best_plan(tour).map(day => summary(day)) == best_by_brute_force(tour)
+}
+
+test "a search that's stopped never passes off a lesser plan as the best" (seed: u64, turns: u8) {
+  tour = random_tour(seed)
+  var asked = 0
+  outcome = plan(tour, () => {
+    asked += 1
+    asked > turns % 32
+  })
+
+  expect is_honest(outcome, tour)
+}
+
+test "nor does a search that runs out of room" (seed: u64, extra: u8) {
+  tour = random_tour(seed)
+  expect is_honest(plan(tour, () => false, max_width: 1 + Int(extra) % 4), tour)
+}
+
+test "a search that's cut short keeps its best plan so far, and says why it ended" {
+  places = [corner(), sight(5, 30), sight(3, 16), sight(3, 16), sight(3, 16)]
+  tour = street(places, finish_by: 80)
+  var asked = 0
+  stopped = plan(tour, () => {
+    asked += 1
+    asked > 2
+  })
+
+  expect stopped.ending == :stopped and stopped.best is not none
+  narrow = plan(tour, () => false, max_width: 1)
+  expect narrow.ending == :out_of_room and narrow.best is not none
 }
 
 test "two lesser stops beat one great one" {
