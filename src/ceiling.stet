@@ -21,8 +21,7 @@ pub type Ceilings {
   end_costs: Map<PlaceId, Int>,
 }
 
-pub fn Ceilings.new(tour: Tour, routes: Routes) -> Ceilings {
-  stops = tour.stops()
+pub fn Ceilings.new(stops: [(PlaceId, Stop)], tour: Tour, routes: Routes) -> Ceilings {
   last_walk = stops.filter_map(((place, _)) => routes.minutes(place, tour.finish)).min()
   var prospects = List<Prospect>(), end_costs = Map<PlaceId, Int>()
   for (place, stop) in stops {

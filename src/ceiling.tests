@@ -3,7 +3,7 @@ import ./sample { corner, sight, street }
 // The ceiling for a group that has toured the street's first place by minute 0.
 fn gain_from_first(tour: Tour) -> Int {
   routes = Routes(tour)
-  ceilings = Ceilings(tour, routes)
+  ceilings = Ceilings(tour.stops(), tour, routes)
   ceilings.gain(0, Group.at_start(tour), ceilings.prospects, tour, routes)
 }
 

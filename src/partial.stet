@@ -64,12 +64,15 @@ fn OpenSeat.time(self) -> Int {
 }
 
 // The ways to go on from any of `plans` and tour one stop, apart from those that another beats.
+// `is_promising` is asked of the group after the visit. Once it has turned a group down, it isn't
+// asked about the same strain at a later slot.
 pub fn visits(
   plans: [Frozen<Partial>],
   place: PlaceId,
   stop: Stop,
   tour: Tour,
   routes: Routes,
+  is_promising: fn(Group) -> Bool,
 ) -> List<Partial> {
   var at_door = List<Way>()
   for from, plan in plans {
@@ -80,14 +83,17 @@ pub fn visits(
   var toured = List<Way>()
   for way in at_door {
     if stop.slots.is_empty() and way.group.after(stop.visit_minutes, tour) is some(group) {
-      keep_best(edit toured, Way { ..way, group })
+      if is_promising(group) { keep_best(edit toured, Way { ..way, group }) }
     }
 
-    // The first slot isn't always the best. A later one can mean less standing at the next stop.
+    // The first slot isn't always the best. After a longer rest, a later one can mean less standing
+    // at the next stop.
     for slot in stop.slots {
       admitted = way.group.at_slot(slot, tour) else continue
-      group = admitted.after(stop.visit_minutes, tour) else continue
+      group = admitted.after(stop.visit_minutes, tour) else break
+      if not is_promising(group) { break }
       keep_best(edit toured, Way { from: way.from, group, action: :visit_at(slot) })
+      if not way.group.can_linger { break }
     }
   }
 

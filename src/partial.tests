@@ -11,9 +11,16 @@ test "a distant seat is reached by resting on the way, and only as often as need
   expect plans[3].moves() == [Move { place: 1, action: :rest }, Move { place: 3, action: :rest }]
 }
 
+test "later slots aren't tried once one has been turned down" {
+  tour = street([bench(), sight(1, 5, [20, 40, 60])])
+  stop = tour.places[1].stop else panic("it's a sight")
+  ways = visits(rests_from_start(tour, [0]), 1, stop, tour, Routes(tour), group => group.time != 45)
+  expect ways.map(way => way.group.time) == [25]
+}
+
 test "a visit is kept if it's sooner or leaves the group fresher" {
   tour = street([corner(), bench(), sight(1, 5, [20, 40, 60])])
   stop = tour.places[2].stop else panic("it's a sight")
-  ways = visits(rests_from_start(tour, [1]), 2, stop, tour, Routes(tour))
+  ways = visits(rests_from_start(tour, [1]), 2, stop, tour, Routes(tour), _ => true)
   expect ways.map(way => (way.group.time, way.group.strain)) == [(25, 25), (45, 15), (65, 15)]
 }

@@ -1,5 +1,6 @@
 // The quickest ways between places, which may lead through other places.
 import graph
+import parallel
 import ./tour { PlaceId, Tour }
 
 // There are routes from the places where a group may halt: the start, the stops and the seats.
@@ -11,11 +12,11 @@ pub fn Routes.new(tour: Tour) -> Routes {
     else panic("a tour's walks are between its places")
   costs = tour.walks.map((_, minutes) => u32(minutes))
 
-  var from = List<graph.ShortestPaths?>()
-  for id, place in tour.places {
+  from = parallel.filled_by(tour.places.size, id => {
+    place = tour.places[id]
     may_halt = id == tour.start or place.has_seating or place.stop is not none
-    from.push(if may_halt { network.shortest_paths([id], costs) } else { none })
-  }
+    if may_halt { some(network.shortest_paths([id], costs)) } else { none }
+  })
 
   Routes { from }
 }

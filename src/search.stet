@@ -69,8 +69,16 @@ type Search {
 
 fn Search.new(tour: Tour) -> Search {
   routes = Routes(tour)
-  ceilings = Ceilings(tour, routes)
-  Search { tour, routes, ceilings, seats: tour.seats(), stops: tour.stops() }
+  seats = tour.seats()
+
+  // A stop that can't come first can't come later either, since a visit is no rest.
+  openings = with_rests([Partial.at_start(tour)], seats, tour, routes)
+  stops = tour.stops().filter(((place, stop)) => {
+    not visits(openings, place, stop, tour, routes, _ => true).is_empty()
+  })
+
+  ceilings = Ceilings(stops, tour, routes)
+  Search { tour, routes, ceilings, seats, stops }
 }
 
 // Returns the highest ceiling among the plans that there wasn't room for, if there were any.
@@ -101,21 +109,20 @@ fn Search.add_candidates(
   plans: [Frozen<Partial>],
   edit beam: Beam<Candidate>,
 ) {
-  var arrivals = List<(Partial, Int)>(), reachable = BitSet()
+  // A plan below a ceiling that the beam has dropped would be dropped too, and change nothing.
+  bar = max(@best?.interest else 0, beam.highest_dropped else 0)
+  open = @ceilings.prospects.filter(prospect => not branch.toured.has(prospect.place))
   for (place, stop) in @stops {
     if branch.toured.has(place) { continue }
-    for arrival in take visits(plans, place, stop, @tour, @routes) {
-      arrivals.push((arrival, branch.interest + stop.interest))
-      reachable.add(place)
-    }
-  }
+    interest = branch.interest + stop.interest
+    arrivals = visits(plans, place, stop, @tour, @routes, group => {
+      interest + @ceilings.gain(place, group, open, @tour, @routes) >= bar
+    })
 
-  // A stop that can't come next can't come later either, since a visit is no rest.
-  open = @ceilings.prospects.filter(prospect => reachable.has(prospect.place))
-  for (plan, interest) in take arrivals {
-    ceiling = interest + @ceilings.gain(plan.place, plan.group, open, @tour, @routes)
-    if @best is some(best) and ceiling < best.interest { continue }
-    beam.offer(Rank { ceiling, time: plan.group.time }, Candidate { parent, plan, interest })
+    for plan in take arrivals {
+      ceiling = interest + @ceilings.gain(place, plan.group, open, @tour, @routes)
+      beam.offer(Rank { ceiling, time: plan.group.time }, Candidate { parent, plan, interest })
+    }
   }
 }
 
