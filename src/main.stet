@@ -1,6 +1,7 @@
 // tourplan DAY PLACES WALKS [--time-limit DURATION]
 import cli
 import io
+import sockets
 import system
 import ./input
 import ./report
@@ -29,9 +30,14 @@ table Exit     | code: u8 {
 
 fn load(file: cli.File) -> Sheet { Sheet { name: file.text(), text: io.read_text(file.path()) } }
 
+// Ctrl-C cuts the search short just as the time limit does, so the guide still gets a plan.
 fn search_for(time_limit: Duration, tour: Tour) -> Outcome {
   began = Clock.monotonic()
-  search.plan(tour, () => Clock.monotonic() - began >= time_limit)
+  sockets.receive_signals([:int], signals => {
+    search.plan(tour, () => {
+      Clock.monotonic() - began >= time_limit or signals.next(wait: 0s) is not none
+    })
+  })
 }
 
 fn exit_for(outcome: Outcome) -> Exit {

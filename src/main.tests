@@ -76,7 +76,7 @@ test "a search that has no time doesn't say that nothing fits" with scenarios {
   with_tool(() => {
     expect run_command("day places walks --time-limit 0s") == CommandResult {
       exit_code: 4,
-      stdout: "The search was cut short with no plan, but one may exist. Try a longer --time-limit.\n",
+      stdout: "The search was cut short with no plan, but one may exist. Give it longer (see --time-limit).\n",
     }
   })
 }

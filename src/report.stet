@@ -15,8 +15,8 @@ pub fn describe(outcome: Outcome) -> Text {
 table verdict_on(ending: Ending, has_plan: Bool) -> Str {
   :complete    | true  => "No plan has more."
   :complete    | false => "Nothing fits: no stop can be toured within these times and limits."
-  :stopped     | true  => "The search was cut short, so a better plan may exist. Try a longer --time-limit."
-  :stopped     | false => "The search was cut short with no plan, but one may exist. Try a longer --time-limit."
+  :stopped     | true  => "The search was cut short, so a better plan may exist. Give it longer (see --time-limit)."
+  :stopped     | false => "The search was cut short with no plan, but one may exist. Give it longer (see --time-limit)."
   :out_of_room | true  => "The search was cut short by its size, so a better plan may exist. Try fewer stops."
   :out_of_room | false => "The search was cut short by its size with no plan, but one may exist. Try fewer stops."
 }
