@@ -58,6 +58,10 @@ fn main() -> u8 {
     }
   }
 
+  if report.warning(tour) is some(warning) {
+    Log.line("tourplan: warning: {system.unquoted_line(warning)}")
+  }
+
   outcome = search_for(options.time_limit, tour)
   io.with_stdout(add => add(report.describe(outcome))) catch e {
     return complain(:output_lost, "the output is incomplete: {e.text()}")

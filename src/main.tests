@@ -90,6 +90,17 @@ test "a missing file and a mistake in a file exit with 2" with scenarios {
   })
 }
 
+test "places that no walks lead to are pointed out, and the rest are planned" with scenarios {
+  with_tool(() => {
+    write_file("places", "{places}\nPier,yes,,,\nIsland,,9,5,")
+    write_file("walks", "{walks}\nPier,Island,2")
+    expect run_command("day places walks") == CommandResult {
+      stdout: "Total interest: 16\nNo plan has more.\n\n{best_timetable}, Island\n",
+      stderr: "tourplan: warning: no walks lead from Gate to Pier, Island\n",
+    }
+  })
+}
+
 test "a name can't send commands to the terminal" with scenarios {
   with_tool(() => {
     write_file("places", "{places}\nEvil\u{1b}[2J,,1,1,")

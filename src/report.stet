@@ -3,6 +3,7 @@ import printf
 import unicode
 import ./clock
 import ./itinerary { Itinerary, Step, longest_stretch }
+import ./routes { cut_off_places }
 import ./search { Ending, Outcome }
 import ./tour { PlaceId, Tour }
 
@@ -19,6 +20,13 @@ table verdict_on(ending: Ending, has_plan: Bool) -> Str {
   :stopped     | false => "The search was cut short with no plan, but one may exist. Give it longer (see --time-limit)."
   :out_of_room | true  => "The search was cut short by its size, so a better plan may exist. Try fewer stops."
   :out_of_room | false => "The search was cut short by its size with no plan, but one may exist. Try fewer stops."
+}
+
+// A place that can't be reached at all most likely has its walks missing from the file.
+pub fn warning(tour: Tour) -> Text? {
+  names = cut_off_places(tour).map(place => name(tour, place))
+  if names.is_empty() { return none }
+  "no walks lead from {name(tour, tour.start)} to {names.join(", ")}"
 }
 
 fn timetable(day: Itinerary) -> Text {
