@@ -1,3 +1,4 @@
+import ./model { best_by_brute_force, random_tour }
 import ./sample { corner, sight, street }
 
 // The ceiling for a group that has toured the street's first place by minute 0.
@@ -26,4 +27,19 @@ test "rests are taken out of the time that's left" {
   })
 
   expect on_foot == [20, 20, 20, 21, 50, 50, 51]
+}
+
+test "the ceiling is never below what the model gains after the same stop" {
+  set_time_limit(120s)
+  batch = each(0..8)
+  for seed in batch * 500..(batch + 1) * 500 {
+    var tour = random_tour(u64(seed))
+    if tour.places[tour.start].stop is none { continue }
+    routes = Routes(tour)
+    ceilings = Ceilings(tour.stops(), tour, routes)
+    ceiling = ceilings.gain(tour.start, Group.at_start(tour), ceilings.prospects, tour, routes)
+
+    tour.places[tour.start].stop = none  // It has been toured.
+    if best_by_brute_force(tour) is some(best) { expect (seed, best.interest) <= (seed, ceiling) }
+  }
 }

@@ -31,4 +31,5 @@ test "being earlier and fresher is only sure to be as good for a group that can 
   expect not early.is_as_good_as(late)
   expect Group { ..early, can_linger: true }.is_as_good_as(late)
   expect early.is_as_good_as(Group { ..late, strain: 25 })
+  expect not early.is_as_good_as(Group { ..late, strain: 25, can_linger: true })
 }

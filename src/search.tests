@@ -87,3 +87,13 @@ test "a stop is left out if the finish can't be reached after it" {
   expect best_interest(street([corner(), sight(1, 10), corner()], limit: 30)) == 1
   expect best_interest(street([corner(), sight(1, 11), corner()], limit: 30)) is none
 }
+
+// Some slips only show in one tour in thousands, which is more than a generated test tries.
+test "the search agrees with the model on many tours" {
+  set_time_limit(120s)
+  batch = each(0..8)
+  for seed in batch * 500..(batch + 1) * 500 {
+    tour = random_tour(u64(seed), max_places: 7)
+    expect (seed, best_plan(tour).map(day => summary(day))) == (seed, best_by_brute_force(tour))
+  }
+}
