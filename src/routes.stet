@@ -37,6 +37,8 @@ pub fn Routes.places(self, from: PlaceId, to: PlaceId) -> List<PlaceId>? {
 // The places that no walks lead to from the start, however long the day.
 pub fn cut_off_places(tour: Tour) -> List<PlaceId> {
   var places = List<PlaceId>()
+
+  // allow(slow-guard): the guard only looks at the one start.
   for id, is_reached in network_of(tour).graph.reached([tour.start]) {
     if not is_reached { places.push(id) }
   }

@@ -90,7 +90,10 @@ fn Search.pass(edit self, width: Width, should_stop: fn() -> Bool) -> Int? {
     for parent, branch in layer {
       if should_stop() { fail Stopped {} }
       plans = with_rests(branch.arrivals, @seats, @tour, @routes)
-      if not branch.toured.is_empty() { @try_finishing(plans, branch.interest) }
+
+      // More stops can't bring the finish within reach.
+      finished = @soonest_finish(plans, branch.interest) else continue
+      if not branch.toured.is_empty() and finished.beats(@best) { @best = finished }
       @add_candidates(parent, branch, plans, edit beam)
     }
 
@@ -114,9 +117,11 @@ fn Search.add_candidates(
   open = @ceilings.prospects.filter(prospect => not branch.toured.has(prospect.place))
   for (place, stop) in @stops {
     if branch.toured.has(place) { continue }
+    leave_by = @tour.finish_by - (@routes.minutes(place, @tour.finish) else continue)
     interest = branch.interest + stop.interest
     arrivals = visits(plans, place, stop, @tour, @routes, group => {
-      interest + @ceilings.gain(place, group, open, @tour, @routes) >= bar
+      group.time <= leave_by
+        and interest + @ceilings.gain(place, group, open, @tour, @routes) >= bar
     })
 
     for plan in take arrivals {
@@ -142,13 +147,20 @@ fn branches_of(take candidates: List<Candidate>, parents: [Branch]) -> List<Bran
   branches
 }
 
-// Of two plans with the same interest, the one that finishes sooner is kept.
-fn Search.try_finishing(edit self, plans: [Frozen<Partial>], interest: Int) {
-  for plan in plans {
-    group = plan.walk_to(@tour.finish, @tour, @routes) else continue
-    if @best is some(best) and (interest, -group.time) <= (best.interest, -best.time) { continue }
-    @best = Finished { interest, time: group.time, plan }
-  }
+// Returns none if the finish is out of reach.
+fn Search.soonest_finish(self, plans: [Frozen<Partial>], interest: Int) -> Finished? {
+  finishes = plans.filter_map(plan => {
+    group = try plan.walk_to(@tour.finish, @tour, @routes)
+    Finished { interest, time: group.time, plan }
+  })
+
+  try finishes.min_by(finished => finished.time)
+}
+
+// Of two plans with the same interest, the one that finishes sooner is better.
+fn Finished.beats(self, other: Finished?) -> Bool {
+  best = other else return true
+  (@interest, -@time) > (best.interest, -best.time)
 }
 
 fn Search.outcome(self, ending: Ending) -> Outcome {

@@ -41,8 +41,8 @@ test "nor does a search that runs out of room" (seed: u64, extra: u8) {
 }
 
 test "a search that's cut short keeps its best plan so far, and says why it ended" {
-  places = [corner(), sight(5, 30), sight(3, 16), sight(3, 16), sight(3, 16)]
-  tour = street(places, finish_by: 80)
+  // There's time for three and a half visits, so the ceilings stay above the best plan.
+  tour = street(List.filled(8, sight(10, 20)), finish_by: 140)
   var asked = 0
   stopped = plan(tour, () => {
     asked += 1
@@ -96,4 +96,16 @@ test "the search agrees with the model on many tours" {
     tour = random_tour(u64(seed), max_places: 7)
     expect (seed, best_plan(tour).map(day => summary(day))) == (seed, best_by_brute_force(tour))
   }
+}
+
+test "a large town with no way to the finish is soon found to have no plan" {
+  // The last two places have no seats, so the finish is too far from the last rest.
+  places = List.filled_by(42, id => if id < 40 { with_seats(sight(1, 5)) } else { corner() })
+  var asked = 0
+  outcome = plan(street(places, limit: 15), () => {
+    asked += 1
+    asked > 100
+  })
+
+  expect outcome.ending == :complete and outcome.best is none
 }
