@@ -20,3 +20,20 @@ SPEC.md is silent on these. Each has the answer that the program uses.
 4. No plan has more interest than mine, unless I'm told that the search was cut short.
 5. I'm told that nothing fits only when nothing does.
 6. A mistake in my files is pointed out, and never planned around.
+
+## Other rules
+- Of plans with the same interest, the one that finishes soonest is preferred. In a large search
+  that's only a best effort, and "No plan has more" is about interest alone.
+- A plan may reach a door exactly at its slot, and may use its whole limit. No margin is added.
+- Spare time before a timed entry lengthens the rest before it, unless another timed entry comes
+  between them. Otherwise the group waits at the door.
+- A stop's seating also serves its line.
+- A slot outside the day's times is ignored, so that one file of places can serve many tours.
+- A stop with an interest of 0 is allowed, and counts as a stop.
+- Names and headings match in any case. Extra columns and blank rows are ignored, but every column
+  in README.md has to be there. Semicolons or tabs may separate the cells.
+- A walk that's listed twice in one direction with different times is a mistake.
+- A place that no walks lead to from the start gets a warning, and the rest are still planned.
+- A rest and the limit are each at least a minute.
+- The time limit starts once the files are read. Finding the routes counts toward it, but isn't
+  interrupted, which only shows with a thousand places or more.

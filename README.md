@@ -1,3 +1,81 @@
 # Timed Entry Tour Planner
 
-Picks and orders the stops of a walking tour. See SPEC.md.
+`tourplan` picks and orders a walking tour's stops for the most interest, while meeting timed
+entries and resting the group often enough.
+
+    stet build -o tmp/tourplan
+    tmp/tourplan example/day.csv example/places.csv example/walks.csv
+
+```
+Total interest: 31
+No plan has more.
+
+09:00          Meet at Station
+09:00  12 min  Walk to Clock Tower, via Market Square
+09:12   8 min  Wait at Clock Tower (not a rest)
+09:20  25 min  Tour Clock Tower (interest 9), TIMED ENTRY at 09:20
+09:45   4 min  Walk to Market Square
+09:49  15 min  Tour Market Square (interest 4)
+10:04  15 min  Rest at Market Square
+10:19   6 min  Walk to Cathedral
+10:25  30 min  Tour Cathedral (interest 8)
+10:55   4 min  Walk to Rose Garden
+10:59  19 min  Rest at Rose Garden
+11:18  12 min  Walk to Castle
+11:30  50 min  Tour Castle (interest 10), TIMED ENTRY at 11:30
+12:20   7 min  Walk to Rose Garden
+12:27  15 min  Rest at Rose Garden
+12:42  12 min  Walk to Harbour, via Old Bridge
+12:54          Finish at Harbour
+
+Longest stretch without a rest: 69 min (limit 75 min)
+Left out: Print Museum, Old Bridge
+```
+
+## The files
+All three are CSV in UTF-8, with a row of headings, and [example/](example) has one of each. Times
+are 24-hour, such as `14:30`, and lengths are whole minutes.
+
+| File | Column | Holds |
+|-|-|-|
+| The day, in one row | `start`, `start_time` | Where and when the group meets |
+| | `finish`, `finish_by` | Where the tour ends, and the latest time to be there |
+| | `rest_minutes` | How long a rest takes |
+| | `max_minutes_between_rests` | The longest that the group can go without one |
+| The places | `name` | Any name, used once |
+| | `seating` | `yes` if the group can sit there, or else `no` or nothing |
+| | `interest`, `visit_minutes` | A stop's score, a whole number, and its length. Both are empty for a place that isn't a stop |
+| | `slots` | A timed stop's entry times, as in `10:00 11:30`. Empty if it admits a group at any time |
+| The walks | `from`, `to`, `minutes` | A walk, which takes as long both ways unless the way back has its own row |
+
+You needn't list every pair of places, since walks are joined up.
+
+## A search that's cut short
+The search stops after 10 seconds, or after the time you give, as in `--time-limit 5m`, or at
+Ctrl-C. It also stops before it outgrows about half a gigabyte. It then prints its best plan so far,
+and says that a better one may exist. For an eight-hour day, 20 stops take about a second to settle,
+25 take several, and more are usually cut short. A town of 1,000 stops still gets a plan.
+
+| Exit code | Means |
+|-|-|
+| 0 | A plan was printed, even if the search was cut short |
+| 1 | Nothing fits |
+| 2 | There's a mistake in a file or on the command line |
+| 3 | The output couldn't be written |
+| 4 | The search was cut short before it found any plan |
+
+## How far you can trust it
+**Checked on every run,** before a plan is printed. The check is proved to let no plan through that
+breaks one of these:
+- A timed stop is entered at one of its slots.
+- The group never goes longer than its limit without a seated wait of at least a rest's length.
+- The day runs from the start to the finish on time, each walk and visit takes the time given for
+  it, and no stop is toured twice.
+
+**Proved** of two of the search's shortcuts: a partial plan that's set aside for one that's as good
+has no next move that the other lacks, and the time that's allowed for rests is never overestimated.
+
+**Only tested:** that no plan has more interest, that the search's plans pass the check, and that
+"nothing fits" and "no plan has more" are said only when they're true. Those are compared with a
+minute-by-minute brute force on thousands of small tours. Reading the files, adding up the interest
+and printing the timetable are only tested too.

@@ -107,3 +107,22 @@ test "a name can't send commands to the terminal" with scenarios {
     expect run_command("day places walks").stdout.ends_with("Left out: Zoo, Evil\u{fffd}[2J\n")
   })
 }
+
+test "a wrong command line exits with 2, and --help names the columns" with scenarios {
+  with_tool(() => {
+    expect run_command("day places").exit_code == 2
+    expect run_command("day places walks --time-limit soon").exit_code == 2
+    expect run_command("--help").stdout.contains("name, seating, interest, visit_minutes, slots")
+  })
+}
+
+const readme: [u8] = embed "../README.md"
+const example_files: [(Str, [u8])] = embed "../example/"
+
+test "the example prints what README.md shows" with scenarios {
+  with_tool(() => {
+    for (name, contents) in example_files { write_file(name, contents) }
+    output = run_command("day.csv places.csv walks.csv").stdout
+    expect readme.contains("```\n{output}```\n")
+  })
+}
