@@ -78,8 +78,6 @@ pub fn Itinerary.check(tour: Tour, steps: [Step]) -> Itinerary {
   var place = tour.start, now = tour.start_time
   for i, step in steps {
     invariant place == place_after(tour, steps, i) and now == time_after(tour, steps, i)
-    invariant every j in 0..i { steps[j].begins == time_after(tour, steps, j) }
-    invariant every j in 0..i { can_follow(tour, place_after(tour, steps, j), steps[j]) }
 
     if step.begins != now { fail Violation.gap }
     if not step.is_possible(tour, place) { fail Violation.impossible_step }
@@ -139,8 +137,9 @@ pub fn longest_stretch(tour: Tour, steps: [Step]) -> Int {
   for at, step in steps {
     invariant 0 <= since <= at and rested_at == time_after(tour, steps, since)
     invariant since == 0 or is_long_seated_wait(tour, steps[since - 1])
-    invariant rested_at <= time_after(tour, steps, at)
     invariant every i in since..at { rested_at <= steps[i].begins }
+
+    // So far, any run of steps that's longer than `longest` has a rest in it.
     invariant every last in 0..at {
       every first in 0..=last {
         if steps[last].ends - steps[first].begins > longest {
