@@ -52,9 +52,10 @@ You needn't list every pair of places, since walks are joined up.
 
 ## A search that's cut short
 The search stops after 10 seconds, or after the time you give, as in `--time-limit 5m`, or at
-Ctrl-C. It also stops before it outgrows about half a gigabyte. It then prints its best plan so far,
-and says that a better one may exist. For an eight-hour day, 20 stops take about a second to settle,
-25 take several, and more are usually cut short. A town of 1,000 stops still gets a plan.
+Ctrl-C. It also stops when it grows too large, which with 40 stops is at about half a gigabyte of
+memory. It then prints its best plan so far, and says that a better one may exist. For an eight-hour
+day, 20 stops take about a second to settle, 25 take several, and more are usually cut short. A town
+of 1,000 stops still gets a plan.
 
 | Exit code | Means |
 |-|-|
