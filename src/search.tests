@@ -1,3 +1,4 @@
+import /test/exhaustive { most_interest }
 import ./model { Best, best_by_brute_force, random_tour }
 import ./sample { bench, corner, sight, street, with_seats }
 
@@ -89,12 +90,14 @@ test "a stop is left out if the finish can't be reached after it" {
 }
 
 // Some slips only show in one tour in thousands, which is more than a generated test tries.
-test "the search agrees with the model on many tours" {
+test "the search, and the planner that the scripts use, agree with the model on many tours" {
   set_time_limit(120s)
   batch = each(0..8)
   for seed in batch * 500..(batch + 1) * 500 {
     tour = random_tour(u64(seed), max_places: 7)
-    expect (seed, best_plan(tour).map(day => summary(day))) == (seed, best_by_brute_force(tour))
+    expected = best_by_brute_force(tour)
+    expect (seed, best_plan(tour).map(day => summary(day))) == (seed, expected)
+    expect (seed, most_interest(tour)) == (seed, expected.map(best => best.interest))
   }
 }
 

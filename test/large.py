@@ -83,8 +83,9 @@ def expect_plan(process, town, verdict):
     town.check(output)
 
 
+# 73 is what exhaustive.stet finds for this town's files.
 town = Town(18, 4)
-expect_plan(start("45s"), town, "No plan has more.")
+expect_plan(start("45s"), town, "Total interest: 73\nNo plan has more.")
 
 town = Town(300, 50)
 expect_plan(start("5s"), town, "a better plan may exist")

@@ -1,0 +1,37 @@
+// Runs the built program, $PROGRAM, on towns of a real size. When it says that no plan has more, or
+// that nothing fits, a planner that tries every set of stops has to agree.
+import error
+import exec
+import io
+import /src/tour { Tour }
+import ./exhaustive { most_interest }
+import ./towns { files_for, random_town }
+
+fn check(title: Str, tour: Tour) {
+  for (name, text) in files_for(tour) { io.save("./{name}", text) }
+  program = Env.get("PROGRAM") else fail error.other("PROGRAM isn't set")
+  run = exec.run("{program} day.csv places.csv walks.csv --time-limit 5m", timeout: 6m)
+  output = run.unchecked_output.utf8_lossy()
+
+  expected = if most_interest(tour) is some(total) {
+    "Total interest: {total}\nNo plan has more.\n"
+  } else {
+    "Nothing fits"
+  }
+
+  if not output.starts_with(expected) {
+    fail error.other("{title}: expected {expected}, but got {output}")
+  }
+}
+
+fn main() {
+  for seed in 0..30 { check("12 stops, town {seed}", random_town(u64(seed), 12)) }
+  for seed in 0..3 { check("18 stops, town {seed}", random_town(u64(seed), 18)) }
+  check("18 stops with every walk listed", random_town(3, 18, nearest: 30))
+
+  // A frail group has few plans or none, and they're hard to find.
+  for seed in 0..30 {
+    tour = Tour { ..random_town(u64(seed), 18), max_between_rests: 12 + seed }
+    check("a frail group, town {seed}", tour)
+  }
+}

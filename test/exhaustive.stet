@@ -1,0 +1,123 @@
+// A second planner for tests, which is quick enough for 18 stops on a real day. It tries every set
+// of stops, and has no ceilings, no passes and none of the search's code. src/search.tests compares
+// it with the minute-by-minute model.
+//
+// It sees a day as stretches between rests. Once a stretch has begun its deadline is fixed, so
+// within it sooner is always better. So is a sooner rest, since a rest can be made longer.
+import /src/tour { Time, Tour }
+
+// This is later, and longer, than any day.
+const too_late = 1 << 30
+
+// The most interest that any plan has, or none if no stop fits.
+pub fn most_interest(tour: Tour) -> Int? {
+  town = Town(tour)
+  seats = tour.seats()
+  interests = tour.stops().map(((_, stop)) => stop.interest)
+  from_seats = seats.map(seat => town.stretches_from(seat, tour.finish_by))
+
+  // For each set of stops, how soon a group that has toured them can be at each of `town.ends`.
+  var soonest = List.filled(1 << interests.size, List.filled(town.ends.size, too_late))
+  for stretch in town.stretches_from(tour.start, tour.start_time) {
+    improve(edit soonest[stretch.toured], stretch.arrivals[tour.start_time])
+  }
+
+  var most: Int? = none
+  for toured in 0..soonest.size {
+    // A stretch with no stops can lead to any seat, so take the seats in order of arrival.
+    var waiting = List.filled_by(seats.size, seat => seat)
+    while waiting.find_min_by(seat => soonest[toured][seat]) is some(at) {
+      seat = waiting.swap_remove(at)
+      rested = soonest[toured][seat] + tour.rest_minutes
+      if rested > tour.finish_by { break }
+      for stretch in from_seats[seat] {
+        if (stretch.toured & toured) != 0 { continue }
+        improve(edit soonest[toured | stretch.toured], stretch.arrivals[rested])
+      }
+    }
+
+    if toured != 0 and soonest[toured][seats.size] <= tour.finish_by {
+      var total = 0
+      for bit, interest in interests { total += ((toured >> bit) & 1) * interest }
+      most = max(most else 0, total)
+    }
+  }
+
+  most
+}
+
+fn improve(edit times: [Int], others: [Int]) {
+  for end, other in others { times[end] = min(times[end], other) }
+}
+
+// `arrivals[time][end]` is how soon a group that sets off at `time` or later can get to that end,
+// having toured these stops with no rest.
+type Stretch { toured: Int, arrivals: List<List<Int>> }
+
+type Town {
+  tour: read Tour,
+  walks: List<List<Int>>,  // The minutes from any place to any other.
+  bits: List<Int>,         // For each place, its bit in a set of stops, or 0 if it isn't a stop.
+  ends: List<Int>,         // Where a stretch can end: the seats, and then the finish.
+}
+
+fn Town.new(tour: Tour) -> Town {
+  count = tour.places.size
+  var walks = List.filled_by(count, from => {
+    List.filled_by(count, to => if from == to {
+      0
+    } else {
+      tour.walks.get((from, to)) else too_late
+    })
+  })
+
+  for via in 0..count {
+    for from in 0..count {
+      for to in 0..count {
+        walks[from][to] = min(walks[from][to], walks[from][via] + walks[via][to])
+      }
+    }
+  }
+
+  var bits = List.filled(count, 0)
+  for bit, (place, _) in tour.stops() { bits[place] = 1 << bit }
+  Town { tour, walks, bits, ends: tour.seats().map(seat => Int(seat)) + [tour.finish] }
+}
+
+// The stretches that begin at `origin`, at any minute up to `latest`.
+fn Town.stretches_from(self, origin: Int, latest: Int) -> List<Stretch> {
+  var arrivals = Map<Int, List<List<Int>>>()
+  for begins in @tour.start_time..=latest {
+    deadline = min(begins + @tour.max_between_rests, @tour.finish_by)
+    var pending: List<(Int, Int, Int)> = [(origin, begins, 0)]
+    while pending.pop() is some((here, now, toured)) {
+      edit by_time = arrivals.get_or_insert_by(toured, () => {
+        List.filled(latest + 1, List.filled(@ends.size, too_late))
+      })
+
+      for end, place in @ends {
+        arrival = now + @walks[here][place]
+        if arrival <= deadline { by_time[begins][end] = min(by_time[begins][end], arrival) }
+      }
+
+      for next, place in @tour.places {
+        stop = place.stop else continue
+        at_door = now + @walks[here][next]
+        entry = if stop.slots.is_empty() { at_door } else { first_from(stop.slots, at_door) }
+        if (toured & @bits[next]) == 0 and entry + stop.visit_minutes <= deadline {
+          pending.push((next, entry + stop.visit_minutes, toured | @bits[next]))
+        }
+      }
+    }
+  }
+
+  for _, edit by_time in arrivals {
+    for time in reverse 0..latest { improve(edit by_time[time], by_time[time + 1]) }
+  }
+
+  arrivals.map((toured, by_time) => Stretch { toured, arrivals: by_time })
+}
+
+fn first_from(slots: [Time], time: Int) -> Int {
+  if slots.first_where(slot => slot >= time) is some(slot) { slot } else { too_late }
+}

@@ -1,0 +1,72 @@
+// Random towns of a real size, for tests, and the files that describe a tour.
+import random
+import /src/clock
+import /src/tour { Place, Stop, Time, Tour }
+
+// An eight-hour day, with a rest of 15 minutes at least every 90. Each place has walks to its
+// nearest few, visits take 5 to 60 minutes, and a third of the stops have slots every 20 to 120.
+pub fn random_town(seed: u64, stop_count: Int, nearest: Int = 4) -> Tour {
+  var rng = random.new(seed)
+  count = 2 + stop_count + stop_count / 5
+  var tour = Tour {
+    places: List.filled_by(count, id => Place {
+      name: "Place {id}",
+      has_seating: id >= 2 + stop_count or rng.below(5) == 0,
+      stop: if 2 <= id < 2 + stop_count { random_stop(edit rng) } else { none },
+    }),
+    walks: Map(),
+    start: 0,
+    start_time: 9 * 60,
+    finish: rng.below(2),
+    finish_by: 17 * 60,
+    rest_minutes: 15,
+    max_between_rests: 90,
+  }
+
+  spots = List.filled_by(count, _ => (rng.below(30), rng.below(30)))
+  for from, (x, y) in spots {
+    distances = spots.map(((u, v)) => 1 + ((u - x).pow(2) + (v - y).pow(2)).isqrt())
+    others = List.filled_by(count, to => to).filter(to => to != from)
+    for to in others.sorted_by(other => distances[other]).first_items(nearest) {
+      tour.walks[(from, to)] = distances[to]
+      tour.walks[(to, from)] = distances[to] + rng.below(3)  // Some are uphill.
+    }
+  }
+
+  tour
+}
+
+fn random_stop(edit rng: random.Rng) -> Stop {
+  var slots = List<Time>()
+  if rng.below(3) == 0 {
+    gap = 20 + rng.below(101)
+    for slot in 9 * 60 + rng.below(gap)..17 * 60 by gap { slots.push(slot) }
+  }
+
+  Stop { interest: 1 + rng.below(10), visit_minutes: 5 + rng.below(56), slots }
+}
+
+// The names and contents of the guide's three files, in the order that the command takes them.
+pub fn files_for(tour: Tour) -> List<(Text, Text)> {
+  names = tour.places.map(place => place.name)
+  day = "start,start_time,finish,finish_by,rest_minutes,max_minutes_between_rests\n"
+    + "{names[tour.start]},{clock.text(tour.start_time)},"
+    + "{names[tour.finish]},{clock.text(tour.finish_by)},"
+    + "{tour.rest_minutes},{tour.max_between_rests}\n"
+
+  var places = "name,seating,interest,visit_minutes,slots\n"
+  for place in tour.places {
+    places.add("{place.name},{if place.has_seating { "yes" } else { "no" }},")
+    places.add(
+      if place.stop is some(stop) {
+        "{stop.interest},{stop.visit_minutes},{stop.slots.map(slot => clock.text(slot)).join(" ")}\n"
+      } else {
+        ",,\n"
+      }
+    )
+  }
+
+  var walks = "from,to,minutes\n"
+  for (from, to), minutes in tour.walks { walks.add("{names[from]},{names[to]},{minutes}\n") }
+  [("day.csv", day), ("places.csv", places), ("walks.csv", walks)]
+}
