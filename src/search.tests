@@ -1,4 +1,5 @@
 import /test/exhaustive { most_interest }
+import /test/towns { random_town }
 import ./model { Best, best_by_brute_force, random_tour }
 import ./sample { bench, corner, sight, street, with_seats }
 
@@ -20,6 +21,14 @@ fn is_honest(outcome: Outcome, tour: Tour) -> Bool {
   outcome.ending != :complete or found == best_by_brute_force(tour).map(best => best.interest)
 }
 
+fn plan_in_turns(tour: Tour, turns: Int) -> Outcome {
+  var asked = 0
+  plan(tour, () => {
+    asked += 1
+    asked > turns
+  })
+}
+
 test "the plan has the most interest, and none is found only if none exists" (seed: u64) {
   tour = random_tour(seed)
   expect best_plan(tour).map(day => summary(day)) == best_by_brute_force(tour)
@@ -27,13 +36,7 @@ test "the plan has the most interest, and none is found only if none exists" (se
 
 test "a search that's stopped never passes off a lesser plan as the best" (seed: u64, turns: u8) {
   tour = random_tour(seed)
-  var asked = 0
-  outcome = plan(tour, () => {
-    asked += 1
-    asked > turns % 32
-  })
-
-  expect is_honest(outcome, tour)
+  expect is_honest(plan_in_turns(tour, turns % 32), tour)
 }
 
 test "nor does a search that runs out of room" (seed: u64, extra: u8) {
@@ -41,15 +44,42 @@ test "nor does a search that runs out of room" (seed: u64, extra: u8) {
   expect is_honest(plan(tour, () => false, max_width: 1 + Int(extra) % 4), tour)
 }
 
+test "nor does one that's stopped, or runs out of room, in a wide pass" {
+  set_time_limit(120s)
+
+  // Each of these towns hides its best plan from every pass up to this width.
+  (seed, stop_count, too_narrow) = each((26, 10, 64), (65, 10, 256), (1, 12, 1024))
+  tour = random_town(u64(seed), stop_count)
+  most = most_interest(tour) else panic("the town has a plan")
+
+  var narrow_turns = 0
+  narrow = plan(tour, max_width: too_narrow, should_stop: () => {
+    narrow_turns += 1
+    false
+  })
+
+  expect narrow.ending == :out_of_room and narrow.best?.interest() is some(found) and found < most
+
+  // Stop it a few times in each pass, and once just as the next wider one begins.
+  var turns = 1, earlier = 0
+  expect plan_in_turns(tour, narrow_turns + 1).ending == :stopped
+  loop {
+    outcome = plan_in_turns(tour, turns)
+    interest = outcome.best?.interest() else 0
+    expect earlier <= interest <= most
+    if outcome.ending == :complete {
+      expect interest == most
+      break
+    }
+
+    (turns, earlier) = (turns + 1 + turns / 2, interest)
+  }
+}
+
 test "a search that's cut short keeps its best plan so far, and says why it ended" {
   // There's time for three and a half visits, so the ceilings stay above the best plan.
   tour = street(List.filled(8, sight(10, 20)), finish_by: 140)
-  var asked = 0
-  stopped = plan(tour, () => {
-    asked += 1
-    asked > 2
-  })
-
+  stopped = plan_in_turns(tour, 2)
   expect stopped.ending == :stopped and stopped.best is not none
   narrow = plan(tour, () => false, max_width: 1)
   expect narrow.ending == :out_of_room and narrow.best is not none
@@ -104,11 +134,6 @@ test "the search, and the planner that the scripts use, agree with the model on 
 test "a large town with no way to the finish is soon found to have no plan" {
   // The last two places have no seats, so the finish is too far from the last rest.
   places = List.filled_by(42, id => if id < 40 { with_seats(sight(1, 5)) } else { corner() })
-  var asked = 0
-  outcome = plan(street(places, limit: 15), () => {
-    asked += 1
-    asked > 100
-  })
-
+  outcome = plan_in_turns(street(places, limit: 15), 100)
   expect outcome.ending == :complete and outcome.best is none
 }
