@@ -1,3 +1,4 @@
+import /test/towns { files_for, random_town }
 import ./sheet { Mistake }
 
 const good_day = "Gate,9:00,café,12:30,10,45"
@@ -32,6 +33,12 @@ test "three files make a tour" {
     rest_minutes: 10,
     max_between_rests: 45,
   }
+}
+
+test "a town's files read back as that town" (seed: u64) {
+  tour = random_town(seed, 12)
+  sheets = files_for(tour).map(((name, text)) => Sheet { name, text })
+  expect read_tour(sheets[0], sheets[1], sheets[2]) == tour
 }
 
 test "mistakes in the places" {

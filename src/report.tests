@@ -1,3 +1,6 @@
+import /test/guide { follow }
+import /test/towns { random_town }
+import ./model { random_tour }
 import ./sample { corner, sight, street }
 
 test "the guide is told that a better plan may exist just when the search was cut short" {
@@ -7,4 +10,37 @@ test "the guide is told that a better plan may exist just when the search was cu
   expect (text.contains("cut short") and text.contains("may exist")) == (ending != :complete)
   expect (text.contains("No plan has more") or text.contains("Nothing fits"))
     == (ending == :complete)
+}
+
+test "what's printed can be followed, and its figures are right, on many tours" {
+  set_time_limit(120s)
+  batch = each(0..8)
+  var seen = Set<Text>()
+  for seed in batch * 500..(batch + 1) * 500 {
+    tour = random_tour(u64(seed), max_places: 8)
+    outcome = search.plan(tour, () => false)
+    day = outcome.best else continue
+    text = describe(outcome)
+    expect (seed, follow(text, tour)) == (seed, day.interest())
+    for kind in kinds_of_row {
+      if text.contains(kind) { seen.add(kind) }
+    }
+  }
+
+  expect seen.size == kinds_of_row.size
+}
+
+const kinds_of_row: [Str] = [
+  "Rest at", "(not a rest)", "TIMED ENTRY", " 0 min  Walk", ", via", "Left out",
+]
+
+test "a plan can't be followed once any of its digits is changed" {
+  tour = random_town(26, 10)
+  text = describe(search.plan(tour, () => false))
+  expect text.contains(", via") and text.contains("TIMED ENTRY") and text.contains("Left out")
+  expect follow(text, tour) succeeds
+  for at, byte in text.bytes {
+    digit = byte.to_digit(10) else continue
+    expect follow("{text[..at]}{(digit + 1) % 10}{text[at + 1..]}", tour) fails _
+  }
 }

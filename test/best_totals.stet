@@ -1,10 +1,12 @@
 // Runs the built program, $PROGRAM, on towns of a real size. When it says that no plan has more, or
-// that nothing fits, a planner that tries every set of stops has to agree.
+// that nothing fits, a planner that tries every set of stops has to agree. Each timetable is
+// followed too.
 import error
 import exec
 import io
 import /src/tour { Tour }
 import ./exhaustive { most_interest }
+import ./guide { follow }
 import ./towns { files_for, random_town }
 
 fn check(title: Str, tour: Tour) {
@@ -21,6 +23,10 @@ fn check(title: Str, tour: Tour) {
 
   if not output.starts_with(expected) {
     fail error.other("{title}: expected {expected}, but got {output}")
+  }
+
+  if expected.starts_with("Total") {
+    _ = follow(output, tour) catch e { fail error.other("{title}: {e}, in {output}") }
   }
 }
 
