@@ -20,11 +20,11 @@ pub type Itinerary { pub readonly tour: Tour, pub readonly steps: List<Step> }
   claim is_rested_enough(@tour, @steps)
 
 // Where the group is once it has taken `count` steps.
-spec fn place_after(tour: Tour, steps: [Step], count: Int) -> Int {
+pub spec fn place_after(tour: Tour, steps: [Step], count: Int) -> PlaceId {
   if 0 < count <= steps.size { steps[count - 1].place } else { tour.start }
 }
 
-spec fn time_after(tour: Tour, steps: [Step], count: Int) -> Int {
+pub spec fn time_after(tour: Tour, steps: [Step], count: Int) -> Int {
   if 0 < count <= steps.size { steps[count - 1].ends } else { tour.start_time }
 }
 
@@ -52,11 +52,16 @@ spec fn is_without_repeats(steps: [Step]) -> Bool {
   }
 }
 
-spec fn is_long_seated_wait(tour: Tour, step: Step) -> Bool {
+pub spec fn is_long_seated_wait(tour: Tour, step: Step) -> Bool {
   step.activity is :wait
     and step.place < tour.places.size
     and tour.places[step.place].has_seating
     and step.ends >= step.begins + tour.rest_minutes
+}
+
+spec fn has_no_rest(tour: Tour, steps: [Step], first: Int, last: Int) -> Bool {
+  0 <= first <= last < steps.size
+    and every i in first..=last { not is_long_seated_wait(tour, steps[i]) }
 }
 
 // Any run of steps that's longer than the limit has a rest in it.
@@ -130,11 +135,28 @@ fn repeats_a_stop(steps: [Step]) -> Bool {
 // The most minutes that pass without a rest.
 pub fn longest_stretch(tour: Tour, steps: [Step]) -> Int {
   proved require every i, step in steps { step.begins == time_after(tour, steps, i) }
-  claim if result <= tour.max_between_rests { is_rested_enough(tour, steps) }
+  claim (result <= tour.max_between_rests) == is_rested_enough(tour, steps)
+
+  // No run of steps without a rest is longer, and one is just that long.
+  claim every last in 0..steps.size {
+    every first in 0..=last {
+      if has_no_rest(tour, steps, first, last) { steps[last].ends - steps[first].begins <= result }
+    }
+  }
+
+  claim result == 0 or any last in 0..steps.size {
+    any first in 0..=last {
+      has_no_rest(tour, steps, first, last) and steps[last].ends - steps[first].begins == result
+    }
+  }
 
   var longest = 0, rested_at = tour.start_time
-  spec var since = 0  // The position of the first step after the latest rest.
+  spec var since = 0         // The position of the first step after the latest rest.
+  spec var from = 0, to = 0  // The first and last steps of the longest stretch.
   for at, step in steps {
+    invariant every i in since..at { not is_long_seated_wait(tour, steps[i]) }
+    invariant longest == 0
+      or (has_no_rest(tour, steps, from, to) and steps[to].ends - steps[from].begins == longest)
     invariant 0 <= since <= at and rested_at == time_after(tour, steps, since)
     invariant since == 0 or is_long_seated_wait(tour, steps[since - 1])
     invariant every i in since..at { rested_at <= steps[i].begins }
@@ -153,6 +175,8 @@ pub fn longest_stretch(tour: Tour, steps: [Step]) -> Int {
       spec since = at + 1
     }
 
+    spec from = if step.ends - rested_at > longest { since } else { from }
+    spec to = if step.ends - rested_at > longest { at } else { to }
     longest = max(longest, step.ends - rested_at)
   }
 
@@ -201,7 +225,17 @@ proof fn in_time_order(day: Itinerary, count: Int) {
   if count > 0 { in_time_order(day, count - 1) }
 }
 
+pub spec fn interest_of(tour: Tour, step: Step) -> Int {
+  if step.activity is :visit and tour.places.get(step.place)?.stop is some(stop) {
+    stop.interest
+  } else {
+    0
+  }
+}
+
 pub fn Itinerary.interest(self) -> Int {
+  claim result == @steps.sum(step => interest_of(@tour, step))
+
   @steps.sum(step => {
     if step.activity is :visit and @tour.places[step.place].stop is some(stop) {
       stop.interest

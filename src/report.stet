@@ -2,9 +2,10 @@
 import printf
 import unicode
 import ./clock
-import ./itinerary { Itinerary, Step, longest_stretch }
+import ./itinerary { Itinerary, longest_stretch }
 import ./routes { cut_off_places }
 import ./search { Ending, Outcome }
+import ./timetable { Row, left_out, rows_of }
 import ./tour { PlaceId, Tour }
 
 pub fn describe(outcome: Outcome) -> Text {
@@ -24,44 +25,36 @@ table verdict_on(ending: Ending, has_plan: Bool) -> Str {
 
 // A place that can't be reached at all most likely has its walks missing from the file.
 pub fn warning(tour: Tour) -> Text? {
-  names = cut_off_places(tour).map(place => name(tour, place))
-  if names.is_empty() { return none }
-  "no walks lead from {name(tour, tour.start)} to {names.join(", ")}"
+  places = cut_off_places(tour)
+  if places.is_empty() { return none }
+  "no walks lead from {name(tour, tour.start)} to {names(tour, places)}"
 }
 
 fn timetable(day: Itinerary) -> Text {
   tour = day.tour
-  var rows: List<List<Text>> = [
+  rows = rows_of(day)
+  var lines: List<List<Text>> = [
     [clock.text(tour.start_time), "", "Meet at {name(tour, tour.start)}"],
   ]
-  var now = tour.start_time, passed = List<Text>()
-  for at, step in day.steps {
-    // Walks that follow each other share a row.
-    if step.activity is :walk and day.steps.get(at + 1)?.activity == :walk {
-      passed.push(name(tour, step.place))
-      continue
-    }
-
-    via = if passed.is_empty() { "" } else { ", via {passed.join(", ")}" }
-    rows.push([clock.text(now), "{step.ends - now} min", "{instruction(step, tour)}{via}"])
-    now = step.ends
-    passed.clear()
+  for row in rows {
+    lines.push([clock.text(row.begins), "{row.ends - row.begins} min", instruction(row, tour)])
   }
 
-  rows.push([clock.text(now), "", "Finish at {name(tour, tour.finish)}"])
-  unicode.format_table(rows, [:left, :right])
+  finish_time = rows.last()?.ends else tour.start_time
+  lines.push([clock.text(finish_time), "", "Finish at {name(tour, tour.finish)}"])
+  unicode.format_table(lines, [:left, :right])
 }
 
-fn instruction(step: Step, tour: Tour) -> Text {
-  place = name(tour, step.place)
-  match step.activity {
-    :walk => "Walk to {place}"
-    :wait if step.is_rest(tour) => "Rest at {place}"
+fn instruction(row: Row, tour: Tour) -> Text {
+  place = name(tour, row.place)
+  match row.task {
+    :walk([]) => "Walk to {place}"
+    :walk(via) => "Walk to {place}, via {names(tour, via)}"
+    :rest => "Rest at {place}"
     :wait => "Wait at {place} (not a rest)"
-    :visit => {
-      stop = tour.places[step.place].stop else panic("an itinerary only visits stops")
-      entry = if stop.slots.is_empty() { "" } else { ", TIMED ENTRY at {clock.text(step.begins)}" }
-      "Tour {place} (interest {stop.interest}){entry}"
+    :visit(interest, is_timed) => {
+      entry = if is_timed { ", TIMED ENTRY at {clock.text(row.begins)}" } else { "" }
+      "Tour {place} (interest {interest}){entry}"
     }
   }
 }
@@ -70,15 +63,13 @@ fn footnotes(day: Itinerary) -> Text {
   tour = day.tour
   longest = longest_stretch(tour, day.steps)
   var text = "Longest stretch without a rest: {longest} min (limit {tour.max_between_rests} min)\n"
-
-  var left_out = List<Text>()
-  for id, place in tour.places {
-    is_toured = day.steps.any(step => step.activity is :visit and step.place == id)
-    if place.stop is not none and not is_toured { left_out.push(name(tour, id)) }
-  }
-
-  if not left_out.is_empty() { text.add("Left out: {left_out.join(", ")}\n") }
+  missed = left_out(day)
+  if not missed.is_empty() { text.add("Left out: {names(tour, missed)}\n") }
   text
+}
+
+fn names(tour: Tour, places: [PlaceId]) -> Text {
+  places.map(place => name(tour, place)).join(", ")
 }
 
 fn name(tour: Tour, place: PlaceId) -> Text {
