@@ -45,3 +45,8 @@ pub fn Tour.seats(self) -> List<PlaceId> {
 
   seats
 }
+
+// Whether a walk may set off from this place.
+pub fn Tour.may_halt_at(self, id: PlaceId) -> Bool {
+  id == @start or (id < @places.size and (@places[id].has_seating or @places[id].stop is not none))
+}
