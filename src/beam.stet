@@ -13,7 +13,22 @@ pub type Beam<T> {
 
 pub fn Beam.new<T>(width: Width) -> Beam<T> { Beam { width, kept: Heap(), highest_dropped: none } }
 
+// Whether an item with at least this ceiling was kept, or else is allowed for in `highest_dropped`.
+pub spec fn Beam.accounts_for(self, ceiling: Int, item: T) -> Bool {
+  @has_dropped(ceiling)
+    or any entry in @kept.items() { ceiling <= entry.0.ceiling and identical(entry.1, item) }
+}
+
+pub spec fn Beam.has_dropped(self, ceiling: Int) -> Bool {
+  @highest_dropped is some(highest) and ceiling <= highest
+}
+
 pub fn Beam.offer(edit self, rank: Rank, take item: T) {
+  // Nothing is dropped without a trace.
+  claim @accounts_for(rank.ceiling, old item)
+  claim every entry in (old @kept).items() { @accounts_for(entry.0.ceiling, entry.1) }
+  claim if old @highest_dropped is some(highest) { @has_dropped(highest) }
+
   if @kept.size < @width {
     @kept.push((rank, item), (a, b) => a.0.is_below(b.0))
     return

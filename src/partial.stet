@@ -2,7 +2,7 @@
 import ./group { Group }
 import ./routes { Routes }
 import ./schedule { Action, Move }
-import ./tour { PlaceId, Stop, Tour }
+import ./tour { PlaceId, Stop, Time, Tour }
 
 // A plan so far. Plans that begin alike share that beginning.
 pub type Partial {
@@ -17,7 +17,20 @@ pub fn Partial.at_start(tour: Tour) -> Partial {
 
 // The group on reaching `goal`, if it can walk there without a rest.
 pub fn Partial.walk_to(self, goal: PlaceId, tour: Tour, routes: Routes) -> Group? {
+  claim result == @arrival_at(goal, tour, routes)
+
   @group.after(try routes.minutes(@place, goal), tour)
+}
+
+pub spec fn Partial.arrival_at(self, goal: PlaceId, tour: Tour, routes: Routes) -> Group? {
+  @group.after(try routes.distance(@place, goal), tour)
+}
+
+// Whether the group can be at `goal` at just this time with no more than this strain, and no rest.
+pub spec fn Partial.can_be_at(self, goal: PlaceId, time: Int, strain: Int, routes: Routes) -> Bool {
+  routes.distance(@place, goal) is some(walk)
+    and @group.time + walk <= time
+    and @group.strain + (if @group.can_linger { walk } else { time - @group.time }) <= strain
 }
 
 pub fn Partial.moves(self) -> List<Move> {
@@ -33,34 +46,126 @@ pub fn with_rests(
   tour: Tour,
   routes: Routes,
 ) -> List<Frozen<Partial>> {
+  claim begins_with(result, old arrivals)
+  claim has_every_rest(result, seats, tour, routes)
+
   var plans = List<Frozen<Partial>>()
-  for arrival in take arrivals { plans.push(Frozen.of(arrival)) }
+  for at, arrival in take arrivals {
+    invariant plans.size == at and begins_with(plans, (old arrivals)[..at])
+
+    plans.push(Frozen.of(arrival))
+  }
 
   // This is Dijkstra's algorithm. `open` has the seats whose soonest rest isn't yet certain.
   var open = seats.map(seat => OpenSeat { seat }), next = 0
+  spec var settled_by = 0  // When the latest of the certain rests ends.
   while next < plans.size {
-    for edit entry in open {
-      arrived = plans[next].walk_to(entry.seat, tour, routes) else continue
-      rested = arrived.after_rest(tour) else continue
-      if rested.time < entry.time() { entry.soonest = (next, rested) }
+    invariant begins_with(plans, old arrivals)
+    invariant 0 <= next and (next < plans.size or plans.size == 0)
+    invariant every i in next..plans.size { settled_by <= plans[i].group.time }
+    invariant every entry in open { entry.is_no_sooner_than(settled_by) }
+    invariant every seat in seats {
+      has_rested(plans, seat, settled_by) or any entry in open { entry.seat == seat }
+    }
+
+    invariant every i in 0..next {
+      every seat in seats {
+        if rest_ends(plans[i], seat, tour, routes) is some(time) {
+          has_rested(plans, seat, time)
+            or any entry in open { entry.seat == seat and entry.time() <= time }
+        }
+      }
+    }
+
+    spec before = open
+    for edit entry in open { entry.consider(next, plans[next], tour, routes) }
+    prove open.size == before.size and every i, entry in before {
+      open[i].seat == entry.seat and open[i].time() <= entry.time()
+    }
+
+    prove every entry in open { entry.is_no_sooner_than(settled_by) }
+    prove every entry in open {
+      if rest_ends(plans[next], entry.seat, tour, routes) is some(time) { entry.time() <= time }
     }
 
     next += 1
+    prove every i in 0..next {
+      every seat in seats {
+        if rest_ends(plans[i], seat, tour, routes) is some(time) {
+          has_rested(plans, seat, time)
+            or any entry in open { entry.seat == seat and entry.time() <= time }
+        }
+      }
+    }
+
     if next < plans.size { continue }
 
     entry = open.swap_remove(open.find_min_by(other => other.time()) else break)
     (from, group) = entry.soonest else break
     plans.push(Frozen.of(Partial { place: entry.seat, group, came_by: (plans[from], :rest) }))
+    spec settled_by = group.time
+    prove has_rested(plans, entry.seat, group.time)
   }
 
   plans
 }
+
+pub spec fn begins_with(plans: [Frozen<Partial>], arrivals: [Partial]) -> Bool {
+  arrivals.size <= plans.size and every i, arrival in arrivals {
+    plans[i].place == arrival.place and plans[i].group == arrival.group
+  }
+}
+
+// Wherever one of the plans could rest next, one of them has rested there as soon.
+pub spec fn has_every_rest(
+  plans: [Frozen<Partial>],
+  seats: [PlaceId],
+  tour: Tour,
+  routes: Routes,
+) -> Bool {
+  every plan in plans {
+    every seat in seats {
+      if rest_ends(plan, seat, tour, routes) is some(time) { has_rested(plans, seat, time) }
+    }
+  }
+}
+
+pub spec fn rest_ends(plan: Partial, seat: PlaceId, tour: Tour, routes: Routes) -> Time? {
+  opaque
+
+  claim if result is some(time) { plan.group.time <= time }
+
+  (try plan.arrival_at(seat, tour, routes)).after_rest(tour)?.time
+}
+
+pub spec fn has_rested(plans: [Frozen<Partial>], seat: PlaceId, latest: Int) -> Bool {
+  any plan in plans {
+    plan.place == seat and is_fresh(plan.group) and plan.group.time <= latest
+  }
+}
+
+pub spec fn is_fresh(group: Group) -> Bool { group.strain == 0 and group.can_linger }
 
 // `soonest` has the position of the plan to come from, and the group after its rest here.
 type OpenSeat { seat: PlaceId, soonest: (Size, Group)? = none }
 
 fn OpenSeat.time(self) -> Int {
   if @soonest is some((_, group)) { group.time } else { Int.max_value() }
+}
+
+// Takes the rest that `plan`, at position `from`, could have here, if that's the soonest so far.
+fn OpenSeat.consider(edit self, from: Size, plan: Partial, tour: Tour, routes: Routes) {
+  claim @seat == old @seat and @time() <= (old self).time()
+  claim if rest_ends(plan, @seat, tour, routes) is some(time) { @time() <= time }
+  claim @soonest == old @soonest or @is_no_sooner_than(plan.group.time)
+
+  arrived = plan.walk_to(@seat, tour, routes) else return
+  rested = arrived.after_rest(tour) else return
+  if rested.time < @time() { @soonest = (from, rested) }
+}
+
+spec fn OpenSeat.is_no_sooner_than(self, time: Int) -> Bool {
+  if @soonest is some((_, group)) { is_fresh(group) and time <= group.time } else { true }
 }
 
 // The ways to go on from any of `plans` and tour one stop, apart from those that another beats.
@@ -74,21 +179,53 @@ pub fn visits(
   routes: Routes,
   is_promising: fn(Group) -> Bool,
 ) -> List<Partial> {
+  claim every plan in result { plan.place == place }
+
+  // Each way is matched by one that's kept, unless a group that's no worse off was turned down.
+  claim every done: Group {
+    if can_tour(plans, place, stop, done, tour, routes) {
+      any plan in result { plan.group.is_as_good_as(done) } or is_turned_down(done, is_promising)
+    }
+  }
+
   var at_door = List<Way>()
   for from, plan in plans {
+    invariant every i in 0..from {
+      if plans[i].arrival_at(place, tour, routes) is some(arrived) { covers(at_door, arrived) }
+    }
+
     group = plan.walk_to(place, tour, routes) else continue
     keep_best(edit at_door, Way { from, group, action: :visit })
   }
 
   var toured = List<Way>()
-  for way in at_door {
+  for at, way in at_door {
+    invariant every done: Group {
+      if any i in 0..at { leads_to(at_door[i].group, stop, done, tour) } {
+        covers(toured, done) or is_turned_down(done, is_promising)
+      }
+    }
+
+    spec before = toured
     if stop.slots.is_empty() and way.group.after(stop.visit_minutes, tour) is some(group) {
       if is_promising(group) { keep_best(edit toured, Way { ..way, group }) }
     }
 
     // The first slot isn't always the best. After a longer rest, a later one can mean less standing
     // at the next stop.
-    for slot in stop.slots {
+    for tried, slot in stop.slots {
+      invariant every done: Group {
+        if covers(before, done) { covers(toured, done) }
+      }
+
+      invariant every done: Group {
+        if leads_to(way.group, stop, done, tour) and every i in tried..stop.slots.size {
+          stop.slots[i] + stop.visit_minutes != done.time
+        } {
+          covers(toured, done) or is_turned_down(done, is_promising)
+        }
+      }
+
       admitted = way.group.at_slot(slot, tour) else continue
       group = admitted.after(stop.visit_minutes, tour) else break
       if not is_promising(group) { break }
@@ -100,11 +237,53 @@ pub fn visits(
   toured.map(way => Partial { place, group: way.group, came_by: (plans[way.from], way.action) })
 }
 
+// Whether one of the plans can go on to tour the stop, and leave the group no worse off than
+// `done`.
+pub spec fn can_tour(
+  plans: [Frozen<Partial>],
+  place: PlaceId,
+  stop: Stop,
+  done: Group,
+  tour: Tour,
+  routes: Routes,
+) -> Bool {
+  any plan in plans {
+    plan.arrival_at(place, tour, routes) is some(arrived) and leads_to(arrived, stop, done, tour)
+  }
+}
+
+pub spec fn leads_to(at_door: Group, stop: Stop, done: Group, tour: Tour) -> Bool {
+  entry = done.time - stop.visit_minutes
+  in_line = if at_door.can_linger { 0 } else { entry - at_door.time }
+  not done.can_linger
+    and done.time <= tour.finish_by
+    and done.strain <= tour.max_between_rests
+    and at_door.time <= entry
+    and at_door.strain + in_line + stop.visit_minutes <= done.strain
+    and (stop.slots.size == 0 or any slot in stop.slots { slot == entry })
+}
+
+pub spec fn is_turned_down(done: Group, is_promising: fn(Group) -> Bool) -> Bool {
+  any asked: Group {
+    asked.time <= done.time and asked.strain <= done.strain and not is_promising(asked)
+  }
+}
+
 // A move from the plan at position `from`, and the group that results.
 type Way { from: Size, action: Action, group: Group }
 
 fn keep_best(edit ways: List<Way>, way: Way) {
+  // A way is only dropped for one that's as good, which `keeps_its_lead` shows to be safe.
+  claim covers(ways, way.group)
+  claim every group: Group {
+    if covers(old ways, group) { covers(ways, group) }
+  }
+
   if ways.any(kept => kept.group.is_as_good_as(way.group)) { return }
   ways.retain(kept => not way.group.is_as_good_as(kept.group))
   ways.push(way)
+}
+
+spec fn covers(ways: [Way], group: Group) -> Bool {
+  any way in ways { way.group.is_as_good_as(group) }
 }
