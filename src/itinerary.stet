@@ -24,7 +24,7 @@ pub spec fn place_after(tour: Tour, steps: [Step], count: Int) -> PlaceId {
   if 0 < count <= steps.size { steps[count - 1].place } else { tour.start }
 }
 
-pub spec fn time_after(tour: Tour, steps: [Step], count: Int) -> Int {
+pub spec fn time_after(tour: Tour, steps: [Step], count: Int) -> Time {
   if 0 < count <= steps.size { steps[count - 1].ends } else { tour.start_time }
 }
 

@@ -29,6 +29,11 @@ pub data Tour {
 } where start < places.size, finish < places.size, start_time <= finish_by, rest_minutes > 0
 
 pub fn Tour.stops(self) -> List<(PlaceId, Stop)> {
+  claim @are_stops(result)
+  claim every id, place in @places {
+    if place.stop is not none { is_among(id, result) }
+  }
+
   var stops = List<(PlaceId, Stop)>()
   for id, place in @places {
     if place.stop is some(stop) { stops.push((id, stop)) }
@@ -38,6 +43,8 @@ pub fn Tour.stops(self) -> List<(PlaceId, Stop)> {
 }
 
 pub fn Tour.seats(self) -> List<PlaceId> {
+  claim @has_no_other_seats(result)
+
   var seats = List<PlaceId>()
   for id, place in @places {
     if place.has_seating { seats.push(id) }
@@ -49,4 +56,27 @@ pub fn Tour.seats(self) -> List<PlaceId> {
 // Whether a walk may set off from this place.
 pub fn Tour.may_halt_at(self, id: PlaceId) -> Bool {
   id == @start or (id < @places.size and (@places[id].has_seating or @places[id].stop is not none))
+}
+
+pub spec fn Tour.stop_at(self, id: PlaceId) -> Stop? {
+  if id < @places.size { @places[id].stop } else { none }
+}
+
+// Whether these are some of the tour's stops, in order.
+pub spec fn Tour.are_stops(self, stops: [(PlaceId, Stop)]) -> Bool {
+  every j, (id, stop) in stops {
+    @stop_at(id) == stop and every i in 0..j { stops[i].0 < id }
+  }
+}
+
+pub spec fn is_among(id: PlaceId, stops: [(PlaceId, Stop)]) -> Bool {
+  any entry in stops { entry.0 == id }
+}
+
+pub spec fn Tour.has_no_other_seats(self, seats: [PlaceId]) -> Bool {
+  every id, place in @places {
+    if place.has_seating {
+      any seat in seats { seat == id }
+    }
+  }
 }
