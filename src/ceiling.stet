@@ -3,60 +3,183 @@
 //
 // It fills the time that's left with the stops that give the most interest for their time, and the
 // last may count in part. A walk is charged half to each of its ends, so costs are in half minutes.
+part proofs/ceiling
+
+import bitset { BitSet }
 import ./group { Group }
+import ./itinerary { Itinerary, interest_of }
+import ./rival
 import ./routes { Routes }
-import ./tour { Interest, PlaceId, Stop, Time, Tour, minutes_in_day }
+import ./tour { Interest, PlaceId, Stop, Time, Tour, is_among, minutes_in_day }
 
 // A stop that may be toured after another one.
 pub type Prospect {
   pub readonly place: PlaceId,
   interest: Interest,
-  cost: Int,  // The visit, and its share of the shortest walks in and out.
+  cost: Cost,  // The visit, and its share of the shortest walks in and out.
   latest_entry: Int,
-}
+} where interest > 0
+
+type Cost = Int where 0 <= it <= 2 * minutes_in_day
 
 pub type Ceilings {
-  pub readonly prospects: List<Prospect>,  // The most interest for the cost comes first.
+  prospects: List<Prospect>,  // The most interest for the cost comes first.
   // For each stop that another can follow, the least that it and the finish are charged for walks.
   end_costs: Map<PlaceId, Int>,
 }
 
 pub fn Ceilings.new(stops: [(PlaceId, Stop)], tour: Tour, routes: Routes) -> Ceilings {
+  proved require tour.are_stops(stops)
+  claim result.are_fair(stops, tour, routes)
+
   last_walk = stops.filter_map(((place, _)) => routes.minutes(place, tour.finish)).min()
+  prove is_least_last_walk(last_walk, stops, tour, routes)
   var prospects = List<Prospect>(), end_costs = Map<PlaceId, Int>()
-  for (place, stop) in stops {
+  for at, (place, stop) in stops {
+    invariant every i in 0..at {
+      has_fair_end(end_costs.get(stops[i].0), stops[i].0, stops, tour, routes)
+    }
+
+    invariant every i in 0..at {
+      if could_follow(stops[i].0, stops, tour, routes) { is_listed(stops[i].0, prospects) }
+    }
+
+    invariant every prospect in prospects { prospect.is_fair(stops, tour, routes) }
+    invariant every prospect in prospects {
+      every i in at..stops.size { prospect.place < stops[i].0 }
+    }
+
+    invariant are_different(prospects)
+
     others = stops.map(((other, _)) => other).filter(other => other != place)
+    prove every (other, _) in stops {
+      other == place or any listed in others { listed == other }
+    }
+
     ways_in = two_nearest(others, other => routes.minutes(other, place))
     ways_out = two_nearest(others, other => routes.minutes(place, other))
+    prove every (other, _) in stops {
+      other == place or stands_for(ways_in, other, routes.distance(other, place))
+    }
+
+    prove every (other, _) in stops {
+      other == place or stands_for(ways_out, other, routes.distance(place, other))
+    }
+
     if ways_out.first() is some(way) and last_walk is some(minutes) {
       end_costs[place] = way.minutes + minutes
     }
 
-    to_finish = routes.minutes(place, tour.finish) else continue
-    latest_entry = latest_entry_to(stop, tour.finish_by - to_finish) else continue
-    cost = 2 * stop.visit_minutes + (least_walking(ways_in, ways_out, to_finish) else continue)
-    if stop.interest > 0 and cost <= 2 * minutes_in_day {
-      prospects.push(Prospect { place, interest: stop.interest, cost, latest_entry })
+    prove has_fair_end(end_costs.get(place), place, stops, tour, routes)
+    if prospect_for(place, stop, ways_in, ways_out, tour, routes) is some(prospect) {
+      prospects.push(prospect)
     }
   }
 
-  prospects.sort_with((a, b) => a.interest * b.cost > b.interest * a.cost)
+  spec unsorted = prospects
+  proof worth_is_an_order(prospects)
+  prospects.sort_with((a, b) => a.is_worth_more_than(b))
+  prove are_different(prospects)
+  prove is_in_order(prospects)
+  prove every prospect in unsorted { is_listed(prospect.place, prospects) }
   Ceilings { prospects, end_costs }
 }
 
-type Neighbor { place: PlaceId, minutes: Int }
+// Returns none if the stop adds nothing, or can't be toured after another.
+fn prospect_for(
+  place: PlaceId,
+  stop: Stop,
+  ways_in: [Neighbor],
+  ways_out: [Neighbor],
+  tour: Tour,
+  routes: Routes,
+) -> Prospect? {
+  claim if result is some(prospect) { prospect.place == place }
+  claim every stops: List<(PlaceId, Stop)> {
+    if tour.stop_at(place) == stop and every (other, _) in stops {
+      other == place
+        or (stands_for(ways_in, other, routes.distance(other, place))
+          and stands_for(ways_out, other, routes.distance(place, other)))
+    } {
+      if result is some(prospect) {
+        prospect.is_fair(stops, tour, routes)
+      } else {
+        not could_follow(place, stops, tour, routes)
+      }
+    }
+  }
 
-fn two_nearest(places: [PlaceId], walk: fn(PlaceId) -> Int?) -> List<Neighbor> {
+  to_finish = try routes.minutes(place, tour.finish)
+  latest_entry = try latest_entry_to(stop, tour.finish_by - to_finish)
+  cost = 2 * stop.visit_minutes + try least_walking(ways_in, ways_out, to_finish)
+  if stop.interest == 0 or cost > 2 * minutes_in_day { return none }
+  Prospect { place, interest: stop.interest, cost, latest_entry }
+}
+
+fn Prospect.is_worth_more_than(self, other: Prospect) -> Bool {
+  @interest * other.cost > other.interest * @cost
+}
+
+// The prospects that aren't among `toured`.
+pub fn Ceilings.still_open(self, toured: BitSet) -> List<Prospect> {
+  claim @has_selection(result)
+  claim every prospect in @prospects {
+    toured.has(prospect.place) or is_listed(prospect.place, result)
+  }
+
+  @prospects.filter(prospect => not toured.has(prospect.place))
+}
+
+type Neighbor { place: PlaceId, minutes: Size }
+
+fn two_nearest(places: [PlaceId], walk: fn(PlaceId) -> Size?) -> List<Neighbor> {
+  proved require every j in 0..places.size {
+    every i in 0..j { places[i] != places[j] }
+  }
+
+  claim every place in places { stands_for(result, place, walk(place)) }
+
   neighbors = places.filter_map(place => Neighbor { place, minutes: try walk(place) })
-  copy neighbors.sorted_by(neighbor => neighbor.minutes).first_items(2)
+  prove every j in 0..neighbors.size {
+    every i in 0..j { neighbors[i].place != neighbors[j].place }
+  }
+
+  sorted = neighbors.sorted_by(neighbor => neighbor.minutes)
+  prove sorted.size < 2 or sorted[0].place != sorted[1].place
+  prove every place in places {
+    if walk(place) is some(minutes) {
+      any neighbor in sorted { neighbor.place == place and neighbor.minutes == minutes }
+    }
+  }
+
+  copy sorted.first_items(2)
 }
 
 // The group comes from one stop, and goes on to a different one or to the finish.
-fn least_walking(ways_in: [Neighbor], ways_out: [Neighbor], to_finish: Int) -> Int? {
+fn least_walking(ways_in: [Neighbor], ways_out: [Neighbor], to_finish: Size) -> Int? {
+  claim if result is some(least) { least >= 0 }
+  claim every way_in in ways_in {
+    result is some(least) and least <= way_in.minutes + to_finish and every way_out in ways_out {
+      way_out.place == way_in.place or least <= way_in.minutes + way_out.minutes
+    }
+  }
+
   var totals = List<Int>()
-  for way_in in ways_in {
+  for at, way_in in ways_in {
+    invariant every i in 0..at {
+      totals.has(ways_in[i].minutes + to_finish) and every way_out in ways_out {
+        way_out.place == ways_in[i].place or totals.has(ways_in[i].minutes + way_out.minutes)
+      }
+    }
+
     totals.push(way_in.minutes + to_finish)
-    for way_out in ways_out {
+    spec earlier = totals
+    for tried, way_out in ways_out {
+      invariant every total in earlier { totals.has(total) }
+      invariant every i in 0..tried {
+        ways_out[i].place == way_in.place or totals.has(way_in.minutes + ways_out[i].minutes)
+      }
+
       if way_out.place != way_in.place { totals.push(way_in.minutes + way_out.minutes) }
     }
   }
@@ -65,6 +188,12 @@ fn least_walking(ways_in: [Neighbor], ways_out: [Neighbor], to_finish: Int) -> I
 }
 
 fn latest_entry_to(stop: Stop, leave_by: Int) -> Int? {
+  claim every entry: Time {
+    if admits_at(stop, entry) and entry + stop.visit_minutes <= leave_by {
+      result is some(latest) and entry <= latest
+    }
+  }
+
   latest = leave_by - stop.visit_minutes
   if stop.slots.is_empty() { latest } else { try stop.slots.last_where(slot => slot <= latest) }
 }
@@ -79,11 +208,18 @@ pub fn Ceilings.gain(
   tour: Tour,
   routes: Routes,
 ) -> Int {
+  // `is_never_too_low` shows that no itinerary gains more than this.
+  claim result == @most_gain(here, group, open, tour, routes)
+
   end_cost = @end_costs.get(here) else return 0
   var budget = 2 * most_minutes_on_foot(group, tour) - end_cost, gain = 0
   if budget < 0 { return 0 }
 
-  for prospect in open {
+  for at, prospect in open {
+    invariant budget >= 0
+    invariant gain + filled(open, at, budget, here, group, routes)
+      == @most_gain(here, group, open, tour, routes)
+
     walk = routes.minutes(here, prospect.place) else continue
     if prospect.place == here or group.time + walk > prospect.latest_entry { continue }
     if prospect.cost > budget { return gain + prospect.interest * budget / prospect.cost }

@@ -6,7 +6,7 @@ import ./group { Group }
 import ./itinerary { Itinerary, interest_of, is_long_seated_wait, place_after, time_after }
 import ./partial { Partial, can_tour, has_every_rest, has_rested, leads_to, rest_ends }
 import ./routes { Routes }
-import ./tour { PlaceId, Stop, Time }
+import ./tour { PlaceId, Stop, Time, is_among }
 
 pub spec fn place_at(rival: Itinerary, at: Int) -> PlaceId {
   place_after(rival.tour, rival.steps, at)
@@ -49,6 +49,10 @@ pub spec fn next_visit(rival: Itinerary, at: Int) -> Int {
 
 pub spec fn will_tour(rival: Itinerary, at: Int, place: PlaceId) -> Bool {
   any i in at..rival.steps.size { is_visit(rival, i) and rival.steps[i].place == place }
+}
+
+pub spec fn keeps_to(rival: Itinerary, stops: [(PlaceId, Stop)]) -> Bool {
+  every step in rival.steps { step.activity is not :visit or is_among(step.place, stops) }
 }
 
 // The interest that's still to come.

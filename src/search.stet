@@ -114,7 +114,7 @@ fn Search.add_candidates(
 ) {
   // A plan below a ceiling that the beam has dropped would be dropped too, and change nothing.
   bar = max(@best?.interest else 0, beam.highest_dropped else 0)
-  open = @ceilings.prospects.filter(prospect => not branch.toured.has(prospect.place))
+  open = @ceilings.still_open(branch.toured)
   for (place, stop) in @stops {
     if branch.toured.has(place) { continue }
     leave_by = @tour.finish_by - (@routes.minutes(place, @tour.finish) else continue)
