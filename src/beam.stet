@@ -13,10 +13,12 @@ pub type Beam<T> {
 
 pub fn Beam.new<T>(width: Width) -> Beam<T> { Beam { width, kept: Heap(), highest_dropped: none } }
 
+pub spec fn Beam.entries(self) -> [(Rank, T)] { @kept.items() }
+
 // Whether an item with at least this ceiling was kept, or else is allowed for in `highest_dropped`.
 pub spec fn Beam.accounts_for(self, ceiling: Int, item: T) -> Bool {
   @has_dropped(ceiling)
-    or any entry in @kept.items() { ceiling <= entry.0.ceiling and identical(entry.1, item) }
+    or any entry in @entries() { ceiling <= entry.0.ceiling and identical(entry.1, item) }
 }
 
 pub spec fn Beam.has_dropped(self, ceiling: Int) -> Bool {
@@ -26,7 +28,7 @@ pub spec fn Beam.has_dropped(self, ceiling: Int) -> Bool {
 pub fn Beam.offer(edit self, rank: Rank, take item: T) {
   // Nothing is dropped without a trace.
   claim @accounts_for(rank.ceiling, old item)
-  claim every entry in (old @kept).items() { @accounts_for(entry.0.ceiling, entry.1) }
+  claim every entry in (old self).entries() { @accounts_for(entry.0.ceiling, entry.1) }
   claim if old @highest_dropped is some(highest) { @has_dropped(highest) }
 
   if @kept.size < @width {
@@ -44,6 +46,10 @@ pub fn Beam.offer(edit self, rank: Rank, take item: T) {
 
 // Returns the items that were kept, in no particular order.
 pub fn Beam.into_items(take self) -> List<T> {
+  claim every entry in (old self).entries() {
+    any item in result { identical(item, entry.1) }
+  }
+
   var items = List<T>()
   for (_, item) in take @kept.into_list() { items.push(item) }
   items

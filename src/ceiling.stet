@@ -23,7 +23,7 @@ pub type Prospect {
 type Cost = Int where 0 <= it <= 2 * minutes_in_day
 
 pub type Ceilings {
-  prospects: List<Prospect>,  // The most interest for the cost comes first.
+  pub readonly prospects: List<Prospect>,  // The most interest for the cost comes first.
   // For each stop that another can follow, the least that it and the finish are charged for walks.
   end_costs: Map<PlaceId, Int>,
 }

@@ -265,9 +265,14 @@ pub spec fn leads_to(at_door: Group, stop: Stop, done: Group, tour: Tour) -> Boo
 
 pub spec fn is_turned_down(done: Group, is_promising: fn(Group) -> Bool) -> Bool {
   any asked: Group {
-    asked.time <= done.time and asked.strain <= done.strain and not is_promising(asked)
+    asked.time <= done.time
+      and asked.strain <= done.strain
+      and answer_of(is_promising, asked) == false
   }
 }
+
+// To a proof, this is none if the call panics, so that only a real answer turns a group down.
+fn answer_of(is_promising: fn(Group) -> Bool, group: Group) -> Bool? { is_promising(group) }
 
 // A move from the plan at position `from`, and the group that results.
 type Way { from: Size, action: Action, group: Group }

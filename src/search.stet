@@ -6,14 +6,18 @@
 //
 // A pass keeps only so many plans in each layer, and each pass is wider than the last. So a good
 // plan comes early, and it's known to be the best once a pass drops nothing that could beat it.
+part proofs/search
+
 import bitset { BitSet }
 import ./beam { Beam, Rank, Width }
-import ./ceiling { Ceilings }
-import ./itinerary { Itinerary }
-import ./partial { Partial, visits, with_rests }
+import ./ceiling { Ceilings, Prospect, is_listed }
+import ./group { Group }
+import ./itinerary { Itinerary, interest_of }
+import ./partial { Partial, begins_with, can_tour, has_every_rest, visits, with_rests }
+import ./rival
 import ./routes { Routes }
 import ./schedule { steps_for }
-import ./tour { PlaceId, Stop, Time, Tour }
+import ./tour { PlaceId, Stop, Time, Tour, is_among }
 
 // `best` is none if no plan was found. Only a complete search shows that there's nothing better.
 pub data Outcome { best: Itinerary?, ending: Ending }
@@ -25,10 +29,29 @@ const widest_pass = 1 << 20
 // Passes go on to this width even when the interest can't be beaten, to look for an earlier finish.
 const tie_breaking_width = 1 << 12
 
+// Whether the day keeps this tour's rules and has a stop.
+pub spec fn is_plan_for(day: Itinerary, tour: Tour) -> Bool {
+  identical(day.tour, tour) and any step in day.steps { step.activity is :visit }
+}
+
+pub spec fn total(day: Itinerary) -> Int { day.steps.sum(step => interest_of(day.tour, step)) }
+
 // `should_stop` is asked often.
 pub fn plan(tour: Tour, should_stop: fn() -> Bool, max_width: Width = widest_pass) -> Outcome {
+  claim if result.best is some(best) { identical(best.tour, tour) }
+
+  // Unless it was cut short, it finds a plan if there's any, and no plan has more interest.
+  claim if result.ending is :complete {
+    every day: Itinerary {
+      if is_plan_for(day, tour) { result.best is some(best) and total(day) <= total(best) }
+    }
+  }
+
   var search = Search(tour), width = 1, is_settled = false
   loop {
+    invariant identical(search.tour, tour)
+    invariant not is_settled or search.is_unbeaten(none)
+
     highest_dropped = search.pass(width, should_stop) catch Stopped {} {
       return search.outcome(if is_settled { :complete } else { :stopped })
     }
@@ -66,39 +89,115 @@ type Search {
   stops: List<(PlaceId, Stop)>,
   best: Finished? = none,
 }
+  claim @routes.are_quickest(@tour) and @ceilings.are_fair(@stops, @tour, @routes)
+  claim @tour.has_no_other_seats(@seats) and @tour.are_stops(@stops)
+  claim has_every_usable_stop(@stops, @tour)
 
 fn Search.new(tour: Tour) -> Search {
+  claim identical(result.tour, tour)
+
   routes = Routes(tour)
   seats = tour.seats()
 
   // A stop that can't come first can't come later either, since a visit is no rest.
   openings = with_rests([Partial.at_start(tour)], seats, tour, routes)
-  stops = tour.stops().filter(((place, stop)) => {
-    not visits(openings, place, stop, tour, routes, _ => true).is_empty()
-  })
+  stops = tour.stops().filter(((place, stop)) => is_in_reach(place, stop, openings, tour, routes))
+  prove every day: Itinerary {
+    every at in 0..day.steps.size {
+      if identical(day.tour, tour) and rival.is_visit(day, at) {
+        is_among(day.steps[at].place, stops)
+      }
+    }
+  } by {
+    could_come_first(day, at, openings, seats, routes)
+  }
 
   ceilings = Ceilings(stops, tour, routes)
   Search { tour, routes, ceilings, seats, stops }
 }
 
+fn is_in_reach(
+  place: PlaceId,
+  stop: Stop,
+  plans: [Frozen<Partial>],
+  tour: Tour,
+  routes: Routes,
+) -> Bool {
+  claim every done: Group {
+    if can_tour(plans, place, stop, done, tour, routes) { result }
+  }
+
+  not visits(plans, place, stop, tour, routes, _ => true).is_empty()
+}
+
 // Returns the highest ceiling among the plans that there wasn't room for, if there were any.
 fn Search.pass(edit self, width: Width, should_stop: fn() -> Bool) -> Int? {
+  claim identical(@tour, old @tour)
+  claim if old @best is some(earlier) { has_at_least(@best, earlier.interest) }
+  claim if succeeds { @is_unbeaten(result) }
+
   start = Branch { toured: BitSet(), interest: 0, arrivals: [Partial.at_start(@tour)] }
   var layer: List<Branch> = [start], dropped = List<Int>()
+  prove every day: Itinerary {
+    if is_plan_for(day, @tour) { layer[0].follows(day, @routes) }
+  } by {
+    follows_from_the_start(layer[0], day, @routes)
+  }
+
   while not layer.is_empty() {
+    invariant identical(self, Search { ..old self, best: @best })
+    invariant if old @best is some(earlier) { has_at_least(@best, earlier.interest) }
+
+    // Every plan is matched by the best so far, or by a ceiling that was dropped, or has a branch
+    // that can still do all that it does.
+    invariant every day: Itinerary {
+      if is_plan_for(day, @tour) {
+        is_matched(day, @best, dropped) or any branch in layer { branch.follows(day, @routes) }
+      }
+    }
+
     var beam = Beam.new<Candidate>(width)
     for parent, branch in layer {
+      invariant identical(self, Search { ..old self, best: @best })
+      invariant if old @best is some(earlier) { has_at_least(@best, earlier.interest) }
+      invariant every day: Itinerary {
+        if is_plan_for(day, @tour) {
+          is_matched(day, @best, dropped)
+            or is_in_hand(day, beam, layer, @routes)
+            or any i in parent..layer.size { layer[i].follows(day, @routes) }
+        }
+      }
+
       if should_stop() { fail Stopped {} }
       plans = with_rests(branch.arrivals, @seats, @tour, @routes)
+      prove every day: Itinerary {
+        if is_plan_for(day, @tour) and branch.follows(day, @routes) {
+          branch.goes_on_with(plans, day, @routes)
+        }
+      } by {
+        follows_to_the_next_visit(branch, plans, @seats, day, @routes)
+      }
 
       // More stops can't bring the finish within reach.
       finished = @soonest_finish(plans, branch.interest) else continue
       if not branch.toured.is_empty() and finished.beats(@best) { @best = finished }
-      @add_candidates(parent, branch, plans, edit beam)
+      @add_candidates(layer, parent, plans, edit beam)
     }
 
     if beam.highest_dropped is some(ceiling) { dropped.push(ceiling) }
+    spec (offered, parents) = (beam, layer)
     layer = branches_of(beam.into_items(), layer)
+    prove every entry in offered.entries() {
+      any branch in layer { branch.takes_in(entry.1, parents) }
+    }
+
+    prove every day: Itinerary {
+      if is_in_hand(day, offered, parents, @routes) {
+        offered.has_dropped(total(day)) or any branch in layer { branch.follows(day, @routes) }
+      }
+    } by {
+      follows_into_the_next_layer(layer, offered, parents, day, @routes)
+    }
   }
 
   dropped.max()
@@ -107,15 +206,55 @@ fn Search.pass(edit self, width: Width, should_stop: fn() -> Bool) -> Int? {
 // Offers each way to add a stop to the branch that could still match the best plan.
 fn Search.add_candidates(
   self,
+  layer: [Branch],
   parent: Size,
-  branch: Branch,
   plans: [Frozen<Partial>],
   edit beam: Beam<Candidate>,
 ) {
+  require parent < layer.size
+  claim every day: Itinerary {
+    if is_in_hand(day, old beam, layer, @routes) { is_in_hand(day, beam, layer, @routes) }
+  }
+
+  claim every day: Itinerary {
+    every at in 0..day.steps.size {
+      if identical(day.tour, @tour) and layer[parent].is_at_door(plans, day, at, @routes) {
+        has_at_least(@best, total(day)) or is_in_hand(day, beam, layer, @routes)
+      }
+    }
+  }
+
+  branch = layer[parent]
+
   // A plan below a ceiling that the beam has dropped would be dropped too, and change nothing.
   bar = max(@best?.interest else 0, beam.highest_dropped else 0)
   open = @ceilings.still_open(branch.toured)
-  for (place, stop) in @stops {
+  prove every day: Itinerary {
+    every at in 0..day.steps.size {
+      if identical(day.tour, @tour) and branch.is_at_door(plans, day, at, @routes) {
+        @allows_for(day, at, branch, plans, open)
+      }
+    }
+  } by {
+    @allows_for_the_visit(day, at, branch, plans, open)
+  }
+
+  for tried, (place, stop) in @stops {
+    invariant if old beam.highest_dropped is some(highest) { beam.has_dropped(highest) }
+    invariant every day: Itinerary {
+      if is_in_hand(day, old beam, layer, @routes) { is_in_hand(day, beam, layer, @routes) }
+    }
+
+    invariant every day: Itinerary {
+      every at in 0..day.steps.size {
+        if identical(day.tour, @tour)
+            and branch.is_at_door(plans, day, at, @routes)
+            and any i in 0..tried { @stops[i].0 == day.steps[at].place } {
+          has_at_least(@best, total(day)) or is_in_hand(day, beam, layer, @routes)
+        }
+      }
+    }
+
     if branch.toured.has(place) { continue }
     leave_by = @tour.finish_by - (@routes.minutes(place, @tour.finish) else continue)
     interest = branch.interest + stop.interest
@@ -124,31 +263,104 @@ fn Search.add_candidates(
         and interest + @ceilings.gain(place, group, open, @tour, @routes) >= bar
     })
 
-    for plan in take arrivals {
+    prove every day: Itinerary {
+      every at in 0..day.steps.size {
+        if identical(day.tour, @tour)
+            and branch.is_at_door(plans, day, at, @routes)
+            and day.steps[at].place == place {
+          total(day) < bar
+            or any plan in arrivals { plan.group.is_as_good_as(rival.group_at(day, at + 1)) }
+        }
+      }
+    }
+
+    spec earlier = beam
+    spec offered = arrivals
+    for done, plan in take arrivals {
+      invariant if earlier.highest_dropped is some(highest) { beam.has_dropped(highest) }
+      invariant every day: Itinerary {
+        if is_in_hand(day, earlier, layer, @routes) { is_in_hand(day, beam, layer, @routes) }
+      }
+
+      invariant every day: Itinerary {
+        every at in 0..day.steps.size {
+          if identical(day.tour, @tour)
+              and branch.is_at_door(plans, day, at, @routes)
+              and day.steps[at].place == place
+              and any i in 0..done { offered[i].group.is_as_good_as(rival.group_at(day, at + 1)) } {
+            is_in_hand(day, beam, layer, @routes)
+          }
+        }
+      }
+
       ceiling = interest + @ceilings.gain(place, plan.group, open, @tour, @routes)
-      beam.offer(Rank { ceiling, time: plan.group.time }, Candidate { parent, plan, interest })
+      rank = Rank { ceiling, time: plan.group.time }
+      candidate = Candidate { parent, plan, interest }
+      prove every day: Itinerary {
+        every at in 0..day.steps.size {
+          if identical(day.tour, @tour)
+              and branch.is_at_door(plans, day, at, @routes)
+              and day.steps[at].place == place
+              and candidate.plan.group.is_as_good_as(rival.group_at(day, at + 1)) {
+            total(day) <= ceiling and candidate.follows(layer, day, @routes)
+          }
+        }
+      } by {
+        follows_through_the_visit(candidate, layer, plans, day, at, @routes)
+      }
+
+      beam.offer(rank, candidate)
     }
   }
 }
 
 fn branches_of(take candidates: List<Candidate>, parents: [Branch]) -> List<Branch> {
+  claim every candidate in old candidates {
+    any branch in result { branch.takes_in(candidate, parents) }
+  }
+
   var branches = List<Branch>(), positions = Map<List<u64>, Size>()
-  for candidate in take candidates {
+  for done, candidate in take candidates {
+    invariant every i in 0..done {
+      any branch in branches { branch.takes_in((old candidates)[i], parents) }
+    }
+
+    spec earlier = branches
     var toured = copy parents[candidate.parent].toured
     toured.add(candidate.plan.place)
     at = positions.get_or_insert(toured.key(), branches.size)
     if at == branches.size {
       branches.push(Branch { toured, interest: candidate.interest, arrivals: [] })
+    } else if not branches[at].has_just(toured, candidate.interest) {
+      panic("plans with the same key have toured the same stops")
     }
 
+    prove branches[at].toured.has(candidate.plan.place)
     branches[at].arrivals.push(take candidate.plan)
+    prove branches[at].takes_in((old candidates)[done], parents)
+    prove every i in 0..done {
+      every j, branch in earlier {
+        not branch.takes_in((old candidates)[i], parents)
+          or branches[j].takes_in((old candidates)[i], parents)
+      }
+    }
   }
 
   branches
 }
 
+// The bitset library doesn't claim that equal keys mean equal sets, so this is checked.
+fn Branch.has_just(self, toured: BitSet, interest: Int) -> Bool {
+  @interest == interest and @toured.has_all(toured) and toured.has_all(@toured)
+}
+
 // Returns none if the finish is out of reach.
 fn Search.soonest_finish(self, plans: [Frozen<Partial>], interest: Int) -> Finished? {
+  claim if result is some(finished) { finished.interest == interest }
+  claim every plan in plans {
+    plan.arrival_at(@tour.finish, @tour, @routes) is none or result is not none
+  }
+
   finishes = plans.filter_map(plan => {
     group = try plan.walk_to(@tour.finish, @tour, @routes)
     Finished { interest, time: group.time, plan }
@@ -164,11 +376,16 @@ fn Finished.beats(self, other: Finished?) -> Bool {
 }
 
 fn Search.outcome(self, ending: Ending) -> Outcome {
+  claim result.ending == ending
+  claim if result.best is some(day) { identical(day.tour, @tour) }
+  claim if @best is some(best) { result.best is some(day) and total(day) == best.interest }
+
   best = @best else return Outcome { best: none, ending }
   steps = steps_for(best.plan.moves(), @tour, @routes)
   day = Itinerary.check(@tour, steps) catch violation {
     panic("the search's plan breaks a rule: {violation}")
   }
 
+  if day.interest() != best.interest { panic("the plan has the interest that the search counted") }
   Outcome { best: day, ending }
 }
