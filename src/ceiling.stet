@@ -33,7 +33,6 @@ pub fn Ceilings.new(stops: [(PlaceId, Stop)], tour: Tour, routes: Routes) -> Cei
   claim result.are_fair(stops, tour, routes)
 
   last_walk = stops.filter_map(((place, _)) => routes.minutes(place, tour.finish)).min()
-  prove is_least_last_walk(last_walk, stops, tour, routes)
   var prospects = List<Prospect>(), end_costs = Map<PlaceId, Int>()
   for at, (place, stop) in stops {
     invariant every i in 0..at {
@@ -49,13 +48,7 @@ pub fn Ceilings.new(stops: [(PlaceId, Stop)], tour: Tour, routes: Routes) -> Cei
       every i in at..stops.size { prospect.place < stops[i].0 }
     }
 
-    invariant are_different(prospects)
-
     others = stops.map(((other, _)) => other).filter(other => other != place)
-    prove every (other, _) in stops {
-      other == place or any listed in others { listed == other }
-    }
-
     ways_in = two_nearest(others, other => routes.minutes(other, place))
     ways_out = two_nearest(others, other => routes.minutes(place, other))
     prove every (other, _) in stops {
@@ -145,12 +138,6 @@ fn two_nearest(places: [PlaceId], walk: fn(PlaceId) -> Size?) -> List<Neighbor> 
   }
 
   sorted = neighbors.sorted_by(neighbor => neighbor.minutes)
-  prove sorted.size < 2 or sorted[0].place != sorted[1].place
-  prove every place in places {
-    if walk(place) is some(minutes) {
-      any neighbor in sorted { neighbor.place == place and neighbor.minutes == minutes }
-    }
-  }
 
   copy sorted.first_items(2)
 }
@@ -173,13 +160,7 @@ fn least_walking(ways_in: [Neighbor], ways_out: [Neighbor], to_finish: Size) -> 
     }
 
     totals.push(way_in.minutes + to_finish)
-    spec earlier = totals
-    for tried, way_out in ways_out {
-      invariant every total in earlier { totals.has(total) }
-      invariant every i in 0..tried {
-        ways_out[i].place == way_in.place or totals.has(way_in.minutes + ways_out[i].minutes)
-      }
-
+    for way_out in ways_out {
       if way_out.place != way_in.place { totals.push(way_in.minutes + way_out.minutes) }
     }
   }

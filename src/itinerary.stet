@@ -155,11 +155,13 @@ pub fn longest_stretch(tour: Tour, steps: [Step]) -> Int {
   spec var from = 0, to = 0  // The first and last steps of the longest stretch.
   for at, step in steps {
     invariant every i in since..at { not is_long_seated_wait(tour, steps[i]) }
-    invariant longest == 0
-      or (has_no_rest(tour, steps, from, to) and steps[to].ends - steps[from].begins == longest)
     invariant 0 <= since <= at and rested_at == time_after(tour, steps, since)
     invariant since == 0 or is_long_seated_wait(tour, steps[since - 1])
     invariant every i in since..at { rested_at <= steps[i].begins }
+
+    // The longest stretch so far is a real one.
+    invariant longest == 0
+      or (has_no_rest(tour, steps, from, to) and steps[to].ends - steps[from].begins == longest)
 
     // So far, any run of steps that's longer than `longest` has a rest in it.
     invariant every last in 0..at {

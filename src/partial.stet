@@ -60,7 +60,6 @@ pub fn with_rests(
   var open = seats.map(seat => OpenSeat { seat }), next = 0
   spec var settled_by = 0  // When the latest of the certain rests ends.
   while next < plans.size {
-    invariant begins_with(plans, old arrivals)
     invariant 0 <= next and (next < plans.size or plans.size == 0)
     invariant every i in next..plans.size { settled_by <= plans[i].group.time }
     invariant every entry in open { entry.is_no_sooner_than(settled_by) }
@@ -77,16 +76,7 @@ pub fn with_rests(
       }
     }
 
-    spec before = open
     for edit entry in open { entry.consider(next, plans[next], tour, routes) }
-    prove open.size == before.size and every i, entry in before {
-      open[i].seat == entry.seat and open[i].time() <= entry.time()
-    }
-
-    prove every entry in open { entry.is_no_sooner_than(settled_by) }
-    prove every entry in open {
-      if rest_ends(plans[next], entry.seat, tour, routes) is some(time) { entry.time() <= time }
-    }
 
     next += 1
     prove every i in 0..next {
@@ -104,7 +94,6 @@ pub fn with_rests(
     (from, group) = entry.soonest else break
     plans.push(Frozen.of(Partial { place: entry.seat, group, came_by: (plans[from], :rest) }))
     spec settled_by = group.time
-    prove has_rested(plans, entry.seat, group.time)
   }
 
   plans

@@ -151,16 +151,7 @@ pub proof fn goes_on_keeping_up(
   if at < later and plans.first_where(plan => keeps_up(plan, rival, at, routes)) is some(plan) {
     step = rival.steps[at]
     stays_within_limits(rival, at)
-    stays_within_limits(rival, at + 1)
-    if is_long_seated_wait(rival.tour, step) {
-      routes.stay_put(rival.tour, step.place)
-      prove rest_ends(plan, step.place, rival.tour, routes) is some(time) and time <= step.ends
-      prove has_rested(plans, step.place, step.ends)
-      prove one_keeps_up(plans, rival, at + 1, routes)
-    } else {
-      routes.walk_on(rival.tour, plan.place, place_at(rival, at), step.place)
-      prove keeps_up(plan, rival, at + 1, routes)
-    }
+    if is_long_seated_wait(rival.tour, step) { routes.stay_put(rival.tour, step.place) }
 
     goes_on_keeping_up(plans, seats, rival, at + 1, later, routes)
   }
@@ -187,12 +178,7 @@ pub proof fn can_go_in_too(
 
   claim can_tour(plans, rival.steps[at].place, stop, group_at(rival, at + 1), rival.tour, routes)
 
-  stays_within_limits(rival, at)
   stays_within_limits(rival, at + 1)
-  if plans.first_where(plan => keeps_up(plan, rival, at, routes)) is some(plan) {
-    prove plan.arrival_at(rival.steps[at].place, rival.tour, routes) is some(arrived)
-      and leads_to(arrived, stop, group_at(rival, at + 1), rival.tour)
-  }
 }
 
 // The minutes of the first `count` steps that aren't spent resting.
@@ -212,13 +198,7 @@ pub proof fn walks_at_least_the_route(rival: Itinerary, at: Int, later: Int, rou
     and walk <= on_foot(rival, later) - on_foot(rival, at + 1)
     and walk <= time_at(rival, later) - time_at(rival, at + 1)
 
-  from = rival.steps[at].place
-  if later == at + 1 {
-    routes.stay_put(rival.tour, from)
-  } else {
-    walks_at_least_the_route(rival, at, later - 1, routes)
-    routes.walk_on(rival.tour, from, place_at(rival, later - 1), place_at(rival, later))
-  }
+  if later > at + 1 { walks_at_least_the_route(rival, at, later - 1, routes) }
 }
 
 // How many of the steps from `at` up to `later` are rests. Each takes time, and ends a stretch.

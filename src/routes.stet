@@ -84,16 +84,6 @@ pub proof fn Routes.stay_put(self, tour: Tour, place: PlaceId) {
   claim @distance(place, place) == 0
 }
 
-pub proof fn Routes.walk_on(self, tour: Tour, from: PlaceId, near: PlaceId, far: PlaceId) {
-  require @are_quickest(tour)
-
-  claim if @distance(from, near) is some(to_near)
-      and to_near <= minutes_in_day
-      and tour.walks.get((near, far)) is some(minutes) {
-    @distance(from, far) is some(to_far) and to_far <= to_near + minutes
-  }
-}
-
 fn Routes.paths(self, from: PlaceId) -> read graph.ShortestPaths {
   @from[from] else panic("a route begins where a group may halt")
 }

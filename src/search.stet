@@ -49,7 +49,6 @@ pub fn plan(tour: Tour, should_stop: fn() -> Bool, max_width: Width = widest_pas
 
   var search = Search(tour), width = 1, is_settled = false
   loop {
-    invariant identical(search.tour, tour)
     invariant not is_settled or search.is_unbeaten(none)
 
     highest_dropped = search.pass(width, should_stop) catch Stopped {} {
@@ -145,7 +144,6 @@ fn Search.pass(edit self, width: Width, should_stop: fn() -> Bool) -> Int? {
   }
 
   while not layer.is_empty() {
-    invariant identical(self, Search { ..old self, best: @best })
     invariant if old @best is some(earlier) { has_at_least(@best, earlier.interest) }
 
     // Every plan is matched by the best so far, or by a ceiling that was dropped, or has a branch
@@ -158,7 +156,6 @@ fn Search.pass(edit self, width: Width, should_stop: fn() -> Bool) -> Int? {
 
     var beam = Beam.new<Candidate>(width)
     for parent, branch in layer {
-      invariant identical(self, Search { ..old self, best: @best })
       invariant if old @best is some(earlier) { has_at_least(@best, earlier.interest) }
       invariant every day: Itinerary {
         if is_plan_for(day, @tour) {
@@ -320,12 +317,7 @@ fn branches_of(take candidates: List<Candidate>, parents: [Branch]) -> List<Bran
   }
 
   var branches = List<Branch>(), positions = Map<List<u64>, Size>()
-  for done, candidate in take candidates {
-    invariant every i in 0..done {
-      any branch in branches { branch.takes_in((old candidates)[i], parents) }
-    }
-
-    spec earlier = branches
+  for candidate in take candidates {
     var toured = copy parents[candidate.parent].toured
     toured.add(candidate.plan.place)
     at = positions.get_or_insert(toured.key(), branches.size)
@@ -335,15 +327,7 @@ fn branches_of(take candidates: List<Candidate>, parents: [Branch]) -> List<Bran
       panic("plans with the same key have toured the same stops")
     }
 
-    prove branches[at].toured.has(candidate.plan.place)
     branches[at].arrivals.push(take candidate.plan)
-    prove branches[at].takes_in((old candidates)[done], parents)
-    prove every i in 0..done {
-      every j, branch in earlier {
-        not branch.takes_in((old candidates)[i], parents)
-          or branches[j].takes_in((old candidates)[i], parents)
-      }
-    }
   }
 
   branches

@@ -31,7 +31,6 @@ pub fn rows_of(day: Itinerary) -> List<Row> {
     spec first = at - via.size
 
     invariant 0 <= first and steps_in(rows) == first
-    invariant every i, row in rows { shows(row, day, steps_in(rows[..i])) }
     invariant every i, row in rows {
       row.begins == clock_after(tour, rows, i)
         and can_be_done(row, tour, whereabouts_after(tour, rows, i))

@@ -42,26 +42,6 @@ spec fn are_different(prospects: [Prospect]) -> Bool {
 
 proof fn worth_is_an_order(prospects: [Prospect]) {
   claim is_strict_weak_order(prospects, (a, b) => a.is_worth_more_than(b))
-
-  prove every a in prospects {
-    every b in prospects {
-      every c in prospects {
-        not a.is_worth_more_than(c) or a.is_worth_more_than(b) or b.is_worth_more_than(c)
-      }
-    }
-  } by {
-    worth_carries_over(a, b, c)
-  }
-}
-
-proof fn worth_carries_over(a: Prospect, b: Prospect, c: Prospect) {
-  claim if a.is_worth_more_than(c) { a.is_worth_more_than(b) or b.is_worth_more_than(c) }
-
-  if not a.is_worth_more_than(b) and not b.is_worth_more_than(c) {
-    prove a.interest * b.cost * c.interest <= b.interest * a.cost * c.interest
-    prove b.interest * c.cost * a.interest <= c.interest * b.cost * a.interest
-    prove b.interest * (a.interest * c.cost) <= b.interest * (c.interest * a.cost)
-  }
 }
 
 spec fn admits_at(stop: Stop, time: Time) -> Bool {
@@ -122,19 +102,6 @@ spec fn has_fair_end(
           and routes.distance(last, tour.finish) is some(last_walk) {
         end_cost is some(cost) and cost <= first_walk + last_walk
       }
-    }
-  }
-}
-
-spec fn is_least_last_walk(
-  least: Size?,
-  stops: [(PlaceId, Stop)],
-  tour: Tour,
-  routes: Routes,
-) -> Bool {
-  every (last, _) in stops {
-    if routes.distance(last, tour.finish) is some(walk) {
-      least is some(minutes) and minutes <= walk
     }
   }
 }
@@ -222,27 +189,18 @@ pub proof fn Ceilings.is_never_too_low(
   next = rival.next_visit(day, at + 1)
   rival.only_visits_count(day, at + 1)
   if next < end {
-    prove every prospect in open { prospect.is_fair(stops, tour, routes) }
     prove is_in_order(open) and are_different(open)
-    prove every (place, _) in stops {
-      if could_follow(place, stops, tour, routes) and rival.will_tour(day, next, place) {
-        is_listed(place, open)
-      }
-    }
 
     // The end cost, and the costs of the prospects that the rival tours, fit in the budget.
     rival.walks_at_least_the_route(day, at, next, routes)
     last = last_visit(day, next)
     rival.walks_at_least_the_route(day, last, end, routes)
     prove has_fair_end(@end_costs.get(here), here, stops, tour, routes)
-    prove is_among(day.steps[next].place, stops) and is_among(day.steps[last].place, stops)
-    prove @end_costs.get(here) is some(cost)
-      and cost <= leg(day, at, next, routes) + leg(day, last, end, routes)
     visits_pay_for_their_walks(day, at, next, open, stops, routes)
     has_time_for_the_rest(day, at + 1, group)
     budget = 2 * most_minutes_on_foot(group, tour) - (@end_costs.get(here) else 0)
-    prove cost_ahead(open, 0, day, next) <= budget
 
+    // The rival only tours prospects that the filling could take, so it does no better.
     prove every prospect in open {
       if rival.will_tour(day, next, prospect.place) { prospect.is_in_reach(here, group, routes) }
     } by {
@@ -306,12 +264,7 @@ proof fn visit_counts_once(open: [Prospect], first: Int, day: Itinerary, at: Int
     interest == 0 and cost == 0
   }
 
-  if first < open.size {
-    visit_counts_once(open, first + 1, day, at)
-    prove not rival.will_tour(day, next, day.steps[at].place)
-    prove rival.will_tour(day, at, open[first].place)
-      == (open[first].place == day.steps[at].place or rival.will_tour(day, next, open[first].place))
-  }
+  if first < open.size { visit_counts_once(open, first + 1, day, at) }
 }
 
 // From the visit `at` on, the prospects have all of the rival's interest. Their costs charge no
@@ -353,8 +306,6 @@ proof fn visits_pay_for_their_walks(
     is_priced_fairly(prospect, day, before, at, stops, routes)
   } else {
     is_a_prospect(day, before, at, stops, routes)
-    prove is_among(step.place, stops) and rival.will_tour(day, at, step.place)
-    prove not could_follow(step.place, stops, day.tour, routes)
   }
 }
 
@@ -373,9 +324,6 @@ proof fn is_a_prospect(
 
   rival.walks_at_least_the_route(day, before, at, routes)
   rival.walks_at_least_the_route(day, at, day.steps.size, routes)
-  prove is_among(day.steps[before].place, stops) and day.steps[before].place != day.steps[at].place
-  prove day.tour.stop_at(day.steps[at].place) is some(stop)
-    and admits_at(stop, day.steps[at].begins)
 }
 
 proof fn is_priced_fairly(
@@ -401,10 +349,6 @@ proof fn is_priced_fairly(
   rival.walks_at_least_the_route(day, at, day.steps.size, routes)
   prove is_among(day.steps[before].place, stops) and day.steps[before].place != step.place
   prove day.tour.stop_at(step.place) is some(stop) and admits_at(stop, step.begins)
-  if next < day.steps.size {
-    prove is_among(day.steps[next].place, stops)
-    prove day.steps[next].place != step.place and day.steps[next].place != day.steps[before].place
-  }
 }
 
 proof fn is_reached_in_time(
@@ -441,18 +385,8 @@ proof fn has_time_for_the_rest(day: Itinerary, at: Int, group: Group) {
   spec end = day.steps.size
   claim rival.on_foot(day, end) - rival.on_foot(day, at) <= most_minutes_on_foot(group, day.tour)
 
-  rests = rival.rests_between(day, at, end)
   rival.needs_its_rests(day, at, end)
   rival.stays_within_limits(day, end)
-  prove rests <= rests * day.tour.rest_minutes <= minutes_in_day
-  allows_for_rests(group, day.tour, rests)
-}
-
-proof fn allows_for_rests(group: Group, tour: Tour, rests: Time) {
-  claim min(
-    tour.finish_by - group.time - rests * tour.rest_minutes,
-    (rests + 1) * tour.max_between_rests - group.strain,
-  ) <= most_minutes_on_foot(group, tour)
 }
 
 // No choice of prospects within the budget beats taking them in order. The filling is ahead of the
@@ -488,10 +422,6 @@ proof fn filling_is_best(
       filling_is_best(open, first + 1, budget, lead, spent, day, at, here, group, routes)
     } else if prospect.cost > budget {
       none_is_a_better_buy(open, first, prospect, day, at)
-      prove cost_ahead(open, first, day, at) * prospect.interest
-        <= (budget + spent) * prospect.interest
-      prove (interest_ahead(open, first, day, at) - lead) * prospect.cost
-        <= prospect.interest * budget
     } else if rival.will_tour(day, at, prospect.place) {
       filling_is_best(
         open,

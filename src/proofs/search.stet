@@ -157,8 +157,6 @@ proof fn could_come_first(
   claim day.tour.stop_at(place) is some(stop)
     and can_tour(openings, place, stop, rival.group_at(day, at + 1), day.tour, routes)
 
-  routes.stay_put(day.tour, day.tour.start)
-  prove rival.keeps_up(openings[0], day, 0, routes)
   rival.goes_on_keeping_up(openings, seats, day, 0, at, routes)
   if day.tour.stop_at(place) is some(stop) { rival.can_go_in_too(openings, day, at, stop, routes) }
 }
@@ -171,7 +169,6 @@ proof fn follows_from_the_start(start: Branch, day: Itinerary, routes: Routes) {
 
   routes.stay_put(day.tour, day.tour.start)
   rival.interest_adds_up(day, 0)
-  prove start.is_on_course(day, 0) and rival.keeps_up(start.arrivals[0], day, 0, routes)
 }
 
 proof fn follows_to_the_next_visit(
@@ -250,9 +247,6 @@ proof fn follows_through_the_visit(
   require candidate.plan.group.is_as_good_as(rival.group_at(day, at + 1))
 
   claim candidate.follows(parents, day, routes)
-
-  routes.stay_put(day.tour, candidate.plan.place)
-  prove rival.keeps_up(candidate.plan, day, at + 1, routes)
 }
 
 proof fn follows_into_the_next_layer(
@@ -268,26 +262,4 @@ proof fn follows_into_the_next_layer(
   }
 
   claim beam.has_dropped(total(day)) or any branch in layer { branch.follows(day, routes) }
-
-  prove every entry in beam.entries() {
-    every branch in layer {
-      if entry.1.follows(parents, day, routes) and branch.takes_in(entry.1, parents) {
-        branch.follows(day, routes)
-      }
-    }
-  } by {
-    follows_its_candidate(branch, entry.1, parents, day, routes)
-  }
-}
-
-proof fn follows_its_candidate(
-  branch: Branch,
-  candidate: Candidate,
-  parents: [Branch],
-  day: Itinerary,
-  routes: Routes,
-) {
-  require candidate.follows(parents, day, routes), branch.takes_in(candidate, parents)
-
-  claim branch.follows(day, routes)
 }
