@@ -6,6 +6,7 @@
 //
 // A pass keeps only so many plans in each layer, and each pass is wider than the last. So a good
 // plan comes early, and it's known to be the best once a pass drops nothing that could beat it.
+// proofs/search.stet says why.
 part proofs/search
 
 import bitset { BitSet }
@@ -100,7 +101,7 @@ fn Search.new(tour: Tour) -> Search {
 
   // A stop that can't come first can't come later either, since a visit is no rest.
   openings = with_rests([Partial.at_start(tour)], seats, tour, routes)
-  stops = tour.stops().filter(((place, stop)) => is_in_reach(place, stop, openings, tour, routes))
+  stops = tour.stops().filter(((place, stop)) => can_visit(place, stop, openings, tour, routes))
   prove every day: Itinerary {
     every at in 0..day.steps.size {
       if identical(day.tour, tour) and rival.is_visit(day, at) {
@@ -115,7 +116,7 @@ fn Search.new(tour: Tour) -> Search {
   Search { tour, routes, ceilings, seats, stops }
 }
 
-fn is_in_reach(
+fn can_visit(
   place: PlaceId,
   stop: Stop,
   plans: [Frozen<Partial>],
@@ -131,20 +132,14 @@ fn is_in_reach(
 
 // Returns the highest ceiling among the plans that there wasn't room for, if there were any.
 fn Search.pass(edit self, width: Width, should_stop: fn() -> Bool) -> Int? {
-  claim identical(@tour, old @tour)
-  claim if old @best is some(earlier) { has_at_least(@best, earlier.interest) }
+  claim identical(@tour, old @tour) and is_no_worse(@best, old @best)
   claim if succeeds { @is_unbeaten(result) }
 
   start = Branch { toured: BitSet(), interest: 0, arrivals: [Partial.at_start(@tour)] }
   var layer: List<Branch> = [start], dropped = List<Int>()
-  prove every day: Itinerary {
-    if is_plan_for(day, @tour) { layer[0].follows(day, @routes) }
-  } by {
-    follows_from_the_start(layer[0], day, @routes)
-  }
-
+  proof @follows_from_the_start(layer[0])
   while not layer.is_empty() {
-    invariant if old @best is some(earlier) { has_at_least(@best, earlier.interest) }
+    invariant is_no_worse(@best, old @best)
 
     // Every plan is matched by the best so far, or by a ceiling that was dropped, or has a branch
     // that can still do all that it does.
@@ -156,7 +151,7 @@ fn Search.pass(edit self, width: Width, should_stop: fn() -> Bool) -> Int? {
 
     var beam = Beam.new<Candidate>(width)
     for parent, branch in layer {
-      invariant if old @best is some(earlier) { has_at_least(@best, earlier.interest) }
+      invariant is_no_worse(@best, old @best)
       invariant every day: Itinerary {
         if is_plan_for(day, @tour) {
           is_matched(day, @best, dropped)
@@ -167,13 +162,7 @@ fn Search.pass(edit self, width: Width, should_stop: fn() -> Bool) -> Int? {
 
       if should_stop() { fail Stopped {} }
       plans = with_rests(branch.arrivals, @seats, @tour, @routes)
-      prove every day: Itinerary {
-        if is_plan_for(day, @tour) and branch.follows(day, @routes) {
-          branch.goes_on_with(plans, day, @routes)
-        }
-      } by {
-        follows_to_the_next_visit(branch, plans, @seats, day, @routes)
-      }
+      proof @follows_through_the_rests(branch, plans)
 
       // More stops can't bring the finish within reach.
       finished = @soonest_finish(plans, branch.interest) else continue
@@ -184,17 +173,7 @@ fn Search.pass(edit self, width: Width, should_stop: fn() -> Bool) -> Int? {
     if beam.highest_dropped is some(ceiling) { dropped.push(ceiling) }
     spec (offered, parents) = (beam, layer)
     layer = branches_of(beam.into_items(), layer)
-    prove every entry in offered.entries() {
-      any branch in layer { branch.takes_in(entry.1, parents) }
-    }
-
-    prove every day: Itinerary {
-      if is_in_hand(day, offered, parents, @routes) {
-        offered.has_dropped(total(day)) or any branch in layer { branch.follows(day, @routes) }
-      }
-    } by {
-      follows_into_the_next_layer(layer, offered, parents, day, @routes)
-    }
+    proof @follows_into_the_next_layer(layer, offered, parents)
   }
 
   dropped.max()
@@ -209,15 +188,10 @@ fn Search.add_candidates(
   edit beam: Beam<Candidate>,
 ) {
   require parent < layer.size
-  claim every day: Itinerary {
-    if is_in_hand(day, old beam, layer, @routes) { is_in_hand(day, beam, layer, @routes) }
-  }
-
+  claim @has_lost_nothing(beam, old beam, layer)
   claim every day: Itinerary {
     every at in 0..day.steps.size {
-      if identical(day.tour, @tour) and layer[parent].is_at_door(plans, day, at, @routes) {
-        has_at_least(@best, total(day)) or is_in_hand(day, beam, layer, @routes)
-      }
+      if @is_at_door(layer[parent], plans, day, at) { @is_dealt_with(day, beam, layer) }
     }
   }
 
@@ -226,28 +200,14 @@ fn Search.add_candidates(
   // A plan below a ceiling that the beam has dropped would be dropped too, and change nothing.
   bar = max(@best?.interest else 0, beam.highest_dropped else 0)
   open = @ceilings.still_open(branch.toured)
-  prove every day: Itinerary {
-    every at in 0..day.steps.size {
-      if identical(day.tour, @tour) and branch.is_at_door(plans, day, at, @routes) {
-        @allows_for(day, at, branch, plans, open)
-      }
-    }
-  } by {
-    @allows_for_the_visit(day, at, branch, plans, open)
-  }
-
+  proof @allows_for_every_visit(branch, plans, open)
   for tried, (place, stop) in @stops {
-    invariant if old beam.highest_dropped is some(highest) { beam.has_dropped(highest) }
-    invariant every day: Itinerary {
-      if is_in_hand(day, old beam, layer, @routes) { is_in_hand(day, beam, layer, @routes) }
-    }
-
+    invariant @has_lost_nothing(beam, old beam, layer)
     invariant every day: Itinerary {
       every at in 0..day.steps.size {
-        if identical(day.tour, @tour)
-            and branch.is_at_door(plans, day, at, @routes)
+        if @is_at_door(branch, plans, day, at)
             and any i in 0..tried { @stops[i].0 == day.steps[at].place } {
-          has_at_least(@best, total(day)) or is_in_hand(day, beam, layer, @routes)
+          @is_dealt_with(day, beam, layer)
         }
       }
     }
@@ -260,31 +220,22 @@ fn Search.add_candidates(
         and interest + @ceilings.gain(place, group, open, @tour, @routes) >= bar
     })
 
+    // A visit is only passed over if no plan that makes it reaches the bar.
     prove every day: Itinerary {
       every at in 0..day.steps.size {
-        if identical(day.tour, @tour)
-            and branch.is_at_door(plans, day, at, @routes)
-            and day.steps[at].place == place {
-          total(day) < bar
-            or any plan in arrivals { plan.group.is_as_good_as(rival.group_at(day, at + 1)) }
+        if @is_at_door(branch, plans, day, at) and day.steps[at].place == place {
+          total(day) < bar or any plan in arrivals { has_toured_too(plan, day, at) }
         }
       }
     }
 
-    spec earlier = beam
-    spec offered = arrivals
+    spec (earlier, offered) = (beam, arrivals)
     for done, plan in take arrivals {
-      invariant if earlier.highest_dropped is some(highest) { beam.has_dropped(highest) }
-      invariant every day: Itinerary {
-        if is_in_hand(day, earlier, layer, @routes) { is_in_hand(day, beam, layer, @routes) }
-      }
-
+      invariant @has_lost_nothing(beam, earlier, layer)
       invariant every day: Itinerary {
         every at in 0..day.steps.size {
-          if identical(day.tour, @tour)
-              and branch.is_at_door(plans, day, at, @routes)
-              and day.steps[at].place == place
-              and any i in 0..done { offered[i].group.is_as_good_as(rival.group_at(day, at + 1)) } {
+          if @is_at_door(branch, plans, day, at)
+              and any i in 0..done { has_toured_too(offered[i], day, at) } {
             is_in_hand(day, beam, layer, @routes)
           }
         }
@@ -293,19 +244,7 @@ fn Search.add_candidates(
       ceiling = interest + @ceilings.gain(place, plan.group, open, @tour, @routes)
       rank = Rank { ceiling, time: plan.group.time }
       candidate = Candidate { parent, plan, interest }
-      prove every day: Itinerary {
-        every at in 0..day.steps.size {
-          if identical(day.tour, @tour)
-              and branch.is_at_door(plans, day, at, @routes)
-              and day.steps[at].place == place
-              and candidate.plan.group.is_as_good_as(rival.group_at(day, at + 1)) {
-            total(day) <= ceiling and candidate.follows(layer, day, @routes)
-          }
-        }
-      } by {
-        follows_through_the_visit(candidate, layer, plans, day, at, @routes)
-      }
-
+      proof @follows_through_the_visit(candidate, ceiling, layer, plans, open)
       beam.offer(rank, candidate)
     }
   }

@@ -7,6 +7,10 @@ spec fn has_at_least(best: Finished?, interest: Int) -> Bool {
   best is some(finished) and interest <= finished.interest
 }
 
+spec fn is_no_worse(best: Finished?, earlier: Finished?) -> Bool {
+  if earlier is some(finished) { has_at_least(best, finished.interest) } else { true }
+}
+
 // No plan has more interest than both the best so far and `ceiling`.
 spec fn Search.is_unbeaten(self, ceiling: Int?) -> Bool {
   every day: Itinerary {
@@ -57,6 +61,23 @@ spec fn Branch.is_at_door(
 ) -> Bool {
   opaque
   rival.is_visit(day, at) and @is_on_course(day, at) and rival.one_keeps_up(plans, day, at, routes)
+}
+
+spec fn Search.is_at_door(
+  self,
+  branch: Branch,
+  plans: [Frozen<Partial>],
+  day: Itinerary,
+  at: Int,
+) -> Bool {
+  identical(day.tour, @tour) and branch.is_at_door(plans, day, at, @routes)
+}
+
+// Whether the plan has made the rival's visit at step `at`, and is no worse off.
+spec fn has_toured_too(plan: Partial, day: Itinerary, at: Int) -> Bool {
+  rival.is_visit(day, at)
+    and plan.place == day.steps[at].place
+    and plan.group.is_as_good_as(rival.group_at(day, at + 1))
 }
 
 // The branch can reach the finish, and either matches the rival or is ready for its next visit.
@@ -112,6 +133,27 @@ spec fn is_in_hand(
   }
 }
 
+spec fn Search.is_dealt_with(
+  self,
+  day: Itinerary,
+  beam: Beam<Candidate>,
+  parents: [Branch],
+) -> Bool {
+  has_at_least(@best, total(day)) or is_in_hand(day, beam, parents, @routes)
+}
+
+spec fn Search.has_lost_nothing(
+  self,
+  beam: Beam<Candidate>,
+  earlier: Beam<Candidate>,
+  parents: [Branch],
+) -> Bool {
+  (if earlier.highest_dropped is some(highest) { beam.has_dropped(highest) } else { true })
+    and every day: Itinerary {
+      if is_in_hand(day, earlier, parents, @routes) { is_in_hand(day, beam, parents, @routes) }
+    }
+}
+
 // Whether none of the tests in `add_candidates` rules out the rival's visit at step `at`.
 spec fn Search.allows_for(
   self,
@@ -142,6 +184,19 @@ spec fn Search.allows_for(
     }
 }
 
+spec fn Search.allows_for_all(
+  self,
+  branch: Branch,
+  plans: [Frozen<Partial>],
+  open: [Prospect],
+) -> Bool {
+  every day: Itinerary {
+    every at in 0..day.steps.size {
+      if @is_at_door(branch, plans, day, at) { @allows_for(day, at, branch, plans, open) }
+    }
+  }
+}
+
 proof fn could_come_first(
   day: Itinerary,
   at: Int,
@@ -161,14 +216,28 @@ proof fn could_come_first(
   if day.tour.stop_at(place) is some(stop) { rival.can_go_in_too(openings, day, at, stop, routes) }
 }
 
-proof fn follows_from_the_start(start: Branch, day: Itinerary, routes: Routes) {
-  require routes.are_quickest(day.tour), is_plan_for(day, day.tour)
-  require start.interest == 0, not start.has_begun(), start.arrivals == [Partial.at_start(day.tour)]
+proof fn Search.follows_from_the_start(self, start: Branch) {
+  require start.interest == 0, not start.has_begun(), start.arrivals == [Partial.at_start(@tour)]
 
-  claim start.follows(day, routes)
+  claim every day: Itinerary {
+    if is_plan_for(day, @tour) { start.follows(day, @routes) }
+  } by {
+    @routes.stay_put(@tour, @tour.start)
+    rival.interest_adds_up(day, 0)
+    prove start.is_on_course(day, 0) and rival.keeps_up(start.arrivals[0], day, 0, @routes)
+  }
+}
 
-  routes.stay_put(day.tour, day.tour.start)
-  rival.interest_adds_up(day, 0)
+proof fn Search.follows_through_the_rests(self, branch: Branch, plans: [Frozen<Partial>]) {
+  require begins_with(plans, branch.arrivals), has_every_rest(plans, @seats, @tour, @routes)
+
+  claim every day: Itinerary {
+    if is_plan_for(day, @tour) and branch.follows(day, @routes) {
+      branch.goes_on_with(plans, day, @routes)
+    }
+  } by {
+    follows_to_the_next_visit(branch, plans, @seats, day, @routes)
+  }
 }
 
 proof fn follows_to_the_next_visit(
@@ -198,6 +267,28 @@ proof fn follows_to_the_next_visit(
     rival.stays_within_limits(day, end)
     rival.only_visits_count(day, at)
     prove next == end or branch.is_at_door(plans, day, next, routes)
+  }
+}
+
+proof fn Search.allows_for_every_visit(
+  self,
+  branch: Branch,
+  plans: [Frozen<Partial>],
+  open: [Prospect],
+) {
+  require @ceilings.has_selection(open)
+  require every prospect in @ceilings.prospects {
+    branch.toured.has(prospect.place) or is_listed(prospect.place, open)
+  }
+
+  claim @allows_for_all(branch, plans, open)
+
+  prove every day: Itinerary {
+    every at in 0..day.steps.size {
+      if @is_at_door(branch, plans, day, at) { @allows_for(day, at, branch, plans, open) }
+    }
+  } by {
+    @allows_for_the_visit(day, at, branch, plans, open)
   }
 }
 
@@ -231,35 +322,47 @@ proof fn Search.allows_for_the_visit(
   }
 }
 
-proof fn follows_through_the_visit(
+proof fn Search.follows_through_the_visit(
+  self,
   candidate: Candidate,
+  ceiling: Int,
   parents: [Branch],
   plans: [Frozen<Partial>],
-  day: Itinerary,
-  at: Int,
-  routes: Routes,
+  open: [Prospect],
 ) {
-  require routes.are_quickest(day.tour), candidate.parent < parents.size
-  require parents[candidate.parent].is_at_door(plans, day, at, routes), rival.is_visit(day, at)
-  require candidate.plan.place == day.steps[at].place
-  require candidate.interest
-    == parents[candidate.parent].interest + interest_of(day.tour, day.steps[at])
-  require candidate.plan.group.is_as_good_as(rival.group_at(day, at + 1))
+  require candidate.parent < parents.size, @allows_for_all(parents[candidate.parent], plans, open)
+  require @tour.stop_at(candidate.plan.place) is some(stop)
+    and candidate.interest == parents[candidate.parent].interest + stop.interest
+  require ceiling
+    == candidate.interest
+      + @ceilings.most_gain(candidate.plan.place, candidate.plan.group, open, @tour, @routes)
 
-  claim candidate.follows(parents, day, routes)
+  claim every day: Itinerary {
+    every at in 0..day.steps.size {
+      if @is_at_door(parents[candidate.parent], plans, day, at)
+          and has_toured_too(candidate.plan, day, at) {
+        total(day) <= ceiling and candidate.follows(parents, day, @routes)
+      }
+    }
+  } by {
+    @routes.stay_put(@tour, candidate.plan.place)
+    prove rival.keeps_up(candidate.plan, day, at + 1, @routes)
+  }
 }
 
-proof fn follows_into_the_next_layer(
+proof fn Search.follows_into_the_next_layer(
+  self,
   layer: [Branch],
   beam: Beam<Candidate>,
   parents: [Branch],
-  day: Itinerary,
-  routes: Routes,
 ) {
-  require is_in_hand(day, beam, parents, routes)
   require every entry in beam.entries() {
     any branch in layer { branch.takes_in(entry.1, parents) }
   }
 
-  claim beam.has_dropped(total(day)) or any branch in layer { branch.follows(day, routes) }
+  claim every day: Itinerary {
+    if is_in_hand(day, beam, parents, @routes) {
+      beam.has_dropped(total(day)) or any branch in layer { branch.follows(day, @routes) }
+    }
+  }
 }
