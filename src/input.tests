@@ -18,6 +18,11 @@ fn mistake(day: Str = good_day, places: Str = good_places, walks: Str = good_wal
   "no mistake"
 }
 
+fn mistake_in(sheets: [Sheet]) -> Text {
+  _ = read_tour(sheets[0], sheets[1], sheets[2]) catch Mistake(found) { return found.describe() }
+  "no mistake"
+}
+
 test "three files make a tour" {
   expect read() == Tour {
     places: [
@@ -73,4 +78,21 @@ test "a damaged file is read or refused, with no panic" (file: u8, position: u8,
   at = Int(position) % text.size
   text = "{text.first_bytes(at)}{patch}{text.last_bytes(text.size - at - 1)}"
   _ = mistake(texts[0], texts[1], texts[2])
+}
+
+test "nonsense in any cell but a name is pointed out, with its file and line" {
+  files = files_for(random_town(1, 6))
+  for damaged, (file, text) in files {
+    rows = text.lines().map(line => line.split(',').list())
+    for row in 1..rows.size {
+      for column, heading in rows[0] {
+        if heading == "name" { continue }
+        var cells = copy rows
+        cells[row][column] = "1O"
+        var sheets = files.map(((name, contents)) => Sheet { name, text: contents })
+        sheets[damaged].text = cells.map(line => line.join(",")).join("\n")
+        expect mistake_in(sheets).starts_with("{file}: line {row + 1}: ")
+      }
+    }
+  }
 }

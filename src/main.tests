@@ -81,6 +81,10 @@ test "a search that has no time doesn't say that nothing fits" with scenarios {
   })
 }
 
+test "nor does one that runs out of room" {
+  expect exit_for(Outcome { best: none, ending: :out_of_room }).code == 4
+}
+
 test "a missing file and a mistake in a file exit with 2" with scenarios {
   with_tool(() => {
     expect run_command("day places nowhere")
