@@ -53,9 +53,23 @@ You needn't list every pair of places, since walks are joined up.
 ## A search that's cut short
 The search stops after 10 seconds, or after the time you give, as in `--time-limit 5m`, or at
 Ctrl-C. It also stops when it grows too large, which with 40 stops is at about half a gigabyte of
-memory. It then prints its best plan so far, and says that a better one may exist. For an eight-hour
-day, 20 stops take about a second to settle, 25 take several, and more are usually cut short. A town
-of 1,000 stops still gets a plan.
+memory. It then prints its best plan so far, and says that a better one may exist.
+
+**For an eight-hour day, count on 15 stops being settled in the 10 seconds, and no more than that.**
+Beyond 15 it depends on the town, and it's slowest when most of the stops fit. You still get a plan
+that keeps every rule, and a town of 1,000 stops has had one in that time.
+
+| Stops | What to expect | Easy towns | Hard towns |
+|-|-|-|-|
+| 15 | Settled | all 12, in up to 0.2 s | all 12, in up to 0.7 s |
+| 18 | Usually settled, though other towns have taken 9 s | all 12, in up to 0.4 s | all 12, in up to 1.8 s |
+| 20 | May be cut short | all 12, in up to 1.1 s | 11 of 12, in up to 6.3 s |
+| 25 | Expect it to be cut short | all 12, in up to 3.4 s | 1 of 12 |
+
+Those are how many random towns were settled on one machine, by slow/settling_times.stet, and yours
+may be slower. Each place has walks to its four nearest, visits take 5 to 60 minutes, and a third of
+the stops have slots every 20 to 120 minutes. A hard town has shorter walks, more seats and more
+short visits.
 
 | Exit code | Means |
 |-|-|

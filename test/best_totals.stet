@@ -7,12 +7,17 @@ import io
 import /src/tour { Tour }
 import ./exhaustive { most_interest }
 import ./guide { follow }
-import ./towns { files_for, random_town }
+import ./towns { files_for, hard_town, random_town }
 
-fn check(title: Str, tour: Tour) {
+fn check(title: Str, tour: Tour, in_usual_time: Bool = false) {
   for (name, text) in files_for(tour) { io.save("./{name}", text) }
   program = Env.get("PROGRAM") else fail error.other("PROGRAM isn't set")
-  run = exec.run("{program} day.csv places.csv walks.csv --time-limit 5m", timeout: 6m)
+  run = if in_usual_time {
+    exec.run("{program} day.csv places.csv walks.csv", timeout: 1m)
+  } else {
+    exec.run("{program} day.csv places.csv walks.csv --time-limit 5m", timeout: 6m)
+  }
+
   output = run.unchecked_output.utf8_lossy()
 
   expected = if most_interest(tour) is some(total) {
@@ -34,6 +39,11 @@ fn main() {
   for seed in 0..30 { check("12 stops, town {seed}", random_town(u64(seed), 12)) }
   for seed in 0..3 { check("18 stops, town {seed}", random_town(u64(seed), 18)) }
   check("18 stops with every walk listed", random_town(3, 18, nearest: 30))
+
+  // README.md says that a guide can count on these being settled in the usual time.
+  for seed in 1..4 {
+    check("15 stops, hard town {seed}", hard_town(u64(seed), 15), in_usual_time: true)
+  }
 
   // A frail group has few plans or none, and they're hard to find.
   for seed in 0..30 {

@@ -36,6 +36,21 @@ pub fn random_town(seed: u64, stop_count: Int, nearest: Int = 4) -> Tour {
   tour
 }
 
+// A town where most of the stops fit, in many orders. Its walks are half as long, over half of its
+// places have seats, and more of its visits are short.
+pub fn hard_town(seed: u64, stop_count: Int) -> Tour {
+  var tour = random_town(seed, stop_count)
+  for _, edit minutes in tour.walks { minutes = minutes.ceil_div(2) }
+  for id, edit place in tour.places {
+    if id % 2 == 0 { place.has_seating = true }
+    if edit place.stop is some(stop) {
+      stop.visit_minutes = 5 + (stop.visit_minutes - 5).pow(2) / 55
+    }
+  }
+
+  tour
+}
+
 fn random_stop(edit rng: random.Rng) -> Stop {
   var slots = List<Time>()
   if rng.below(3) == 0 {

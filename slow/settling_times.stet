@@ -1,0 +1,43 @@
+// Measures how long the built program takes to settle random towns, for the table in README.md. It
+// takes some minutes, and writes each town's files to the working folder:
+//
+//     stet build -o tmp/tourplan && cd tmp && PROGRAM=./tourplan stet run ../slow/settling_times.stet
+import error
+import exec
+import io
+import /src/routes { cut_off_places }
+import /test/guide { follow }
+import /test/towns { files_for, hard_town, random_town }
+
+const towns_of_each_size = 12
+
+type Kind = easy | hard
+
+fn measure(kind: Kind, stop_count: Int) {
+  program = Env.get("PROGRAM") else fail error.other("PROGRAM isn't set")
+  var settled_in = List<Duration>(), tried = 0, seed: u64 = 0
+  while tried < towns_of_each_size {
+    seed += 1
+    tour = if kind is :hard { hard_town(seed, stop_count) } else { random_town(seed, stop_count) }
+    if not cut_off_places(tour).is_empty() { continue }  // That would be a smaller town.
+    for (name, text) in files_for(tour) { io.save("./{name}", text) }
+
+    began = Clock.monotonic()
+    run = exec.run("{program} day.csv places.csv walks.csv", timeout: 1m)
+    took = Clock.monotonic() - began
+    output = run.unchecked_output.utf8_lossy()
+    if output.starts_with("Nothing fits") { continue }
+    _ = follow(output, tour)
+    tried += 1
+    if output.contains("No plan has more") { settled_in.push(took) }
+  }
+
+  seconds = settled_in.sorted().map(took => took.float_seconds().to_fixed(1))
+  Console.print("{stop_count} stops, {kind}: {seconds.size} of {tried} in {seconds.join(" ")} s")
+}
+
+fn main() {
+  for stop_count in [12, 15, 18, 20, 25] {
+    for kind in Kind.all { measure(kind, stop_count) }
+  }
+}
