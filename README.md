@@ -80,6 +80,9 @@ short visits.
 | 4 | The search was cut short before it found any plan |
 
 ## How far you can trust it
+The proofs begin at the tour as it was read from your files. They end at the search's verdict and at
+the timetable's rows and figures, just before those are put into words.
+
 **Checked on every run,** before a plan is printed. The check is proved to let no plan through that
 breaks one of these:
 - A timed stop is entered at one of its slots.
@@ -87,10 +90,30 @@ breaks one of these:
 - The day runs from the start to the finish on time, each walk and visit takes the time given for
   it, and no stop is toured twice.
 
-**Proved** of two of the search's shortcuts: a partial plan that's set aside for one that's as good
-has no next move that the other lacks, and the time that's allowed for rests is never overestimated.
+**Proved of the search,** for a town of any size, and whenever it's stopped (`plan` in
+src/search.stet). Unless it says that it was cut short:
+- No day that keeps the rules above has more interest than its plan.
+- It only finds that nothing fits if no such day has a stop in it.
 
-**Only tested:** that no plan has more interest, that the search's plans pass the check, and that
-"nothing fits" and "no plan has more" are said only when they're true. Those are compared with a
-minute-by-minute brute force on thousands of small tours. Reading the files, adding up the interest
-and printing the timetable are only tested too.
+That covers all of its shortcuts, and takes the claims of Stet's own libraries on trust. It also
+rests on three facts that are checked as the search runs: the plan has the interest that was counted
+for it, plans that are filed together have toured the same stops, and a route's length is in range.
+If any check fails, the program stops with an error and prints no plan.
+
+**Proved of the timetable** (src/timetable.stet and src/itinerary.stet):
+- Its rows show all of the checked plan, in order, and run from start to finish with no gap.
+- A walk's row takes as long as your walks by way of each "via" place, in that order.
+- A wait is called a rest just when it is one, and the same goes for a timed entry.
+- The total is the sum of the interest beside the stops, which is the interest that you gave them.
+- The longest stretch without a rest is exact, and a stop is left out just when it isn't toured.
+
+**Only tested:**
+- That the search ends with a verdict, and that its plan has a stop and passes the checks. Its
+  totals are compared with a minute-by-minute brute force on thousands of small tours, and with a
+  planner that tries every set of stops on eight-hour days of up to 18 stops.
+- That of two equal plans, the one that finishes sooner is chosen. That's only tried on small tours.
+- Reading the files, pointing out their mistakes, and warning of places that no walks lead to.
+- Putting the verdict, the rows and the figures into words, and the exit code. test/guide.stet
+  follows the printed text row by row, on the small tours and on the real-sized ones.
+- The time limit and Ctrl-C. Speed and memory are only measured, apart from a test that some hard
+  towns of 15 stops are settled in time.
