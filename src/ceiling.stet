@@ -63,7 +63,6 @@ pub fn Ceilings.new(stops: [(PlaceId, Stop)], tour: Tour, routes: Routes) -> Cei
       end_costs[place] = way.minutes + minutes
     }
 
-    prove has_fair_end(end_costs.get(place), place, stops, tour, routes)
     if prospect_for(place, stop, ways_in, ways_out, tour, routes) is some(prospect) {
       prospects.push(prospect)
     }

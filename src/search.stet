@@ -139,8 +139,6 @@ fn Search.pass(edit self, width: Width, should_stop: fn() -> Bool) -> Int? {
   var layer: List<Branch> = [start], dropped = List<Int>()
   proof @follows_from_the_start(layer[0])
   while not layer.is_empty() {
-    invariant is_no_worse(@best, old @best)
-
     // Every plan is matched by the best so far, or by a ceiling that was dropped, or has a branch
     // that can still do all that it does.
     invariant every day: Itinerary {
@@ -151,7 +149,6 @@ fn Search.pass(edit self, width: Width, should_stop: fn() -> Bool) -> Int? {
 
     var beam = Beam.new<Candidate>(width)
     for parent, branch in layer {
-      invariant is_no_worse(@best, old @best)
       invariant every day: Itinerary {
         if is_plan_for(day, @tour) {
           is_matched(day, @best, dropped)

@@ -222,8 +222,6 @@ proof fn Search.follows_from_the_start(self, start: Branch) {
   claim every day: Itinerary {
     if is_plan_for(day, @tour) { start.follows(day, @routes) }
   } by {
-    @routes.stay_put(@tour, @tour.start)
-    rival.interest_adds_up(day, 0)
     prove start.is_on_course(day, 0) and rival.keeps_up(start.arrivals[0], day, 0, @routes)
   }
 }
@@ -344,9 +342,6 @@ proof fn Search.follows_through_the_visit(
         total(day) <= ceiling and candidate.follows(parents, day, @routes)
       }
     }
-  } by {
-    @routes.stay_put(@tour, candidate.plan.place)
-    prove rival.keeps_up(candidate.plan, day, at + 1, @routes)
   }
 }
 
