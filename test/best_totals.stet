@@ -9,7 +9,9 @@ import ./exhaustive { most_interest }
 import ./guide { follow }
 import ./towns { files_for, hard_town, random_town }
 
-fn check(title: Str, tour: Tour, in_usual_time: Bool = false) {
+fn check(title: Str, tour: Tour) { check_against(title, tour, most_interest(tour)) }
+
+fn check_against(title: Str, tour: Tour, most: Int?, in_usual_time: Bool = false) {
   for (name, text) in files_for(tour) { io.save("./{name}", text) }
   program = Env.get("PROGRAM") else fail error.other("PROGRAM isn't set")
   run = if in_usual_time {
@@ -20,7 +22,7 @@ fn check(title: Str, tour: Tour, in_usual_time: Bool = false) {
 
   output = run.unchecked_output.utf8_lossy()
 
-  expected = if most_interest(tour) is some(total) {
+  expected = if most is some(total) {
     "Total interest: {total}\nNo plan has more.\n"
   } else {
     "Nothing fits"
@@ -40,9 +42,10 @@ fn main() {
   for seed in 0..3 { check("18 stops, town {seed}", random_town(u64(seed), 18)) }
   check("18 stops with every walk listed", random_town(3, 18, nearest: 30))
 
-  // README.md says that a guide can count on these being settled in the usual time.
-  for seed in 1..4 {
-    check("15 stops, hard town {seed}", hard_town(u64(seed), 15), in_usual_time: true)
+  // README.md says that a guide can count on these being settled in the usual time. The totals are
+  // from `most_interest`, which takes most of a minute over them.
+  for (seed, most) in [(1, 81), (2, 75), (3, 80)] {
+    check_against("hard town {seed}", hard_town(u64(seed), 15), most, in_usual_time: true)
   }
 
   // A frail group has few plans or none, and they're hard to find.

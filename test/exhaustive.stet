@@ -89,8 +89,12 @@ fn Town.stretches_from(self, origin: Int, latest: Int) -> List<Stretch> {
   var arrivals = Map<Int, List<List<Int>>>()
   for begins in @tour.start_time..=latest {
     deadline = min(begins + @tour.max_between_rests, @tour.finish_by)
-    var pending: List<(Int, Int, Int)> = [(origin, begins, 0)]
-    while pending.pop() is some((here, now, toured)) {
+
+    // How soon each set of stops can be done, by the last of them. Smaller sets come first.
+    var soonest = Map.of_pairs([((origin, 0), begins)]), pending = Deque<(Int, Int)>()
+    pending.push_back((origin, 0))
+    while pending.pop_front() is some((here, toured)) {
+      now = soonest[(here, toured)]
       edit by_time = arrivals.get_or_insert_by(toured, () => {
         List.filled(latest + 1, List.filled(@ends.size, too_late))
       })
@@ -104,9 +108,12 @@ fn Town.stretches_from(self, origin: Int, latest: Int) -> List<Stretch> {
         stop = place.stop else continue
         at_door = now + @walks[here][next]
         entry = if stop.slots.is_empty() { at_door } else { first_from(stop.slots, at_door) }
-        if (toured & @bits[next]) == 0 and entry + stop.visit_minutes <= deadline {
-          pending.push((next, entry + stop.visit_minutes, toured | @bits[next]))
-        }
+        done = entry + stop.visit_minutes
+        if (toured & @bits[next]) != 0 or done > deadline { continue }
+
+        state = (next, toured | @bits[next])
+        if not soonest.has(state) { pending.push_back(state) }
+        soonest[state] = min(soonest.get(state) else done, done)
       }
     }
   }
