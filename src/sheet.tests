@@ -16,6 +16,16 @@ test "a sheet is read as a person or a spreadsheet writes it" {
   expect read("\u{feff}OK; At ;notes;N\r\n\r\nNo;0:01;\"a;b\"; 7 \r\n;;;\r\n") == "7 [1] false"
 }
 
+test "a blank row is ignored, wherever it is and however many cells it has" {
+  blank = each(" ", ",", ",,", ",,,,")
+  expect read("n,at,ok\n1,,yes\n{blank}\n") == "1 [] true"
+  expect read("{blank}\nn,at,ok\n1,,yes\n") == "1 [] true"
+}
+
+test "extra columns are ignored, even if they have the same heading" {
+  expect read("n,notes,at,ok,Notes\n1,a,,yes,b\n") == "1 [] true"
+}
+
 test "a mistake is named, with its line" {
   expect read("") == "a.csv: there's no column named n"
   expect read("n,att,ok\n") == "a.csv: there's no column named at"
