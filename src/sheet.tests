@@ -1,3 +1,5 @@
+import random
+
 // Reads a sheet whose columns are n, at and ok, and returns its rows or its mistake.
 fn read(text: Str) -> Text {
   var rows = List<Text>()
@@ -38,4 +40,77 @@ test "a number has to be whole and in range" {
   cell = each("", "0", "-1", "1.5", "ten", "4294967296", "99999999999999999999999")
   expect read("n,at,ok\n{cell},,no\n")
     == "a.csv: line 2: n must be a whole number from 1 to 4,294,967,295, but is \"{cell}\""
+}
+
+const wanted: [Str] = ["n", "at", "ok"]
+
+// Each of the separators turns up in other cells too, as it would in "Church, St Mary's".
+const phrases: [Str] = ["notes", "Notes", "7", "a, b", "a; b; c; d; e; f", "a\tb", "a|b", "\"a\""]
+
+// A row's line in its file, and its cells under the wanted headings.
+type Entry = (Size, List<Text>)
+
+fn entries_in(text: Str) -> List<Entry> {
+  var entries = List<Entry>()
+  Sheet { name: "a.csv", text }.each_row(wanted, row => {
+    line = row.mistake("").line else panic("a row has a line")
+    entries.push((line, wanted.map(column => "{row.cell(column)}")))
+  })
+
+  entries
+}
+
+fn pick(edit rng: random.Rng, choices: [Str]) -> Text { choices[rng.below(choices.size)] }
+
+// A file that's being written in one of the ways that NOTES.md allows.
+type Draft { rng: random.Rng, separator: Text, line_ending: Text, lines: List<Text> = [] }
+
+fn Draft.new(seed: u64) -> Draft {
+  var rng = random.new(seed)
+  separator = pick(edit rng, [",", ";", "\t"])
+  line_ending = pick(edit rng, ["\n", "\r\n"])
+  Draft { rng, separator, line_ending }
+}
+
+// Adds the row, perhaps below some blank ones, and returns its line.
+fn Draft.add(edit self, cells: [Text]) -> Size {
+  blank_rows = [0, 0, 0, 1, 2, 25][@rng.below(6)]
+  for _ in 0..blank_rows {
+    @write(List.filled_by(1 + @rng.below(7), _ => pick(edit @rng, ["", " "])))
+  }
+
+  @write(cells)
+  @lines.size
+}
+
+fn Draft.write(edit self, cells: [Text]) {
+  quotes_all = @rng.below(4) == 0
+  written = cells.map(cell => {
+    needs_quotes = quotes_all or cell.contains(@separator) or cell.contains("\"")
+    if needs_quotes { "\"{cell.replace("\"", "\"\"")}\"" } else { cell }
+  })
+
+  @lines.push(written.join(@separator))
+}
+
+fn Draft.text(self) -> Text { @lines.join(@line_ending) }
+
+test "a sheet gives the same cells however it's laid out" {
+  for seed in 0..2000 {
+    var draft = Draft(u64(seed)), expected = List<Entry>()
+    var headings = wanted.map(column => pick(edit draft.rng, [column, " {column.upper_ascii()} "]))
+    for _ in 0..draft.rng.below(4) { headings.push(pick(edit draft.rng, phrases)) }
+    var order = List.filled_by(headings.size, at => at)
+    draft.rng.shuffle(edit order)
+
+    _ = draft.add(order.map(at => headings[at]))
+    for _ in 0..draft.rng.below(5) {
+      cells = headings.map(_ => pick(edit draft.rng, phrases))
+      line = draft.add(order.map(at => cells[at]))
+      expected.push((line, copy cells[..wanted.size]))
+    }
+
+    found = entries_in(draft.text()) catch mistake { panic("seed {seed}: {mistake.describe()}") }
+    expect (seed, found) == (seed, expected)
+  }
 }
