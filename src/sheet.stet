@@ -15,24 +15,59 @@ pub data Sheet { name: Text, text: Text }
 
 pub fn Sheet.mistake(self, message: Str) -> Mistake { Mistake { file: @name, line: none, message } }
 
-pub type Row { file: Str, reader: read csv.Reader }
+pub type Row { file: Str, headings: [Text], reader: read csv.Reader }
 
 // Calls `handle` for each row that isn't blank. Every one of `columns` has to be there, so that a
 // misspelled heading can't make its cells count as empty. Other columns are ignored.
 pub fn Sheet.each_row(self, columns: [Str], handle: fn(Row) fails Mistake) {
   {
-    var reader = csv.named_reader(@text, csv.guess_separator(@text))
-    reader.rename_columns(name => name.trim().lower_ascii())
+    var reader = csv.reader(@text, @separator_for(columns))
+    headings = read_headings(edit reader)
     for column in columns {
-      if not reader.names.has(column) { fail @mistake("there's no column named {column}") }
+      count = headings.count(heading => heading == column)
+      if count == 0 { fail @mistake("there's no column named {column}") }
+      if count > 1 { fail @mistake("there's more than one column named {column}") }
     }
 
-    while reader.next() {
-      if not reader.row.all(cell => cell.is_blank()) { handle(Row { file: @name, reader }) }
+    while next_filled_row(edit reader) {
+      row = Row { file: @name, headings, reader }
+      if reader.row.size != headings.size {
+        fail row.mistake("the row has a different number of cells than the headings")
+      }
+
+      handle(row)
     }
   } catch csv.ParseError(e) {
     fail Mistake { file: @name, line: e.line, message: e.kind.message().text() }
   }
+}
+
+const separators: [csv.Separator] = [',', ';', '\t', '|']
+
+// The separator that finds the most of `columns` among the headings. The other rows aren't a safe
+// guide, since blank ones have any width, and names and notes hold commas.
+fn Sheet.separator_for(self, columns: [Str]) -> csv.Separator {
+  best = separators.max_by(separator => {
+    var reader = csv.reader(@text, separator)
+    headings = read_headings(edit reader) catch csv.ParseError(_) { return -1 }
+    columns.count(column => headings.has(column))
+  })
+
+  best else panic("there are separators")
+}
+
+fn read_headings(edit reader: csv.Reader) -> List<Text> {
+  if not next_filled_row(edit reader) { return [] }
+  reader.row.map(heading => heading.trim().lower_ascii())
+}
+
+// Returns false if only blank rows are left.
+fn next_filled_row(edit reader: csv.Reader) -> Bool {
+  while reader.next() {
+    if not reader.row.all(cell => cell.is_blank()) { return true }
+  }
+
+  false
 }
 
 pub fn Row.mistake(self, message: Str) -> Mistake {
@@ -45,7 +80,9 @@ pub fn Row.misfit(self, column: Str, expected: Str) -> Mistake {
 }
 
 pub fn Row.cell(self, column: Str) -> Str {
-  unicode.trim(@reader.get(column) else panic("each_row was told of every column"))
+  at = @headings.find_where(heading => heading == column)
+    else panic("each_row was told of every column")
+  unicode.trim(@reader.row[at])
 }
 
 pub fn Row.number(self, column: Str, least: u32 = 0) -> u32 {

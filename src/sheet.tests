@@ -34,6 +34,10 @@ test "a mistake is named, with its line" {
   expect read("n,at,ok\n1,,\n\n1,,maybe\n") == `a.csv: line 4: ok must be yes or no, but is "maybe"`
   expect read("n,at,ok\n1,9:00 10,\n").starts_with("a.csv: line 2: at must be 24-hour times")
   expect read("n,at,ok\n1,,\n1,\n").starts_with("a.csv: line 3: ")
+  expect read("n,at,ok\n1,,yes,no\n")
+    == "a.csv: line 2: the row has a different number of cells than the headings"
+  expect read("n,at,ok,At\n") == "a.csv: there's more than one column named at"
+  expect read(`"from";"to"`) == "a.csv: there's no column named n"
 }
 
 test "a number has to be whole and in range" {
