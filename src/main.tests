@@ -94,6 +94,19 @@ test "a missing file and a mistake in a file exit with 2" with scenarios {
   })
 }
 
+test "a slot in the cell beside the slots is pointed out, and not planned around" with scenarios {
+  with_tool(() => {
+    // A spreadsheet saves the spare cell's column with an empty heading.
+    write_file("places", "name,seating,interest,visit_minutes,slots,\nGate,,7,20,8:00,9:15\n")
+    write_file("walks", "from,to,minutes\n")
+    set_day("Gate,9:00,Gate,11:00,10,40")
+    expect run_command("day places walks") == CommandResult {
+      exit_code: 2,
+      stderr: "tourplan: places: line 2: \"9:15\" has no heading. Move it into slots, or give its column a heading\n",
+    }
+  })
+}
+
 test "places that no walks lead to are pointed out, and the rest are planned" with scenarios {
   with_tool(() => {
     write_file("places", "{places}\nPier,yes,,,\nIsland,,9,5,")
