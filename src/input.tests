@@ -96,3 +96,33 @@ test "nonsense in any cell but a name is pointed out, with its file and line" {
     }
   }
 }
+
+// The rows as a spreadsheet saves them once the end of one cell is moved `distance` cells to its
+// right, into columns that have no heading.
+fn with_spill(rows: [List<Str>], row: Size, column: Size, cut_at: Size, distance: Size) -> Text {
+  var cells = copy rows
+  for edit line in cells {
+    for _ in 0..distance { line.insert(column + 1, "") }
+  }
+
+  cells[row][column] = rows[row][column][..cut_at]
+  cells[row][column + distance] = rows[row][column][cut_at..]
+  cells.map(line => line.join(",")).join("\n")
+}
+
+test "no part of a cell is lost by spilling into the cells beside it" {
+  files = files_for(random_town(1, 6))
+  expect files[1].1.contains(":")  // Some stops are timed.
+  (damaged, distance) = (each(0..3), each(1, 2))
+  (file, text) = files[damaged]
+  rows = text.lines().map(line => line.split(',').list())
+  for row in 1..rows.size {
+    for column, cell in rows[row] {
+      for cut_at in 0..cell.size {
+        var sheets = files.map(((name, contents)) => Sheet { name, text: contents })
+        sheets[damaged].text = with_spill(rows, row, column, cut_at, distance)
+        expect mistake_in(sheets).starts_with("{file}: line {row + 1}: ")
+      }
+    }
+  }
+}
