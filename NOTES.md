@@ -32,6 +32,8 @@ SPEC.md is silent on these. Each has the answer that the program uses.
 - A stop with an interest of 0 is allowed, and counts as a stop.
 - Names and headings match in any case. Extra columns and blank rows are ignored, but every column
   in README.md has to be there, once. Semicolons, tabs or bars may separate the cells.
+- A filled cell with no heading is a mistake if the nearest heading to its left is one of those
+  columns, since it may be a second slot, say. Any other such cell is ignored.
 - A walk that's listed twice in one direction with different times is a mistake.
 - A place that no walks lead to from the start gets a warning, and the rest are still planned.
 - A rest and the limit are each at least a minute.

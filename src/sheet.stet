@@ -31,10 +31,7 @@ pub fn Sheet.each_row(self, columns: [Str], handle: fn(Row) fails Mistake) {
 
     while next_filled_row(edit reader) {
       row = Row { file: @name, headings, reader }
-      if reader.row.size != headings.size {
-        fail row.mistake("the row has a different number of cells than the headings")
-      }
-
+      row.check_layout(columns)
       handle(row)
     }
   } catch csv.ParseError(e) {
@@ -68,6 +65,27 @@ fn next_filled_row(edit reader: csv.Reader) -> Bool {
   }
 
   false
+}
+
+// Fails if a cell may not be under the heading that it was meant for.
+fn Row.check_layout(self, columns: [Str]) {
+  if @reader.row.size != @headings.size {
+    fail @mistake("the row has a different number of cells than the headings")
+  }
+
+  // A cell with no heading most likely goes with the nearest heading to its left, as a second slot
+  // would. If we read that column, then to ignore the cell would be to plan around it.
+  var nearest: Str = ""
+  for at, heading in @headings {
+    cell = @reader.row[at]
+    if not heading.is_blank() {
+      nearest = heading
+    } else if columns.has(nearest) and not cell.is_blank() {
+      fail @mistake(
+        "\"{cell}\" has no heading. Move it into {nearest}, or give its column a heading"
+      )
+    }
+  }
 }
 
 pub fn Row.mistake(self, message: Str) -> Mistake {

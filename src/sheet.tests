@@ -28,6 +28,10 @@ test "extra columns are ignored, even if they have the same heading" {
   expect read("n,notes,at,ok,Notes\n1,a,,yes,b\n") == "1 [] true"
 }
 
+test "a column with no heading is ignored if it's empty, comes first or follows an extra one" {
+  expect read(",n,,at,ok,notes,\n0,1, ,,yes,a,b\n") == "1 [] true"
+}
+
 test "a mistake is named, with its line" {
   expect read("") == "a.csv: there's no column named n"
   expect read("n,att,ok\n") == "a.csv: there's no column named at"
