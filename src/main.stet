@@ -63,7 +63,7 @@ fn main() -> u8 {
   }
 
   outcome = search_for(options.time_limit, tour)
-  io.with_stdout(add => add(report.describe(outcome))) catch e {
+  io.write_stdout(report.describe(outcome)) catch e {
     return complain(:output_lost, "the output is incomplete: {e.text()}")
   }
 
