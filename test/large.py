@@ -70,7 +70,8 @@ class Town:
 
 def start(time_limit):
     files = ["day.csv", "places.csv", "walks.csv"]
-    command = [os.environ["PROGRAM"], *files, "--time-limit", time_limit]
+    options = ["--time-limit", time_limit] if time_limit else []
+    command = [os.environ["PROGRAM"], *files, *options]
     return subprocess.Popen(command, stdout=subprocess.PIPE, text=True)
 
 
@@ -87,8 +88,13 @@ def expect_plan(process, town, verdict):
 town = Town(18, 4)
 expect_plan(start("45s"), town, "Total interest: 73\nNo plan has more.")
 
+# This town can't be settled, so the search takes all the time that it's given, and no more.
 town = Town(300, 50)
-expect_plan(start("5s"), town, "a better plan may exist")
+for time_limit, seconds in [("5s", 5), (None, 10)]:
+    began = time.monotonic()
+    expect_plan(start(time_limit), town, "a better plan may exist")
+    took = time.monotonic() - began
+    assert seconds <= took < seconds + 4, (time_limit, took)
 
 town = Town(60, 10)
 process = start("1h")
