@@ -10,6 +10,12 @@ SPEC.md is silent on these. Each has the answer that the program uses.
   no slot and earns no interest, and it may rest there if there's seating.
 - **Does a visit to a stop with seating count as a rest?** No. Only a wait does.
 - **Does a walk with no stops count as a tour?** No. If no stop fits, then nothing fits.
+- **Should a stop whose slots all miss the day get a warning?** No, it's just left out. So 2:00,
+  written for 14:00, goes unnoticed. A warning would catch that, but would also show for every
+  evening sight when one file of places serves a morning tour.
+- **Will a guide ever list thousands of stops or seats?** We suppose not. Getting ready to search
+  takes time and memory that grow with the square of the town, and can't be interrupted. README.md
+  has the figures. The alternative is to check the clock as it goes, and refuse a huge town.
 
 ## Rules that must always hold
 1. We never miss a timed entry: we're at the door by the slot, and go in at exactly that time.
@@ -37,5 +43,4 @@ SPEC.md is silent on these. Each has the answer that the program uses.
 - A walk that's listed twice in one direction with different times is a mistake.
 - A place that no walks lead to from the start gets a warning, and the rest are still planned.
 - A rest and the limit are each at least a minute.
-- The time limit starts once the files are read. Finding the routes counts toward it, but isn't
-  interrupted, which only shows with a thousand places or more.
+- The time limit starts once the files are read. Getting ready to search counts toward it.

@@ -55,6 +55,10 @@ The search stops after 10 seconds, or after the time you give, as in `--time-lim
 Ctrl-C. It also stops when it grows too large, which with 40 stops is at about half a gigabyte of
 memory. It then prints its best plan so far, and says that a better one may exist.
 
+None of those stops it while it gets ready, by finding the routes and sizing up the stops. That took
+about a second for 3,000 stops with a few walks each, but 9 to 16 seconds and 1.6 GB for 10,000, and
+4 to 10 seconds for 2,000 with every walk listed.
+
 **For an eight-hour day, count on 15 stops being settled in the 10 seconds, and no more than that.**
 Beyond 15 it depends on the town, and it's slowest when most of the stops fit. You still get a plan
 that keeps every rule, and a town of 1,000 stops has had one in that time.
@@ -108,9 +112,10 @@ If any check fails, the program stops with an error and prints no plan.
 - The longest stretch without a rest is exact, and a stop is left out just when it isn't toured.
 
 **Only tested:**
-- That the search ends with a verdict, and that its plan has a stop and passes the checks. Its
-  totals are compared with a minute-by-minute brute force on thousands of small tours, and with a
-  planner that tries every set of stops on eight-hour days of up to 18 stops.
+- That the search ends with a verdict and isn't cut short without cause, and that its plan has a
+  stop and passes the checks. Its totals are compared with a minute-by-minute brute force on
+  thousands of small tours, and with a planner that tries every set of stops on eight-hour days of
+  up to 18 stops.
 - That of two equal plans, the one that finishes sooner is chosen. That's only tried on small tours.
 - Reading the files, pointing out their mistakes, and warning of places that no walks lead to.
 - Putting the verdict, the rows and the figures into words, and the exit code. test/guide.stet
