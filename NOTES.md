@@ -1,21 +1,7 @@
 # Notes
 
 ## Open questions
-SPEC.md is silent on these. Each has the answer that the program uses.
-
-- **May the tour set off late?** No. The group meets, fresh, at the start time. Time spent at the
-  start after that is a wait like any other, so it counts toward the limit unless it's a rest.
-- **Is there a time to be back by?** Yes. The finish is a place and a latest time on the same day.
-- **May the group walk through a place without touring it?** Yes, as often as it likes. That needs
-  no slot and earns no interest, and it may rest there if there's seating.
-- **Does a visit to a stop with seating count as a rest?** No. Only a wait does.
-- **Does a walk with no stops count as a tour?** No. If no stop fits, then nothing fits.
-- **Should a stop whose slots all miss the day get a warning?** No, it's just left out. So 2:00,
-  written for 14:00, goes unnoticed. A warning would catch that, but would also show for every
-  evening sight when one file of places serves a morning tour.
-- **Will a guide ever list thousands of stops or seats?** We suppose not. Getting ready to search
-  takes time and memory that grow with the square of the town, and can't be interrupted. README.md
-  has the figures. The alternative is to check the clock as it goes, and refuse a huge town.
+None.
 
 ## Rules that must always hold
 1. We never miss a timed entry: we're at the door by the slot, and go in at exactly that time.
@@ -26,15 +12,31 @@ SPEC.md is silent on these. Each has the answer that the program uses.
 4. No plan has more interest than mine, unless I'm told that the search was cut short.
 5. I'm told that nothing fits only when nothing does.
 6. A mistake in my files is pointed out, and never planned around.
+7. I'm warned of every doubtful slot, and of no other slot. README.md says which are doubtful.
+8. A warning never changes my plan or the exit code.
 
 ## Other rules
+- The group meets, fresh, at the start time, and the tour doesn't set off late for free. Time spent
+  at the start is a wait like any other, so it counts toward the limit unless it's a rest.
+- There's a time to be back by. The finish is a place and a latest time on the same day.
+- The group may walk through a place without touring it, as often as it likes. That needs no slot
+  and earns no interest, and it may rest there if there's seating.
+- A visit is never a rest, even at a stop with seating. Only a wait is.
+- A walk with no stops isn't a tour. If no stop fits, then nothing fits.
 - Of plans with the same interest, the one that finishes soonest is preferred. In a large search
   that's only a best effort, and "No plan has more" is about interest alone.
 - A plan may reach a door exactly at its slot, and may use its whole limit. No margin is added.
 - Spare time before a timed entry lengthens the rest before it, unless another timed entry comes
   between them. Otherwise the group waits at the door.
 - A stop's seating also serves its line.
-- A slot outside the day's times is ignored, so that one file of places can serve many tours.
+- A slot outside the day's times is ignored, so that one file of places can serve many tours. That
+  goes for a doubtful slot too, which is never moved to the afternoon.
+- Each stop with a doubtful slot gets one warning, even if it has other slots within the day, and
+  whether or not it's toured or can be reached. That lists only its doubtful slots, earliest first,
+  each once.
+- Those warnings come in the order of the places file, after any that no walks lead to a place, and
+  before the search begins. So they also show when nothing fits or the search is cut short. A
+  mistake in a file is reported alone, with no warnings.
 - A stop with an interest of 0 is allowed, and counts as a stop.
 - Names and headings match in any case. Extra columns and blank rows are ignored, but every column
   in README.md has to be there, once. Semicolons, tabs or bars may separate the cells.
@@ -44,3 +46,5 @@ SPEC.md is silent on these. Each has the answer that the program uses.
 - A place that no walks lead to from the start gets a warning, and the rest are still planned.
 - A rest and the limit are each at least a minute.
 - The time limit starts once the files are read. Getting ready to search counts toward it.
+- No guide will list thousands of stops or seats. So getting ready to search can't be interrupted,
+  and a huge town isn't refused, though the time and memory grow with the square of the town.
