@@ -48,7 +48,23 @@ are 24-hour, such as `14:30`, and lengths are whole minutes.
 | | `slots` | A timed stop's entry times, as in `10:00 11:30`. Empty if it admits a group at any time |
 | The walks | `from`, `to`, `minutes` | A walk, which takes as long both ways unless the way back has its own row |
 
-You needn't list every pair of places, since walks are joined up.
+You needn't list every pair of places, since walks are joined up. A slot typed under an extra
+heading, such as "notes", is ignored, since it can't be told from a note.
+
+## Slots written on the 12-hour clock
+A slot outside the day is ignored, and `2:30` is half past two at night. So you're warned of each
+slot that's **doubtful**, which is when all three of these hold:
+- It's from 1:00 to 7:59, however it's written (`2:30`, `02:30` or `02:30:00`).
+- It's before `start_time`.
+- Twelve hours later it would be within the day, from `start_time` to `finish_by`, both included.
+
+Each stop that has one gets a line on standard error, before the search begins:
+
+    tourplan: warning: ignoring 01:00 02:30 at Castle, since times are 24-hour. Did you mean 13:00 14:30?
+
+A doubtful slot is still ignored, and never moved to the afternoon, so the warning changes neither
+the plan nor the exit code. A slot at 8:00 or later may be a real morning one, and gets no warning.
+**So 8:30 written for 20:30 goes unnoticed.**
 
 ## A search that's cut short
 The search stops after 10 seconds, or after the time you give, as in `--time-limit 5m`, or at
@@ -84,8 +100,8 @@ short visits.
 | 4 | The search was cut short before it found any plan |
 
 ## How far you can trust it
-The proofs begin at the tour as it was read from your files. They end at the search's verdict and at
-the timetable's rows and figures, just before those are put into words.
+The proofs begin at the tour as it was read from your files. They end at the search's verdict, the
+timetable's rows and figures, and a stop's doubtful slots, just before those are put into words.
 
 **Checked on every run,** before a plan is printed. The check is proved to let no plan through that
 breaks one of these:
@@ -111,6 +127,10 @@ If any check fails, the program stops with an error and prints no plan.
 - The total is the sum of the interest beside the stops, which is the interest that you gave them.
 - The longest stretch without a rest is exact, and a stop is left out just when it isn't toured.
 
+**Proved of a stop's doubtful slots** (src/doubt.stet):
+- Every one is found, earliest first, and no other slot is.
+- None of them is within the day.
+
 **Only tested:**
 - That the search ends with a verdict and isn't cut short without cause, and that its plan has a
   stop and passes the checks. Its totals are compared with a minute-by-minute brute force on
@@ -118,6 +138,8 @@ If any check fails, the program stops with an error and prints no plan.
   up to 18 stops.
 - That of two equal plans, the one that finishes sooner is chosen. That's only tried on small tours.
 - Reading the files, pointing out their mistakes, and warning of places that no walks lead to.
+- That each stop with doubtful slots gets its warning, in order, with each slot once and the right
+  afternoon times, and that a warning changes neither the plan nor the exit code.
 - Putting the verdict, the rows and the figures into words, and the exit code. test/guide.stet
   follows the printed text row by row, on the small tours and on the real-sized ones.
 - The time limit and Ctrl-C. Speed and memory are only measured, apart from a test that some hard

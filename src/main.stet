@@ -58,7 +58,7 @@ fn main() -> u8 {
     }
   }
 
-  if report.warning(tour) is some(warning) {
+  for warning in report.warnings(tour) {
     Log.line("tourplan: warning: {system.unquoted_line(warning)}")
   }
 

@@ -125,6 +125,158 @@ test "a name can't send commands to the terminal" with scenarios {
   })
 }
 
+// A walk from Gate to Bridge, by way of a Castle with these slots.
+fn set_castle_day(start_time: Str, finish_by: Str, slots: Str, others: Str = "Bridge,no,3,10,") {
+  set_day("Gate,{start_time},Bridge,{finish_by},15,90")
+  write_file("walks", "from,to,minutes\nGate,Castle,10\nCastle,Bridge,5\n")
+  write_file(
+    "places",
+    "name,seating,interest,visit_minutes,slots\nGate,no,,,\nCastle,no,10,50,{slots}\n{others}\n",
+  )
+}
+
+fn warning_at(place: Str, written: Str, meant: Str) -> Text {
+  "tourplan: warning: ignoring {written} at {place}, since times are 24-hour. Did you mean {meant}?\n"
+}
+
+fn plan_without_castle(hour: Int) -> Text {
+  """
+    Total interest: 3
+    No plan has more.
+
+    {hour}:00          Meet at Gate
+    {hour}:00  15 min  Walk to Bridge, via Castle
+    {hour}:15  10 min  Tour Bridge (interest 3)
+    {hour}:25          Finish at Bridge
+
+    Longest stretch without a rest: 25 min (limit 90 min)
+    Left out: Castle
+
+    """
+}
+
+fn plan_with_castle(hour: Int) -> Text {
+  first = hour.zero_pad(2)
+  later = (hour + 1).zero_pad(2)
+  """
+    Total interest: 13
+    No plan has more.
+
+    {first}:00          Meet at Gate
+    {first}:00  10 min  Walk to Castle
+    {first}:10  50 min  Tour Castle (interest 10), TIMED ENTRY at {first}:10
+    {later}:00   5 min  Walk to Bridge
+    {later}:05  10 min  Tour Bridge (interest 3)
+    {later}:15          Finish at Bridge
+
+    Longest stretch without a rest: 75 min (limit 90 min)
+
+    """
+}
+
+test "doubtful slots are pointed out, and aren't moved to the afternoon" with scenarios {
+  with_tool(() => {
+    set_castle_day("12:00", "16:00", "1:00 2:30")
+    expect run_command("day places walks") == CommandResult {
+      stdout: plan_without_castle(12),
+      stderr: "tourplan: warning: ignoring 01:00 02:30 at Castle, since times are 24-hour. Did you mean 13:00 14:30?\n",
+    }
+
+    set_castle_day("12:00", "22:00", "0:59 1:00 7:59 8:00")
+    expect run_command("day places walks") == CommandResult {
+      stdout: plan_without_castle(12),
+      stderr: warning_at("Castle", "01:00 07:59", "13:00 19:59"),
+    }
+  })
+}
+
+test "a toured stop's warning has just its doubtful slots, in order, each once" with scenarios {
+  with_tool(() => {
+    set_castle_day("12:00", "16:00", "12:10 02:30:00 1:00 2:30 5:00")
+    expect run_command("day places walks") == CommandResult {
+      stdout: plan_with_castle(12),
+      stderr: warning_at("Castle", "01:00 02:30", "13:00 14:30"),
+    }
+
+    set_castle_day("7:00", "20:00", "6:59 7:00 7:10")
+    expect run_command("day places walks") == CommandResult {
+      stdout: plan_with_castle(7),
+      stderr: warning_at("Castle", "06:59", "18:59"),
+    }
+  })
+}
+
+test "a real morning slot on an evening tour gets no warning" with scenarios {
+  with_tool(() => {
+    set_castle_day("18:00", "22:00", "8:00 9:30 23:00")
+    expect run_command("day places walks") == CommandResult { stdout: plan_without_castle(18) }
+  })
+}
+
+test "doubtful slots are pointed out when nothing fits or the search is cut short" with scenarios {
+  with_tool(() => {
+    set_castle_day("14:00", "16:00", "1:59 2:00 4:00 4:01", others: "Bridge,no,,,")
+    expect run_command("day places walks") == CommandResult {
+      exit_code: 1,
+      stdout: "Nothing fits: no stop can be toured within these times and limits.\n",
+      stderr: warning_at("Castle", "02:00 04:00", "14:00 16:00"),
+    }
+
+    set_castle_day("12:00", "16:00", "1:00")
+    expect run_command("day places walks --time-limit 0s") == CommandResult {
+      exit_code: 4,
+      stdout: "The search was cut short with no plan, but one may exist. Give it longer (see --time-limit).\n",
+      stderr: warning_at("Castle", "01:00", "13:00"),
+    }
+  })
+}
+
+test "slot warnings follow the one about walks, in the order of the places" with scenarios {
+  with_tool(() => {
+    set_castle_day("12:00", "16:00", "2:30", others: "Island,,0,5,3:00\nBridge,,3,10,1:00 12:15")
+    expect run_command("day places walks").stderr
+      == "tourplan: warning: no walks lead from Gate to Island\n"
+        + warning_at("Castle", "02:30", "14:30")
+        + warning_at("Island", "03:00", "15:00")
+        + warning_at("Bridge", "01:00", "13:00")
+  })
+}
+
+test "a mistake in a file is reported with no warning of doubtful slots" with scenarios {
+  with_tool(() => {
+    set_castle_day("12:00", "16:00", "1:00")
+    set_day("Gate,12:00,Bridge,16:00,15,90\nGate,12:00,Bridge,17:00,15,90")
+    expect run_command("day places walks") == CommandResult {
+      exit_code: 2,
+      stderr: "tourplan: day: line 3: there must be only one row below the headings\n",
+    }
+  })
+}
+
+test "a name can't break a warning's line, or send commands through it" with scenarios {
+  with_tool(() => {
+    set_castle_day("12:00", "16:00", "", others: "Bridge,,,,\n\"Evil\n\u{1b}[2J\",,1,1,1:00")
+    stderr = run_command("day places walks").stderr
+    expect stderr.ends_with(warning_at("Evil\u{fffd}\u{fffd}[2J", "01:00", "13:00"))
+  })
+}
+
+test "a slot under an extra heading is ignored, with no warning" with scenarios {
+  with_tool(() => {
+    set_castle_day("12:00", "16:00", "")
+    write_file(
+      "places",
+      """
+        name,seating,interest,visit_minutes,slots,notes
+        Gate,no,,,,
+        Bridge,no,3,10,,
+        Castle,no,10,50,9:00,1:00 12:10
+        """,
+    )
+    expect run_command("day places walks") == CommandResult { stdout: plan_without_castle(12) }
+  })
+}
+
 test "a wrong command line exits with 2, and --help names the columns" with scenarios {
   with_tool(() => {
     expect run_command("day places").exit_code == 2

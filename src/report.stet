@@ -2,11 +2,12 @@
 import printf
 import unicode
 import ./clock
+import ./doubt { doubtful_slots, half_day }
 import ./itinerary { Itinerary, longest_stretch }
 import ./routes { cut_off_places }
 import ./search { Ending, Outcome }
 import ./timetable { Row, left_out, rows_of }
-import ./tour { PlaceId, Tour }
+import ./tour { PlaceId, Stop, Tour }
 
 pub fn describe(outcome: Outcome) -> Text {
   verdict = verdict_on(outcome.ending, outcome.best is not none)
@@ -23,11 +24,29 @@ table verdict_on(ending: Ending, has_plan: Bool) -> Str {
   :out_of_room | false => "The search was cut short by its size with no plan, but one may exist. Try fewer stops."
 }
 
+pub fn warnings(tour: Tour) -> List<Text> {
+  var lines = List<Text>()
+  if cut_off_warning(tour) is some(line) { lines.push(line) }
+  for (place, stop) in tour.stops() {
+    if slot_warning(tour, place, stop) is some(line) { lines.push(line) }
+  }
+
+  lines
+}
+
 // A place that can't be reached at all most likely has its walks missing from the file.
-pub fn warning(tour: Tour) -> Text? {
+fn cut_off_warning(tour: Tour) -> Text? {
   places = cut_off_places(tour)
   if places.is_empty() { return none }
   "no walks lead from {name(tour, tour.start)} to {names(tour, places)}"
+}
+
+fn slot_warning(tour: Tour, place: PlaceId, stop: Stop) -> Text? {
+  slots = doubtful_slots(tour, stop)
+  if slots.is_empty() { return none }
+  written = slots.map(slot => clock.text(slot)).join(" ")
+  meant = slots.map(slot => clock.text(slot + half_day)).join(" ")
+  "ignoring {written} at {name(tour, place)}, since times are 24-hour. Did you mean {meant}?"
 }
 
 fn timetable(day: Itinerary) -> Text {
