@@ -9,11 +9,15 @@ None.
    all count, and a wait is only a rest if there's seating and it lasts long enough.
 3. The day can be walked as it's printed: it runs from my start to my finish on time, every walk
    and visit gets its full time, and no stop is toured or counted twice.
-4. No plan has more interest than mine, unless I'm told that the search was cut short.
+4. No plan has more interest than mine, unless I'm told that the search was cut short. If I ask for
+   lunch, that's among the plans that have it.
 5. I'm told that nothing fits only when nothing does.
 6. A mistake in my files is pointed out, and never planned around.
 7. I'm warned of every doubtful slot, and of no other slot. README.md says which are doubtful.
 8. A warning never changes my plan or the exit code.
+9. If I ask for lunch, every plan that I'm given has it: in full, at a lunch place, and within the
+   lunch hours.
+10. I'm told that nothing fits with my lunch only when nothing does.
 
 ## Other rules
 - The group meets, fresh, at the start time, and the tour doesn't set off late for free. Time spent
@@ -22,13 +26,16 @@ None.
 - The group may walk through a place without touring it, as often as it likes. That needs no slot
   and earns no interest, and it may rest there if there's seating.
 - A visit is never a rest, even at a stop with seating. Only a wait is.
-- A walk with no stops isn't a tour. If no stop fits, then nothing fits.
+- A walk with no stops isn't a tour, even with lunch. If no stop fits, then nothing fits.
 - Of plans with the same interest, the one that finishes soonest is preferred. In a large search
   that's only a best effort, and "No plan has more" is about interest alone.
 - A plan may reach a door exactly at its slot, and may use its whole limit. No margin is added.
 - Spare time before a timed entry lengthens the rest before it, unless another timed entry comes
   between them. Otherwise the group waits at the door.
 - A stop's seating also serves its line.
+- Lunch hours may begin before the day or end after it, if the meal fits in the part that's within.
+- When no day has its lunch, a second search asks whether any tour fits without it, within the same
+  time limit. If that one is cut short with no plan, the answer is that of any such search (exit 4).
 - A slot outside the day's times is ignored, so that one file of places can serve many tours. That
   goes for a doubtful slot too, which is never moved to the afternoon.
 - Each stop with a doubtful slot gets one warning, even if it has other slots within the day, and
@@ -39,9 +46,12 @@ None.
   mistake in a file is reported alone, with no warnings.
 - A stop with an interest of 0 is allowed, and counts as a stop.
 - Names and headings match in any case. Extra columns and blank rows are ignored, but every column
-  in README.md has to be there, once. Semicolons, tabs or bars may separate the cells.
+  in README.md has to be there, once. The day's three lunch columns may be left out together, and on
+  a day without lunch the places' `lunch` is an extra column. Semicolons, tabs or bars may separate
+  the cells.
 - A filled cell with no heading is a mistake if the nearest heading to its left is one of those
-  columns, since it may be a second slot, say. Any other such cell is ignored.
+  columns, since it may be a second slot, say. That goes for the day's lunch columns even when all
+  three are empty. Any other such cell is ignored.
 - A walk that's listed twice in one direction with different times is a mistake.
 - A place that no walks lead to from the start gets a warning, and the rest are still planned.
 - A rest and the limit are each at least a minute.
