@@ -1,6 +1,6 @@
 // The rules of a day's tour. An Itinerary can only be made by checking its steps here, so none of
 // these rules depends on the search being right.
-import ./tour { PlaceId, Time, Tour }
+import ./tour { Lunch, PlaceId, Time, Tour }
 
 pub type Activity = walk | wait | visit
 
@@ -18,6 +18,8 @@ pub type Itinerary { pub readonly tour: Tour, pub readonly steps: List<Step> }
   claim is_without_repeats(@steps)
   // The group never exceeds its limit between rests.
   claim is_rested_enough(@tour, @steps)
+  // If lunch was asked for, the group has it.
+  claim @tour.lunch is none or any step in @steps { would_do_for_lunch(@tour, step) }
 
 // Where the group is once it has taken `count` steps.
 pub spec fn place_after(tour: Tour, steps: [Step], count: Int) -> PlaceId {
@@ -59,6 +61,14 @@ pub spec fn is_long_seated_wait(tour: Tour, step: Step) -> Bool {
     and step.ends >= step.begins + tour.rest_minutes
 }
 
+// A rest at a lunch place, with at least the length of lunch within the lunch hours.
+pub spec fn would_do_for_lunch(tour: Tour, step: Step) -> Bool {
+  tour.lunch is some(lunch)
+    and is_long_seated_wait(tour, step)
+    and tour.places[step.place].is_lunch_place
+    and min(step.ends, lunch.until) - max(step.begins, lunch.from) >= lunch.minutes
+}
+
 spec fn has_no_rest(tour: Tour, steps: [Step], first: Int, last: Int) -> Bool {
   0 <= first <= last < steps.size
     and every i in first..=last { not is_long_seated_wait(tour, steps[i]) }
@@ -75,7 +85,13 @@ spec fn is_rested_enough(tour: Tour, steps: [Step]) -> Bool {
   }
 }
 
-pub type Violation = gap | impossible_step | repeated_stop | too_long_without_rest | bad_finish
+pub type Violation =
+  | gap
+  | impossible_step
+  | repeated_stop
+  | too_long_without_rest
+  | bad_finish
+  | no_lunch
 
 pub fn Itinerary.check(tour: Tour, steps: [Step]) -> Itinerary {
   claim if succeeds { identical(result.tour, tour) and result.steps == steps }
@@ -92,6 +108,10 @@ pub fn Itinerary.check(tour: Tour, steps: [Step]) -> Itinerary {
   if place != tour.finish or now > tour.finish_by { fail Violation.bad_finish }
   if repeats_a_stop(steps) { fail Violation.repeated_stop }
   if longest_stretch(tour, steps) > tour.max_between_rests { fail Violation.too_long_without_rest }
+  if tour.lunch is not none and not steps.any(step => step.meal(tour) is not none) {
+    fail Violation.no_lunch
+  }
+
   Itinerary { tour, steps: copy steps }
 }
 
@@ -101,6 +121,21 @@ pub fn Step.is_rest(self, tour: Tour) -> Bool {
   claim result == is_long_seated_wait(tour, self)
 
   @activity is :wait and tour.places[@place].has_seating and @minutes() >= tour.rest_minutes
+}
+
+// The part of a rest that's spent eating.
+pub data Meal { begins: Time, ends: Time }
+
+// The earliest meal that this step has room for, or none if it wouldn't do for lunch.
+pub fn Step.meal(self, tour: Tour) -> Meal? {
+  claim (result is not none) == would_do_for_lunch(tour, self)
+
+  lunch = try tour.lunch
+  if not (@is_rest(tour) and tour.places[@place].is_lunch_place) { return none }
+  begins = lunch.begins(@begins)
+  ends = begins + lunch.minutes
+  if ends > @ends or ends > lunch.until { return none }
+  Meal { begins, ends }
 }
 
 fn Step.is_possible(self, tour: Tour, from: PlaceId) -> Bool {
@@ -200,6 +235,23 @@ pub proof fn nobody_is_worn_out(day: Itinerary, from: Time, until: Time) {
   in_time_order(day, day.steps.size)
   prove first <= last
   prove any i in first..=last { is_long_seated_wait(day.tour, day.steps[i]) }
+}
+
+// The harm that a missed lunch would do, told by the clock: there's a time in the lunch hours from
+// which the group spends every minute of the meal seated at one lunch place, and not touring it.
+pub proof fn nobody_goes_hungry(day: Itinerary, lunch: Lunch) {
+  require day.tour.lunch == lunch
+
+  claim any begins: Time {
+    lunch.from <= begins and begins + lunch.minutes <= lunch.until and any step in day.steps {
+      step.activity is :wait
+        and day.tour.places.get(step.place) is some(place)
+        and place.has_seating
+        and place.is_lunch_place
+        and step.begins <= begins
+        and begins + lunch.minutes <= step.ends
+    }
+  }
 }
 
 // The position of the step, among the first `count`, that's under way in the given minute.

@@ -94,3 +94,32 @@ test "a stop isn't toured twice" {
   ])
   expect Itinerary.check(town(100), steps) fails :repeated_stop
 }
+
+// The group can only eat in the park.
+fn town_with_lunch(minutes: Int, from: Int, until: Int) -> Tour {
+  var tour = Tour { ..town(100), lunch: Lunch { minutes, from, until } }
+  tour.places[park].is_lunch_place = true
+  tour
+}
+
+test "lunch needs its full time within both the rest and the lunch hours" {
+  steps = tower_then_park(5, :wait, 20)  // The rest is from 40 to 60.
+  for (from, until) in [(0, 100), (0, 55), (45, 100), (42, 57)] {
+    expect Itinerary.check(town_with_lunch(15, from, until), steps) succeeds
+  }
+
+  for (from, until) in [(0, 54), (46, 100), (42, 56)] {
+    expect Itinerary.check(town_with_lunch(15, from, until), steps) fails :no_lunch
+  }
+
+  expect Itinerary.check(town_with_lunch(21, 0, 100), steps) fails :no_lunch
+}
+
+test "a visit isn't lunch, and nor is a rest where the group can't eat" {
+  var tour = town_with_lunch(10, 0, 100)
+  expect Itinerary.check(tour, tower_then_park(5, :wait, 10)) succeeds
+  expect Itinerary.check(tour, tower_then_park(5, :visit, 10)) fails :no_lunch
+
+  tour.places[park].is_lunch_place = false
+  expect Itinerary.check(tour, tower_then_park(5, :wait, 10)) fails :no_lunch
+}

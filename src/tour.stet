@@ -15,7 +15,18 @@ pub data Stop { interest: Interest, visit_minutes: Minutes, slots: List<Time> = 
   where slots.is_sorted()
 
 // A place with no stop is only somewhere to start, finish, sit or pass through.
-pub data Place { name: Text, has_seating: Bool = false, stop: Stop? = none }
+pub data Place {
+  name: Text,
+  has_seating: Bool = false,
+  stop: Stop? = none,
+  is_lunch_place: Bool = false,
+}
+
+// The group eats for this many minutes, at some time from `from` to `until`.
+pub data Lunch { minutes: Minutes, from: Time, until: Time }
+
+// When the meal begins, for a group that sits down at this time.
+pub fn Lunch.begins(self, seated_at: Time) -> Time { max(seated_at, @from) }
 
 pub data Tour {
   places: List<Place>,
@@ -26,7 +37,13 @@ pub data Tour {
   finish_by: Time,
   rest_minutes: Minutes,
   max_between_rests: Minutes,
-} where start < places.size, finish < places.size, start_time <= finish_by, rest_minutes > 0
+  lunch: Lunch? = none,
+}
+  where start < places.size,
+    finish < places.size,
+    start_time <= finish_by,
+    rest_minutes > 0,
+    rest_minutes <= (lunch?.minutes else rest_minutes)
 
 pub fn Tour.stops(self) -> List<(PlaceId, Stop)> {
   claim @are_stops(result)
