@@ -8,10 +8,11 @@ pub data Group {
   // True if no timed entry has come since the last rest. That rest can then still be made longer,
   // so the group can be here at any later time with no more strain.
   can_linger: Bool,
+  needs_lunch: Bool = false,
 }
 
 pub fn Group.at_start(tour: Tour) -> Group {
-  Group { time: tour.start_time, strain: 0, can_linger: false }
+  Group { time: tour.start_time, strain: 0, can_linger: false, needs_lunch: tour.lunch is not none }
 }
 
 // The group after it has walked, toured or stood for this long.
@@ -19,26 +20,34 @@ pub fn Group.after(self, minutes: Size, tour: Tour) -> Group? {
   time = @time + minutes
   strain = @strain + minutes
   if time > tour.finish_by or strain > tour.max_between_rests { return none }
-  Group { time, strain, can_linger: @can_linger }
+  Group { ..self, time, strain }
 }
 
 pub fn Group.after_rest(self, tour: Tour) -> Group? {
   time = @time + tour.rest_minutes
   if time > tour.finish_by { return none }
-  Group { time, strain: 0, can_linger: true }
+  Group { ..self, time, strain: 0, can_linger: true }
+}
+
+// The group after it has sat down at once, waited for the lunch hours if it's early, and eaten.
+pub fn Group.after_lunch(self, tour: Tour) -> Group? {
+  lunch = try tour.lunch
+  time = lunch.begins(@time) + lunch.minutes
+  if time > lunch.until or time > tour.finish_by { return none }
+  Group { time, strain: 0, can_linger: true, needs_lunch: false }
 }
 
 // The group as it's admitted at `slot`, having lingered over its last rest or else stood in line.
 pub fn Group.at_slot(self, slot: Time, tour: Tour) -> Group? {
   strain = if @can_linger { @strain } else { @strain + slot - @time }
   if slot < @time or slot > tour.finish_by or strain > tour.max_between_rests { return none }
-  Group { time: slot, strain, can_linger: false }
+  Group { ..self, time: slot, strain, can_linger: false }
 }
 
 // Whether this group can do all that `other` can, from the same place. Being earlier and fresher
 // isn't enough, since a group that can't linger may have to stand for the time that it's ahead.
 pub fn Group.is_as_good_as(self, other: Group) -> Bool {
-  if @time > other.time { return false }
+  if @time > other.time or (@needs_lunch and not other.needs_lunch) { return false }
   if @can_linger { return @strain <= other.strain }
   not other.can_linger and @strain + (other.time - @time) <= other.strain
 }
@@ -50,6 +59,7 @@ pub proof fn keeps_its_lead(kept: Group, dropped: Group, tour: Tour, minutes: Si
 
   claim stays_ahead(kept.after(minutes, tour), dropped.after(minutes, tour))
   claim stays_ahead(kept.after_rest(tour), dropped.after_rest(tour))
+  claim stays_ahead(kept.after_lunch(tour), dropped.after_lunch(tour))
   claim stays_ahead(kept.at_slot(slot, tour), dropped.at_slot(slot, tour))
 }
 

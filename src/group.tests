@@ -1,4 +1,4 @@
-import ./sample { corner, street }
+import ./sample { corner, street, with_lunch }
 
 fn tour_with_limit_30() -> Tour { street([corner()], finish_by: 100, limit: 30) }
 
@@ -32,4 +32,21 @@ test "being earlier and fresher is only sure to be as good for a group that can 
   expect Group { ..early, can_linger: true }.is_as_good_as(late)
   expect early.is_as_good_as(Group { ..late, strain: 25 })
   expect not early.is_as_good_as(Group { ..late, strain: 25, can_linger: true })
+}
+
+test "a group waits for the lunch hours, and has to have eaten by their end and the day's" {
+  tour = with_lunch(tour_with_limit_30(), 20, from: 40, until: 70)
+  hungry = Group.at_start(tour)
+  expect hungry.needs_lunch and hungry.after_rest(tour)?.needs_lunch == true
+  expect hungry.after_lunch(tour) == Group { time: 60, strain: 0, can_linger: true }
+  expect Group { ..hungry, time: 50 }.after_lunch(tour)?.time == 70
+  expect Group { ..hungry, time: 51 }.after_lunch(tour) is none
+  expect hungry.after_lunch(Tour { ..tour, finish_by: 59 }) is none
+}
+
+test "a group that still needs lunch is never as good as one that has had it" {
+  fed = Group { time: 20, strain: 5, can_linger: true }
+  hungry = Group { ..fed, needs_lunch: true }
+  expect fed.is_as_good_as(hungry)
+  expect not Group { ..hungry, time: 0, strain: 0 }.is_as_good_as(fed)
 }

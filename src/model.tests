@@ -1,17 +1,20 @@
-// A slow planner, written from SPEC.md alone, and random tours to compare the real one on.
+// A slow planner, written from SPEC.md and the rules for lunch alone, and random tours to compare
+// the real one on.
 import random
-import ./tour { Place, Stop, Time, Tour }
+import ./tour { Lunch, Place, Stop, Time, Tour }
 
 pub data Best { interest: Int, finish_time: Int }
 
-data State { place: Int, time: Int, on_feet: Int, toured: Int }
+data State { place: Int, time: Int, on_feet: Int, toured: Int, has_eaten: Bool = false }
 
 // Tries every walk, every visit and every length of wait, from every state that can be reached.
 pub fn best_by_brute_force(tour: Tour) -> Best? {
   start = State { place: tour.start, time: tour.start_time, on_feet: 0, toured: 0 }
   var seen = Set.of([start]), pending: List<State> = [start], endings = List<Best>()
   while pending.pop() is some(state) {
-    if state.place == tour.finish and state.toured != 0 {
+    if state.place == tour.finish
+        and state.toured != 0
+        and (state.has_eaten or tour.lunch is none) {
       endings.push(Best { interest: interest_of(state.toured, tour), finish_time: state.time })
     }
 
@@ -34,7 +37,8 @@ fn successors(state: State, tour: Tour) -> List<State> {
   next.push(later(state, 1))
   if here.has_seating {
     for time in state.time + tour.rest_minutes..=tour.finish_by {
-      next.push(State { ..state, time, on_feet: 0 })
+      has_eaten = state.has_eaten or (here.is_lunch_place and holds_lunch(state.time, time, tour))
+      next.push(State { ..state, time, on_feet: 0, has_eaten })
     }
   }
 
@@ -46,6 +50,17 @@ fn successors(state: State, tour: Tour) -> List<State> {
   }
 
   next
+}
+
+// Whether enough of the minutes of a rest are within the lunch hours.
+fn holds_lunch(begins: Int, ends: Int, tour: Tour) -> Bool {
+  lunch = tour.lunch else return false
+  var minutes = 0
+  for minute in begins..ends {
+    if lunch.from <= minute < lunch.until { minutes += 1 }
+  }
+
+  minutes >= lunch.minutes
 }
 
 fn later(state: State, minutes: Int) -> State {
@@ -83,6 +98,22 @@ pub fn random_tour(seed: u64, max_places: Int = 6) -> Tour {
     for to in 0..count {
       if from != to and rng.below(3) > 0 { tour.walks[(from, to)] = rng.below(7) }
     }
+  }
+
+  tour
+}
+
+// The lunch hours are often no longer than the meal, and may reach outside the day.
+pub fn random_tour_with_lunch(seed: u64, max_places: Int = 6) -> Tour {
+  var tour = random_tour(seed, max_places), rng = random.new(~seed)
+  minutes = tour.rest_minutes + rng.below(5)
+  from = rng.below(tour.finish_by - minutes + 1)
+  tour.lunch = Lunch { minutes, from, until: from + minutes + rng.below(2) * rng.below(20) }
+
+  certain = rng.below(tour.places.size)
+  tour.places[certain].has_seating = true
+  for id, edit place in tour.places {
+    place.is_lunch_place = place.has_seating and (id == certain or rng.below(2) == 0)
   }
 
   tour

@@ -38,16 +38,45 @@ pub fn Partial.moves(self) -> List<Move> {
   earlier.moves() + [Move { place: @place, action }]
 }
 
-// Returns `arrivals`, and for each seat the plan that has the group rested there soonest, perhaps
-// after other rests on the way. No later one is needed, since a rested group can linger.
+// A rest at a seat. Lunch is one too, so a sitting that isn't before lunch is the meal itself for a
+// group that still needs it, and a plain rest for any other.
+pub data Sitting { seat: PlaceId, is_before_lunch: Bool = false }
+
+pub fn sittings_in(tour: Tour) -> List<Sitting> {
+  claim has_every_sitting(result, tour)
+
+  seats = tour.seats()
+  sittings = seats.map(seat => Sitting { seat })
+  if tour.lunch is none { return sittings }
+  sittings + seats.map(seat => Sitting { seat, is_before_lunch: true })
+}
+
+pub spec fn has_every_sitting(sittings: [Sitting], tour: Tour) -> Bool {
+  every seat, place in tour.places {
+    if place.has_seating {
+      any sitting in sittings { sitting.seat == seat and not sitting.is_before_lunch }
+        and (tour.lunch is none
+          or any sitting in sittings { sitting.seat == seat and sitting.is_before_lunch })
+    }
+  }
+}
+
+// The group as it gets up, or none if it can't have this sitting.
+fn Sitting.taken_by(self, arrived: Group, tour: Tour) -> Group? {
+  if arrived.needs_lunch == @is_before_lunch { return arrived.after_rest(tour) }
+  if arrived.needs_lunch and tour.is_lunch_place(@seat) { arrived.after_lunch(tour) } else { none }
+}
+
+// Returns `arrivals`, and for each sitting the plan that has the group rested there soonest,
+// perhaps after other rests on the way. No later one is needed, since a rested group can linger.
 pub fn with_rests(
   take arrivals: List<Partial>,
-  seats: [PlaceId],
+  sittings: [Sitting],
   tour: Tour,
   routes: Routes,
 ) -> List<Frozen<Partial>> {
   claim begins_with(result, old arrivals)
-  claim has_every_rest(result, seats, tour, routes)
+  claim has_every_rest(result, sittings, tour, routes)
 
   var plans = List<Frozen<Partial>>()
   for at, arrival in take arrivals {
@@ -56,22 +85,22 @@ pub fn with_rests(
     plans.push(Frozen.of(arrival))
   }
 
-  // This is Dijkstra's algorithm. `open` has the seats whose soonest rest isn't yet certain.
-  var open = seats.map(seat => OpenSeat { seat }), next = 0
+  // This is Dijkstra's algorithm. `open` has the sittings whose soonest end isn't yet certain.
+  var open = sittings.map(sitting => OpenSitting { sitting }), next = 0
   spec var settled_by = 0  // When the latest of the certain rests ends.
   while next < plans.size {
     invariant 0 <= next and (next < plans.size or plans.size == 0)
     invariant every i in next..plans.size { settled_by <= plans[i].group.time }
     invariant every entry in open { entry.is_no_sooner_than(settled_by) }
-    invariant every seat in seats {
-      has_rested(plans, seat, settled_by) or any entry in open { entry.seat == seat }
+    invariant every sitting in sittings {
+      has_rested(plans, sitting, settled_by) or any entry in open { entry.sitting == sitting }
     }
 
     invariant every i in 0..next {
-      every seat in seats {
-        if rest_ends(plans[i], seat, tour, routes) is some(time) {
-          has_rested(plans, seat, time)
-            or any entry in open { entry.seat == seat and entry.time() <= time }
+      every sitting in sittings {
+        if rest_ends(plans[i], sitting, tour, routes) is some(time) {
+          has_rested(plans, sitting, time)
+            or any entry in open { entry.sitting == sitting and entry.time() <= time }
         }
       }
     }
@@ -80,10 +109,10 @@ pub fn with_rests(
 
     next += 1
     prove every i in 0..next {
-      every seat in seats {
-        if rest_ends(plans[i], seat, tour, routes) is some(time) {
-          has_rested(plans, seat, time)
-            or any entry in open { entry.seat == seat and entry.time() <= time }
+      every sitting in sittings {
+        if rest_ends(plans[i], sitting, tour, routes) is some(time) {
+          has_rested(plans, sitting, time)
+            or any entry in open { entry.sitting == sitting and entry.time() <= time }
         }
       }
     }
@@ -92,7 +121,13 @@ pub fn with_rests(
 
     entry = open.swap_remove(open.find_min_by(other => other.time()) else break)
     (from, group) = entry.soonest else break
-    plans.push(Frozen.of(Partial { place: entry.seat, group, came_by: (plans[from], :rest) }))
+    action: Action = if group.needs_lunch == plans[from].group.needs_lunch { :rest } else { :lunch }
+    plans.push(Frozen.of(Partial {
+      place: entry.sitting.seat,
+      group,
+      came_by: (plans[from], action),
+    }))
+
     spec settled_by = group.time
   }
 
@@ -108,53 +143,60 @@ pub spec fn begins_with(plans: [Frozen<Partial>], arrivals: [Partial]) -> Bool {
 // Wherever one of the plans could rest next, one of them has rested there as soon.
 pub spec fn has_every_rest(
   plans: [Frozen<Partial>],
-  seats: [PlaceId],
+  sittings: [Sitting],
   tour: Tour,
   routes: Routes,
 ) -> Bool {
   every plan in plans {
-    every seat in seats {
-      if rest_ends(plan, seat, tour, routes) is some(time) { has_rested(plans, seat, time) }
+    every sitting in sittings {
+      if rest_ends(plan, sitting, tour, routes) is some(time) { has_rested(plans, sitting, time) }
     }
   }
 }
 
-pub spec fn rest_ends(plan: Partial, seat: PlaceId, tour: Tour, routes: Routes) -> Time? {
+pub spec fn rest_ends(plan: Partial, sitting: Sitting, tour: Tour, routes: Routes) -> Time? {
   opaque
 
   claim if result is some(time) { plan.group.time <= time }
 
-  (try plan.arrival_at(seat, tour, routes)).after_rest(tour)?.time
+  sitting.taken_by(try plan.arrival_at(sitting.seat, tour, routes), tour)?.time
 }
 
-pub spec fn has_rested(plans: [Frozen<Partial>], seat: PlaceId, latest: Int) -> Bool {
+pub spec fn has_rested(plans: [Frozen<Partial>], sitting: Sitting, latest: Int) -> Bool {
   any plan in plans {
-    plan.place == seat and is_fresh(plan.group) and plan.group.time <= latest
+    plan.place == sitting.seat and is_fresh_from(sitting, plan.group) and plan.group.time <= latest
   }
 }
 
-pub spec fn is_fresh(group: Group) -> Bool { group.strain == 0 and group.can_linger }
+pub spec fn is_fresh_from(sitting: Sitting, group: Group) -> Bool {
+  group.strain == 0 and group.can_linger and group.needs_lunch == sitting.is_before_lunch
+}
 
 // `soonest` has the position of the plan to come from, and the group after its rest here.
-type OpenSeat { seat: PlaceId, soonest: (Size, Group)? = none }
+type OpenSitting { sitting: Sitting, soonest: (Size, Group)? = none }
 
-fn OpenSeat.time(self) -> Int {
+fn OpenSitting.time(self) -> Int {
   if @soonest is some((_, group)) { group.time } else { Int.max_value() }
 }
 
 // Takes the rest that `plan`, at position `from`, could have here, if that's the soonest so far.
-fn OpenSeat.consider(edit self, from: Size, plan: Partial, tour: Tour, routes: Routes) {
-  claim @seat == old @seat and @time() <= (old self).time()
-  claim if rest_ends(plan, @seat, tour, routes) is some(time) { @time() <= time }
+// A tie goes to the earlier plan, so a group that's early for lunch takes no needless rest first.
+fn OpenSitting.consider(edit self, from: Size, plan: Partial, tour: Tour, routes: Routes) {
+  claim @sitting == old @sitting and @time() <= (old self).time()
+  claim if rest_ends(plan, @sitting, tour, routes) is some(time) { @time() <= time }
   claim @soonest == old @soonest or @is_no_sooner_than(plan.group.time)
 
-  arrived = plan.walk_to(@seat, tour, routes) else return
-  rested = arrived.after_rest(tour) else return
+  arrived = plan.walk_to(@sitting.seat, tour, routes) else return
+  rested = @sitting.taken_by(arrived, tour) else return
   if rested.time < @time() { @soonest = (from, rested) }
 }
 
-spec fn OpenSeat.is_no_sooner_than(self, time: Int) -> Bool {
-  if @soonest is some((_, group)) { is_fresh(group) and time <= group.time } else { true }
+spec fn OpenSitting.is_no_sooner_than(self, time: Int) -> Bool {
+  if @soonest is some((_, group)) {
+    is_fresh_from(@sitting, group) and time <= group.time
+  } else {
+    true
+  }
 }
 
 // The ways to go on from any of `plans` and tour one stop, apart from those that another beats.

@@ -1,7 +1,7 @@
 import ./sample { bench, corner, sight, street }
 
 fn rests_from_start(tour: Tour, seats: [PlaceId]) -> List<Frozen<Partial>> {
-  with_rests([Partial.at_start(tour)], seats, tour, Routes(tour))
+  with_rests([Partial.at_start(tour)], seats.map(seat => Sitting { seat }), tour, Routes(tour))
 }
 
 test "a distant seat is reached by resting on the way, and only as often as needed" {

@@ -4,7 +4,9 @@
 // A position `at` is the moment when the rival has taken that many steps.
 import ./group { Group }
 import ./itinerary { Itinerary, interest_of, is_long_seated_wait, place_after, time_after }
-import ./partial { Partial, can_tour, has_every_rest, has_rested, leads_to, rest_ends }
+import ./partial {
+  Partial, Sitting, can_tour, has_every_rest, has_every_sitting, has_rested, leads_to, rest_ends,
+}
 import ./routes { Routes }
 import ./tour { PlaceId, Stop, Time, is_among }
 
@@ -135,14 +137,14 @@ pub spec fn one_keeps_up(
 // Quickest walks and soonest rests are enough to keep up with any walking, waiting and resting.
 pub proof fn goes_on_keeping_up(
   plans: [Frozen<Partial>],
-  seats: [PlaceId],
+  sittings: [Sitting],
   rival: Itinerary,
   at: Int,
   later: Int,
   routes: Routes,
 ) {
-  require routes.are_quickest(rival.tour), rival.tour.has_no_other_seats(seats)
-  require has_every_rest(plans, seats, rival.tour, routes)
+  require routes.are_quickest(rival.tour), has_every_sitting(sittings, rival.tour)
+  require has_every_rest(plans, sittings, rival.tour, routes)
   require 0 <= at <= later <= rival.steps.size, one_keeps_up(plans, rival, at, routes)
   decreases later - at
 
@@ -153,7 +155,7 @@ pub proof fn goes_on_keeping_up(
     stays_within_limits(rival, at)
     if is_long_seated_wait(rival.tour, step) { routes.stay_put(rival.tour, step.place) }
 
-    goes_on_keeping_up(plans, seats, rival, at + 1, later, routes)
+    goes_on_keeping_up(plans, sittings, rival, at + 1, later, routes)
   }
 }
 

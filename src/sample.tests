@@ -1,9 +1,13 @@
 // Helpers for writing small tours in tests.
-import ./tour { Place, Stop, Tour }
+import ./tour { Lunch, Place, Stop, Tour }
 
 pub fn corner() -> Place { Place { name: "Corner" } }
 
 pub fn bench() -> Place { Place { name: "Bench", has_seating: true } }
+
+pub fn cafe() -> Place {
+  Place { name: "Cafe", has_seating: true, is_lunch_place: true }
+}
 
 pub fn sight(interest: Int, visit_minutes: Int, slots: List<Int> = []) -> Place {
   Place { name: "Sight", stop: Stop { interest, visit_minutes, slots: slots.map(slot => slot) } }
@@ -31,4 +35,8 @@ pub fn street(places: [Place], finish_by: Int = 1000, limit: Int = 1000) -> Tour
   }
 
   tour
+}
+
+pub fn with_lunch(tour: Tour, minutes: Int, from: Int, until: Int) -> Tour {
+  Tour { ..tour, lunch: Lunch { minutes, from, until } }
 }

@@ -5,7 +5,7 @@ import ./tour { PlaceId, Time, Tour }
 
 // Each move begins with the quickest walk to its place.
 pub data Move { place: PlaceId, action: Action }
-pub type Action = rest | visit | visit_at(Time)
+pub type Action = rest | lunch | visit | visit_at(Time)
 
 type Schedule {
   steps: List<Step> = [],
@@ -21,15 +21,18 @@ pub fn steps_for(moves: [Move], tour: Tour, routes: Routes) -> List<Step> {
   var schedule = Schedule { place: tour.start, now: tour.start_time }
   for move in moves {
     schedule.walk_to(move.place, tour, routes)
-    if move.action is :rest {
-      schedule.open_rest = schedule.steps.size
-      schedule.add(:wait, tour.rest_minutes)
-      continue
+    match move.action {
+      :rest => schedule.rest_until(schedule.now + tour.rest_minutes)
+      :lunch => {
+        lunch = tour.lunch else panic("only a day with lunch has it")
+        schedule.rest_until(lunch.begins(schedule.now) + lunch.minutes)
+      }
+      :visit => schedule.visit(tour)
+      :visit_at(slot) => {
+        schedule.wait_for(slot)
+        schedule.visit(tour)
+      }
     }
-
-    if move.action is :visit_at(slot) { schedule.wait_for(slot) }
-    stop = tour.places[move.place].stop else panic("only a stop is visited")
-    schedule.add(:visit, stop.visit_minutes)
   }
 
   schedule.walk_to(tour.finish, tour, routes)
@@ -39,6 +42,16 @@ pub fn steps_for(moves: [Move], tour: Tour, routes: Routes) -> List<Step> {
 fn Schedule.add(edit self, activity: Activity, minutes: Int) {
   @steps.push(Step { activity, place: @place, begins: @now, ends: @now + minutes })
   @now += minutes
+}
+
+fn Schedule.rest_until(edit self, time: Int) {
+  @open_rest = @steps.size
+  @add(:wait, time - @now)
+}
+
+fn Schedule.visit(edit self, tour: Tour) {
+  stop = tour.places[@place].stop else panic("only a stop is visited")
+  @add(:visit, stop.visit_minutes)
 }
 
 fn Schedule.walk_to(edit self, goal: PlaceId, tour: Tour, routes: Routes) {

@@ -1,4 +1,4 @@
-import ./sample { bench, corner, sight, street }
+import ./sample { bench, cafe, corner, sight, street, with_lunch }
 
 fn timetable(moves: [Move], tour: Tour) -> Text {
   steps = steps_for(moves, tour, Routes(tour))
@@ -29,4 +29,14 @@ test "spare time goes to the last rest, but never moves an earlier timed entry" 
   expect timetable(moves, tour)
     == "0-35 wait 0, 35-45 walk 1, 45-50 visit 1, 50-60 walk 2, 60-65 visit 2, 65-75 walk 3, "
       + "75-80 wait 3, 80-85 visit 3"
+}
+
+test "lunch is one wait, which begins on arrival and takes any spare time before a slot" {
+  tour = with_lunch(street([bench(), cafe(), sight(1, 5, [100])]), 20, from: 40, until: 60)
+  lunch = Move { place: 1, action: :lunch }
+  expect timetable([lunch], tour) == "0-10 walk 1, 10-60 wait 1, 60-70 walk 2"
+
+  moves = [Move { place: 0, action: :rest }, lunch, Move { place: 2, action: :visit_at(100) }]
+  expect timetable(moves, tour)
+    == "0-10 wait 0, 10-20 walk 1, 20-90 wait 1, 90-100 walk 2, 100-105 visit 2"
 }

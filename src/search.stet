@@ -14,7 +14,10 @@ import ./beam { Beam, Rank, Width }
 import ./ceiling { Ceilings, Prospect, is_listed }
 import ./group { Group }
 import ./itinerary { Itinerary, interest_of }
-import ./partial { Partial, begins_with, can_tour, has_every_rest, visits, with_rests }
+import ./partial {
+  Partial, Sitting, begins_with, can_tour, has_every_rest, has_every_sitting, sittings_in, visits,
+  with_rests,
+}
 import ./rival
 import ./routes { Routes }
 import ./schedule { steps_for }
@@ -85,22 +88,22 @@ type Search {
   tour: read Tour,
   routes: Routes,
   ceilings: Ceilings,
-  seats: List<PlaceId>,
+  sittings: List<Sitting>,
   stops: List<(PlaceId, Stop)>,
   best: Finished? = none,
 }
   claim @routes.are_quickest(@tour) and @ceilings.are_fair(@stops, @tour, @routes)
-  claim @tour.has_no_other_seats(@seats) and @tour.are_stops(@stops)
+  claim has_every_sitting(@sittings, @tour) and @tour.are_stops(@stops)
   claim has_every_usable_stop(@stops, @tour)
 
 fn Search.new(tour: Tour) -> Search {
   claim identical(result.tour, tour)
 
   routes = Routes(tour)
-  seats = tour.seats()
+  sittings = sittings_in(tour)
 
   // A stop that can't come first can't come later either, since a visit is no rest.
-  openings = with_rests([Partial.at_start(tour)], seats, tour, routes)
+  openings = with_rests([Partial.at_start(tour)], sittings, tour, routes)
   stops = tour.stops().filter(((place, stop)) => can_visit(place, stop, openings, tour, routes))
   prove every day: Itinerary {
     every at in 0..day.steps.size {
@@ -109,11 +112,11 @@ fn Search.new(tour: Tour) -> Search {
       }
     }
   } by {
-    could_come_first(day, at, openings, seats, routes)
+    could_come_first(day, at, openings, sittings, routes)
   }
 
   ceilings = Ceilings(stops, tour, routes)
-  Search { tour, routes, ceilings, seats, stops }
+  Search { tour, routes, ceilings, sittings, stops }
 }
 
 fn can_visit(
@@ -158,10 +161,10 @@ fn Search.pass(edit self, width: Width, should_stop: fn() -> Bool) -> Int? {
       }
 
       if should_stop() { fail Stopped {} }
-      plans = with_rests(branch.arrivals, @seats, @tour, @routes)
+      plans = with_rests(branch.arrivals, @sittings, @tour, @routes)
       proof @follows_through_the_rests(branch, plans)
 
-      // More stops can't bring the finish within reach.
+      // More stops can't bring lunch or the finish within reach.
       finished = @soonest_finish(plans, branch.interest) else continue
       if not branch.toured.is_empty() and finished.beats(@best) { @best = finished }
       @add_candidates(layer, parent, plans, edit beam)
@@ -274,14 +277,17 @@ fn Branch.has_just(self, toured: BitSet, interest: Int) -> Bool {
   @interest == interest and @toured.has_all(toured) and toured.has_all(@toured)
 }
 
-// Returns none if the finish is out of reach.
+// Returns none if no plan that has had its lunch can reach the finish.
 fn Search.soonest_finish(self, plans: [Frozen<Partial>], interest: Int) -> Finished? {
   claim if result is some(finished) { finished.interest == interest }
   claim every plan in plans {
-    plan.arrival_at(@tour.finish, @tour, @routes) is none or result is not none
+    plan.group.needs_lunch
+      or plan.arrival_at(@tour.finish, @tour, @routes) is none
+      or result is not none
   }
 
   finishes = plans.filter_map(plan => {
+    if plan.group.needs_lunch { return none }
     group = try plan.walk_to(@tour.finish, @tour, @routes)
     Finished { interest, time: group.time, plan }
   })

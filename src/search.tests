@@ -1,7 +1,8 @@
 import /test/exhaustive { most_interest }
 import /test/towns { random_town }
-import ./model { Best, best_by_brute_force, random_tour }
-import ./sample { bench, corner, sight, street, with_seats }
+import ./model { Best, best_by_brute_force, random_tour, random_tour_with_lunch }
+import ./tour { Place }
+import ./sample { bench, cafe, corner, sight, street, with_lunch, with_seats }
 
 fn summary(day: Itinerary) -> Best {
   last = day.steps.last() else panic("a plan has a stop")
@@ -30,17 +31,17 @@ fn plan_in_turns(tour: Tour, turns: Int) -> Outcome {
 }
 
 test "the plan has the most interest, and none is found only if none exists" (seed: u64) {
-  tour = random_tour(seed)
+  tour = each(random_tour(seed), random_tour_with_lunch(seed))
   expect best_plan(tour).map(day => summary(day)) == best_by_brute_force(tour)
 }
 
 test "a search that's stopped never passes off a lesser plan as the best" (seed: u64, turns: u8) {
-  tour = random_tour(seed)
+  tour = each(random_tour(seed), random_tour_with_lunch(seed))
   expect is_honest(plan_in_turns(tour, turns % 32), tour)
 }
 
 test "nor does a search that runs out of room" (seed: u64, extra: u8) {
-  tour = random_tour(seed)
+  tour = each(random_tour(seed), random_tour_with_lunch(seed))
   expect is_honest(plan(tour, () => false, max_width: 1 + Int(extra) % 4), tour)
 }
 
@@ -119,6 +120,30 @@ test "a stop is left out if the finish can't be reached after it" {
   expect best_interest(street([corner(), sight(1, 11), corner()], limit: 30)) is none
 }
 
+test "lunch is a rest, and the group may rest on its way there and back" {
+  expect best_interest(
+    with_lunch(street([sight(1, 20), cafe(), sight(1, 20)], finish_by: 90, limit: 30), 30, 30, 60)
+  ) == 2
+
+  far = Tour { ..street([sight(1, 0), bench(), cafe()], limit: 10), finish: 0 }
+  expect best_plan(with_lunch(far, 30, 30, 60)).map(day => summary(day))
+    == Best { interest: 1, finish_time: 90 }
+  expect best_interest(with_lunch(far, 30, 29, 59)) is none
+}
+
+test "lunch may be at the start or the finish, and is waited for" {
+  at_start = with_lunch(street([cafe(), sight(1, 5)], limit: 15), 30, 100, 200)
+  expect best_plan(at_start).map(day => summary(day)) == Best { interest: 1, finish_time: 145 }
+  at_finish = with_lunch(street([sight(1, 5), cafe()], limit: 15), 30, 100, 200)
+  expect best_plan(at_finish).map(day => summary(day)) == Best { interest: 1, finish_time: 130 }
+}
+
+test "a visit isn't lunch, and lunch alone isn't a tour" {
+  market = Place { ..cafe(), stop: sight(4, 30).stop }
+  expect best_interest(with_lunch(street([market], finish_by: 60), 30, 0, 60)) == 4
+  expect best_interest(with_lunch(street([market], finish_by: 59), 30, 0, 60)) is none
+}
+
 // Some slips only show in one tour in thousands, which is more than a generated test tries.
 test "the search, and the planner that the scripts use, agree with the model on many tours" {
   set_time_limit(120s)
@@ -128,6 +153,16 @@ test "the search, and the planner that the scripts use, agree with the model on 
     expected = best_by_brute_force(tour)
     expect (seed, best_plan(tour).map(day => summary(day))) == (seed, expected)
     expect (seed, most_interest(tour)) == (seed, expected.map(best => best.interest))
+  }
+}
+
+test "the search agrees with the model on many tours with lunch" {
+  set_time_limit(120s)
+  batch = each(0..8)
+  for seed in batch * 500..(batch + 1) * 500 {
+    tour = random_tour_with_lunch(u64(seed))
+    expected = best_by_brute_force(tour)
+    expect (seed, best_plan(tour).map(day => summary(day))) == (seed, expected)
   }
 }
 

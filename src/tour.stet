@@ -70,6 +70,10 @@ pub fn Tour.seats(self) -> List<PlaceId> {
   seats
 }
 
+pub fn Tour.is_lunch_place(self, id: PlaceId) -> Bool {
+  id < @places.size and @places[id].is_lunch_place
+}
+
 // Whether a walk may set off from this place.
 pub fn Tour.may_halt_at(self, id: PlaceId) -> Bool {
   id == @start or (id < @places.size and (@places[id].has_seating or @places[id].stop is not none))

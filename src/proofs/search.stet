@@ -201,18 +201,20 @@ proof fn could_come_first(
   day: Itinerary,
   at: Int,
   openings: [Frozen<Partial>],
-  seats: [PlaceId],
+  sittings: [Sitting],
   routes: Routes,
 ) {
-  require routes.are_quickest(day.tour), day.tour.has_no_other_seats(seats), rival.is_visit(day, at)
+  require routes.are_quickest(day.tour),
+    has_every_sitting(sittings, day.tour),
+    rival.is_visit(day, at)
   require begins_with(openings, [Partial.at_start(day.tour)]),
-    has_every_rest(openings, seats, day.tour, routes)
+    has_every_rest(openings, sittings, day.tour, routes)
 
   spec place = day.steps[at].place
   claim day.tour.stop_at(place) is some(stop)
     and can_tour(openings, place, stop, rival.group_at(day, at + 1), day.tour, routes)
 
-  rival.goes_on_keeping_up(openings, seats, day, 0, at, routes)
+  rival.goes_on_keeping_up(openings, sittings, day, 0, at, routes)
   if day.tour.stop_at(place) is some(stop) { rival.can_go_in_too(openings, day, at, stop, routes) }
 }
 
@@ -227,28 +229,28 @@ proof fn Search.follows_from_the_start(self, start: Branch) {
 }
 
 proof fn Search.follows_through_the_rests(self, branch: Branch, plans: [Frozen<Partial>]) {
-  require begins_with(plans, branch.arrivals), has_every_rest(plans, @seats, @tour, @routes)
+  require begins_with(plans, branch.arrivals), has_every_rest(plans, @sittings, @tour, @routes)
 
   claim every day: Itinerary {
     if is_plan_for(day, @tour) and branch.follows(day, @routes) {
       branch.goes_on_with(plans, day, @routes)
     }
   } by {
-    follows_to_the_next_visit(branch, plans, @seats, day, @routes)
+    follows_to_the_next_visit(branch, plans, @sittings, day, @routes)
   }
 }
 
 proof fn follows_to_the_next_visit(
   branch: Branch,
   plans: [Frozen<Partial>],
-  seats: [PlaceId],
+  sittings: [Sitting],
   day: Itinerary,
   routes: Routes,
 ) {
   require routes.are_quickest(day.tour),
-    day.tour.has_no_other_seats(seats),
+    has_every_sitting(sittings, day.tour),
     branch.follows(day, routes)
-  require begins_with(plans, branch.arrivals), has_every_rest(plans, seats, day.tour, routes)
+  require begins_with(plans, branch.arrivals), has_every_rest(plans, sittings, day.tour, routes)
 
   claim branch.goes_on_with(plans, day, routes)
 
@@ -260,8 +262,8 @@ proof fn follows_to_the_next_visit(
     }
   } by {
     next = rival.next_visit(day, at)
-    rival.goes_on_keeping_up(plans, seats, day, at, next, routes)
-    rival.goes_on_keeping_up(plans, seats, day, at, end, routes)
+    rival.goes_on_keeping_up(plans, sittings, day, at, next, routes)
+    rival.goes_on_keeping_up(plans, sittings, day, at, end, routes)
     rival.stays_within_limits(day, end)
     rival.only_visits_count(day, at)
     prove next == end or branch.is_at_door(plans, day, next, routes)
