@@ -69,7 +69,9 @@ fn instruction(row: Row, tour: Tour) -> Text {
   match row.task {
     :walk([]) => "Walk to {place}"
     :walk(via) => "Walk to {place}, via {names(tour, via)}"
-    :rest => "Rest at {place}"
+    :rest(none) => "Rest at {place}"
+    :rest(some(meal)) =>
+      "Rest at {place}, LUNCH from {clock.text(meal.begins)} to {clock.text(meal.ends)}"
     :wait => "Wait at {place} (not a rest)"
     :visit(interest, is_timed) => {
       entry = if is_timed { ", TIMED ENTRY at {clock.text(row.begins)}" } else { "" }

@@ -1,7 +1,8 @@
 import /test/guide { follow }
 import /test/towns { random_town }
-import ./model { random_tour }
-import ./sample { corner, sight, street }
+import ./itinerary { Step }
+import ./model { random_tour, random_tour_with_lunch }
+import ./sample { cafe, corner, sight, street, with_lunch }
 
 test "the guide is told that a better plan may exist just when the search was cut short" {
   found = search.plan(street([corner(), sight(1, 5)]), () => false).best
@@ -17,13 +18,17 @@ test "what's printed can be followed, and its figures are right, on many tours" 
   batch = each(0..8)
   var seen = Set<Text>()
   for seed in batch * 500..(batch + 1) * 500 {
-    tour = random_tour(u64(seed), max_places: 8)
-    outcome = search.plan(tour, () => false)
-    day = outcome.best else continue
-    text = describe(outcome)
-    expect (seed, follow(text, tour)) == (seed, day.interest())
-    for kind in kinds_of_row {
-      if text.contains(kind) { seen.add(kind) }
+    for tour in [
+      random_tour(u64(seed), max_places: 8),
+      random_tour_with_lunch(u64(seed), max_places: 8),
+    ] {
+      outcome = search.plan(tour, () => false)
+      day = outcome.best else continue
+      text = describe(outcome)
+      expect (seed, follow(text, tour)) == (seed, day.interest())
+      for kind in kinds_of_row {
+        if text.contains(kind) { seen.add(kind) }
+      }
     }
   }
 
@@ -31,8 +36,24 @@ test "what's printed can be followed, and its figures are right, on many tours" 
 }
 
 const kinds_of_row: [Str] = [
-  "Rest at", "(not a rest)", "TIMED ENTRY", " 0 min  Walk", ", via", "Left out",
+  "Rest at", "(not a rest)", "TIMED ENTRY", " 0 min  Walk", ", via", "Left out", "LUNCH",
 ]
+
+test "of the rests that would do for lunch, only the first is marked" {
+  tour = with_lunch(street([cafe(), cafe(), cafe()]), 20, from: 10, until: 200)
+  day = Itinerary.check(tour, [
+    Step { activity: :wait, place: 0, begins: 0, ends: 29 },
+    Step { activity: :walk, place: 1, begins: 29, ends: 39 },
+    Step { activity: :wait, place: 1, begins: 39, ends: 70 },
+    Step { activity: :walk, place: 2, begins: 70, ends: 80 },
+    Step { activity: :wait, place: 2, begins: 80, ends: 100 },
+  ])
+  expect timetable(day).lines().filter(line => line.contains("Rest")) == [
+    "00:00  29 min  Rest at Cafe",
+    "00:39  31 min  Rest at Cafe, LUNCH from 00:39 to 00:59",
+    "01:20  20 min  Rest at Cafe",
+  ]
+}
 
 test "a plan can't be followed once any of its digits is changed" {
   tour = random_town(26, 10)

@@ -1,8 +1,15 @@
 // What the guide is shown of an itinerary: its rows and its figures. report.stet only words them.
-import ./itinerary { Itinerary, Step, interest_of, is_long_seated_wait, place_after, time_after }
+import ./itinerary {
+  Itinerary, Meal, Step, interest_of, is_long_seated_wait, place_after, time_after,
+  would_do_for_lunch,
+}
 import ./tour { Interest, PlaceId, Time, Tour }
 
-pub type Task = walk(via: List<PlaceId>) | rest | wait | visit(interest: Interest, is_timed: Bool)
+pub type Task =
+  | walk(via: List<PlaceId>)
+  | rest(meal: Meal?)  // Only the rest that's marked as lunch has a meal.
+  | wait
+  | visit(interest: Interest, is_timed: Bool)
 
 // For a walk, `place` is where it leads.
 pub data Row { task: Task, place: PlaceId, begins: Time, ends: Time }
@@ -25,8 +32,13 @@ pub fn rows_of(day: Itinerary) -> List<Row> {
   // The interest beside the stops adds up to the total.
   claim result.sum(row => interest_shown(row)) == day.steps.sum(step => interest_of(day.tour, step))
 
+  // If lunch was asked for, a row is marked with it. That's the first rest that would do, and no
+  // other.
+  claim day.tour.lunch is none or any row in result { is_marked(row) }
+  claim marks_only_the_first(result, day.tour)
+
   tour = day.tour
-  var rows = List<Row>(), via = List<PlaceId>(), now = tour.start_time
+  var rows = List<Row>(), via = List<PlaceId>(), now = tour.start_time, has_eaten = false
   for at, step in day.steps {
     spec first = at - via.size
 
@@ -49,13 +61,19 @@ pub fn rows_of(day: Itinerary) -> List<Row> {
     invariant rows.sum(row => interest_shown(row))
       == day.steps[..at].sum(done => interest_of(tour, done))
 
+    invariant marks_only_the_first(rows, tour)
+    invariant has_eaten == any row in rows { is_marked(row) }
+    invariant has_eaten or every i in 0..at { not would_do_for_lunch(tour, day.steps[i]) }
+
     if step.activity is :walk and day.steps.get(at + 1)?.activity == :walk {
       via.push(step.place)
       continue
     }
 
+    meal = if has_eaten { none } else { step.meal(tour) }
+    if meal is not none { has_eaten = true }
     rows.push(Row {
-      task: task_of(step, via, tour),
+      task: task_of(step, via, meal, tour),
       place: step.place,
       begins: now,
       ends: step.ends,
@@ -68,10 +86,10 @@ pub fn rows_of(day: Itinerary) -> List<Row> {
   rows
 }
 
-fn task_of(step: Step, via: [PlaceId], tour: Tour) -> Task {
+fn task_of(step: Step, via: [PlaceId], meal: Meal?, tour: Tour) -> Task {
   match step.activity {
     :walk => :walk(copy via)
-    :wait => if step.is_rest(tour) { :rest } else { :wait }
+    :wait => if step.is_rest(tour) { :rest(meal) } else { :wait }
     :visit => {
       stop = tour.places[step.place].stop else panic("an itinerary only visits stops")
       :visit(stop.interest, not stop.slots.is_empty())
@@ -106,6 +124,23 @@ spec fn interest_shown(row: Row) -> Int {
   if row.task is :visit(interest, _) { interest } else { 0 }
 }
 
+spec fn is_marked(row: Row) -> Bool { row.task is :rest(some(_)) }
+
+spec fn has_room_for_lunch(row: Row, tour: Tour) -> Bool {
+  row.task is :rest(_)
+    and tour.is_lunch_place(row.place)
+    and tour.lunch is some(lunch)
+    and min(row.ends, lunch.until) - max(row.begins, lunch.from) >= lunch.minutes
+}
+
+spec fn marks_only_the_first(rows: [Row], tour: Tour) -> Bool {
+  every j, row in rows {
+    is_marked(row)
+      == (has_room_for_lunch(row, tour)
+        and every i in 0..j { not has_room_for_lunch(rows[i], tour) })
+  }
+}
+
 // Whether the row stands for the steps from `first` on, which are a walk to each place that it
 // passes and then its own.
 spec fn shows(row: Row, day: Itinerary, first: Int) -> Bool {
@@ -118,7 +153,7 @@ spec fn shows(row: Row, day: Itinerary, first: Int) -> Bool {
     and row.place == step.place
     and (row.task is :walk(_)) == (step.activity is :walk)
     and (row.task is :visit(_, _)) == (step.activity is :visit)
-    and (row.task is :rest) == is_long_seated_wait(day.tour, step)
+    and (row.task is :rest(_)) == is_long_seated_wait(day.tour, step)
     and every i, place in passed(row) {
       day.steps[first + i].activity is :walk and day.steps[first + i].place == place
     }
@@ -141,7 +176,14 @@ spec fn can_be_done(row: Row, tour: Tour, from: PlaceId) -> Bool {
   is_rest = place.has_seating and minutes >= tour.rest_minutes
   match row.task {
     :walk(via) => minutes_along(tour, from, via + [row.place]) == minutes
-    :rest => row.place == from and is_rest
+    :rest(none) => row.place == from and is_rest
+    :rest(some(meal)) => row.place == from
+      and is_rest
+      and place.is_lunch_place
+      and tour.lunch is some(lunch)
+      and meal.begins == max(row.begins, lunch.from)
+      and meal.ends == meal.begins + lunch.minutes
+      and meal.ends <= min(row.ends, lunch.until)
     :wait => row.place == from and minutes >= 0 and not is_rest
     :visit(interest, is_timed) => row.place == from
       and place.stop is some(stop)

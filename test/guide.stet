@@ -27,6 +27,7 @@ pub fn follow(output: Str, tour: Tour) -> Int {
 
   must(day.here == tour.finish and day.now <= tour.finish_by, "the day ends at the finish, on time")
   must(day.longest <= tour.max_between_rests, "the group rests often enough")
+  must(day.has_eaten == (tour.lunch is not none), "the group has lunch if it was asked for")
   must(not day.toured.is_empty(), "a plan has a stop")
   must_be(heading.cut('\n').0, "Total interest: {day.interest}")
 
@@ -51,26 +52,42 @@ type Day {
   longest: Int = 0,
   toured: Set<Size> = Set(),
   interest: Int = 0,
+  has_eaten: Bool = false,
+  was_waiting: Bool = false,  // Whether the last row was a rest or a wait.
 }
 
 fn Day.obey(edit self, instruction: Str, minutes: Int) {
-  var is_rest = false
+  var is_rest = false, is_waiting = false
   if instruction.strip_prefix("Walk to ") is some(route) {
     @walk(route, minutes)
   } else if instruction.starts_with("Tour ") {
     @visit(instruction, minutes)
   } else {
     is_rest = @tour.places[@here].has_seating and minutes >= @tour.rest_minutes
+    is_waiting = true
     must(minutes > 0, "a wait takes time")
+    must(not @was_waiting, "a rest or a wait is one row")
     must_be(
       instruction,
-      if is_rest { "Rest at {@name()}" } else { "Wait at {@name()} (not a rest)" },
+      if is_rest { "Rest at {@name()}{@eat(minutes)}" } else { "Wait at {@name()} (not a rest)" },
     )
   }
 
   @now += minutes
+  @was_waiting = is_waiting
   @on_feet = if is_rest { 0 } else { @on_feet + minutes }
   @longest = max(@longest, @on_feet)
+}
+
+// Has lunch if this rest is the first that would do, and returns the words that mark it.
+fn Day.eat(edit self, minutes: Int) -> Text {
+  lunch = @tour.lunch else return ""
+  if @has_eaten or not @tour.places[@here].is_lunch_place { return "" }
+  begins = max(@now, lunch.from)
+  ends = begins + lunch.minutes
+  if ends > @now + minutes or ends > lunch.until { return "" }
+  @has_eaten = true
+  ", LUNCH from {clock_at(begins)} to {clock_at(ends)}"
 }
 
 fn Day.walk(edit self, route: Str, minutes: Int) {
@@ -101,7 +118,9 @@ fn Day.visit(edit self, instruction: Str, minutes: Int) {
 
 fn Day.name(self) -> Text { @tour.places[@here].name }
 
-fn Day.clock(self) -> Text { "{(@now / 60).zero_pad(2)}:{(@now % 60).zero_pad(2)}" }
+fn Day.clock(self) -> Text { clock_at(@now) }
+
+fn clock_at(time: Int) -> Text { "{(time / 60).zero_pad(2)}:{(time % 60).zero_pad(2)}" }
 
 fn must(holds: Bool, rule: Str) {
   if not holds { fail error.other("this is false: {rule}") }
