@@ -10,6 +10,10 @@ import ./timetable { Row, left_out, rows_of }
 import ./tour { PlaceId, Stop, Tour }
 
 pub fn describe(outcome: Outcome) -> Text {
+  if outcome.without_lunch is not none {
+    return "Nothing fits with this lunch, though a tour would fit without it.\n"
+  }
+
   verdict = verdict_on(outcome.ending, outcome.best is not none)
   day = outcome.best else return "{verdict}\n"
   "Total interest: {day.interest()}\n{verdict}\n\n{timetable(day)}\n{footnotes(day)}"

@@ -39,6 +39,14 @@ const kinds_of_row: [Str] = [
   "Rest at", "(not a rest)", "TIMED ENTRY", " 0 min  Walk", ", via", "Left out", "LUNCH",
 ]
 
+test "lunch is only blamed if a tour would fit without it" {
+  tour = with_lunch(street([sight(1, 5), cafe()]), 30, from: 0, until: 30)
+  expect describe(search.plan(tour, () => false))
+    == "Nothing fits with this lunch, though a tour would fit without it.\n"
+  expect describe(search.plan(Tour { ..tour, max_between_rests: 14 }, () => false))
+    == "Nothing fits: no stop can be toured within these times and limits.\n"
+}
+
 test "of the rests that would do for lunch, only the first is marked" {
   tour = with_lunch(street([cafe(), cafe(), cafe()]), 20, from: 10, until: 200)
   day = Itinerary.check(tour, [

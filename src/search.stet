@@ -24,7 +24,12 @@ import ./schedule { steps_for }
 import ./tour { PlaceId, Stop, Time, Tour, is_among }
 
 // `best` is none if no plan was found. Only a complete search shows that there's nothing better.
-pub data Outcome { best: Itinerary?, ending: Ending }
+pub data Outcome {
+  best: Itinerary?,
+  ending: Ending,
+  without_lunch: Itinerary? = none,  // A day that would fit, if it's only lunch that doesn't.
+}
+
 pub type Ending = complete | stopped | out_of_room
 
 // This bounds the search's memory, however long it's given.
@@ -51,6 +56,43 @@ pub fn plan(tour: Tour, should_stop: fn() -> Bool, max_width: Width = widest_pas
     }
   }
 
+  // It only blames lunch if no plan has it, and it has found a day that fits without it.
+  claim if result.without_lunch is some(other) {
+    result.ending is :complete
+      and result.best is none
+      and tour.lunch is not none
+      and identical(other.tour, tour.without_lunch())
+  }
+
+  // If it finds that nothing fits and doesn't blame lunch, then nothing fits without lunch either.
+  claim if result.ending is :complete and result.best is none and result.without_lunch is none {
+    every day: Itinerary { not is_plan_for(day, tour.without_lunch()) }
+  }
+
+  outcome = look_for(:best_plan, tour, should_stop, max_width)
+  if outcome.best is not none or outcome.ending is not :complete or tour.lunch is none {
+    return outcome
+  }
+
+  other = look_for(:any_plan, tour.without_lunch(), should_stop, max_width)
+  Outcome {
+    best: none,
+    ending: if other.best is none { other.ending } else { :complete },
+    without_lunch: other.best,
+  }
+}
+
+type Goal = best_plan | any_plan
+
+fn look_for(goal: Goal, tour: Tour, should_stop: fn() -> Bool, max_width: Width) -> Outcome {
+  claim result.without_lunch is none
+  claim if result.best is some(best) { identical(best.tour, tour) }
+  claim if result.ending is :complete {
+    every day: Itinerary {
+      if is_plan_for(day, tour) { result.best is some(best) and total(day) <= total(best) }
+    }
+  }
+
   var search = Search(tour), width = 1, is_settled = false
   loop {
     invariant not is_settled or search.is_unbeaten(none)
@@ -60,6 +102,7 @@ pub fn plan(tour: Tour, should_stop: fn() -> Bool, max_width: Width = widest_pas
     }
 
     ceiling = highest_dropped else break
+    if goal is :any_plan and search.best is not none { return search.outcome(:stopped) }
     if search.best is some(best) and best.interest >= ceiling {
       is_settled = true
       if best.interest > ceiling { break }
@@ -302,7 +345,7 @@ fn Finished.beats(self, other: Finished?) -> Bool {
 }
 
 fn Search.outcome(self, ending: Ending) -> Outcome {
-  claim result.ending == ending
+  claim result.ending == ending and result.without_lunch is none
   claim if result.best is some(day) { identical(day.tour, @tour) }
   claim if @best is some(best) { result.best is some(day) and total(day) == best.interest }
 

@@ -162,7 +162,12 @@ test "the search agrees with the model on many tours with lunch" {
   for seed in batch * 500..(batch + 1) * 500 {
     tour = random_tour_with_lunch(u64(seed))
     expected = best_by_brute_force(tour)
-    expect (seed, best_plan(tour).map(day => summary(day))) == (seed, expected)
+    outcome = plan(tour, () => false)
+    expect (seed, outcome.ending) == (seed, :complete)
+    expect (seed, outcome.best.map(day => summary(day))) == (seed, expected)
+
+    is_only_lunch = expected is none and best_by_brute_force(tour.without_lunch()) is not none
+    expect (seed, outcome.without_lunch is not none) == (seed, is_only_lunch)
   }
 }
 
@@ -171,4 +176,18 @@ test "a large town with no way to the finish is soon found to have no plan" {
   places = List.filled_by(42, id => if id < 40 { with_seats(sight(1, 5)) } else { corner() })
   outcome = plan_in_turns(street(places, limit: 15), 100)
   expect outcome.ending == :complete and outcome.best is none
+}
+
+test "a large town with no time for lunch is soon found to have a tour without it" {
+  places =
+    List.filled_by(42, id => if id < 41 { with_seats(sight(1 + id % 7, 25)) } else { cafe() })
+  outcome = plan_in_turns(with_lunch(street(places), 30, from: 0, until: 100), 100)
+  expect outcome.ending == :complete and outcome.best is none and outcome.without_lunch is not none
+}
+
+test "a search that's stopped doesn't guess whether a tour would fit without lunch" {
+  tour = with_lunch(street([sight(1, 5), cafe()]), 30, from: 0, until: 30)
+  outcome = plan_in_turns(tour, each(0..3))
+  expect outcome.ending == :stopped and outcome.best is none and outcome.without_lunch is none
+  expect plan_in_turns(tour, 3).without_lunch is not none
 }

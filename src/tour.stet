@@ -70,6 +70,8 @@ pub fn Tour.seats(self) -> List<PlaceId> {
   seats
 }
 
+pub fn Tour.without_lunch(self) -> Tour { Tour { ..self, lunch: none } }
+
 pub fn Tour.is_lunch_place(self, id: PlaceId) -> Bool {
   id < @places.size and @places[id].is_lunch_place
 }
