@@ -1,18 +1,15 @@
 // Reads a tour from the guide's three files. README.md describes them.
 import unicode
 import ./sheet { Row, Sheet }
-import ./tour { Minutes, Place, PlaceId, Stop, Tour }
+import ./tour { Lunch, Minutes, Place, PlaceId, Stop, Tour }
 
 pub fn read_tour(day: Sheet, places: Sheet, walks: Sheet) -> Tour {
   var town = Town {}
-  places.each_row(["name", "seating", "interest", "visit_minutes", "slots"], row => {
-    town.add_place(row)
-  })
-
+  places.each_row(place_columns, row => town.add_place(row))
   walks.each_row(["from", "to", "minutes"], row => town.add_walk(row))
 
   var found: Tour? = none
-  day.each_row(day_columns, row => {
+  day.each_row(day_columns, optional: lunch_columns, row => {
     if found is not none {
       fail row.mistake("there must be only one row below the headings")
     }
@@ -20,8 +17,23 @@ pub fn read_tour(day: Sheet, places: Sheet, walks: Sheet) -> Tour {
     found = town.tour(row)
   })
 
-  found else fail day.mistake("there must be a row below the headings")
+  var tour = found else fail day.mistake("there must be a row below the headings")
+
+  // Only now is it known whether the places' lunch column is needed, or is an extra one.
+  if tour.lunch is not none {
+    places.each_row(place_columns + ["lunch"], row => {
+      mark_lunch_place(edit tour.places[town.place_in(row, "name")], row)
+    })
+
+    if not tour.places.any(place => place.is_lunch_place) {
+      fail places.mistake("the day has lunch, so lunch must be yes for at least one place")
+    }
+  }
+
+  tour
 }
+
+const place_columns: [Str] = ["name", "seating", "interest", "visit_minutes", "slots"]
 
 const day_columns: [Str] = [
   "start",
@@ -31,6 +43,8 @@ const day_columns: [Str] = [
   "rest_minutes",
   "max_minutes_between_rests",
 ]
+
+const lunch_columns: [Str] = ["lunch_minutes", "lunch_from", "lunch_until"]
 
 type Town {
   places: List<Place> = [],
@@ -57,6 +71,13 @@ fn read_stop(row: Row) -> Stop? {
     interest: row.number("interest"),
     visit_minutes: row.number("visit_minutes"),
     slots: row.times("slots"),
+  }
+}
+
+fn mark_lunch_place(edit place: Place, row: Row) {
+  place.is_lunch_place = row.is_yes("lunch")
+  if place.is_lunch_place and not place.has_seating {
+    fail row.misfit("seating", "yes where lunch is yes")
   }
 }
 
@@ -88,7 +109,7 @@ fn Town.tour(self, row: Row) -> Tour {
   finish_by = row.time("finish_by")
   if finish_by < start_time { fail row.mistake("finish_by is before start_time") }
 
-  Tour {
+  var tour = Tour {
     places: @places,
     walks: @walks(),
     start: @place_in(row, "start"),
@@ -98,4 +119,31 @@ fn Town.tour(self, row: Row) -> Tour {
     rest_minutes: row.number("rest_minutes", least: 1),
     max_between_rests: row.number("max_minutes_between_rests", least: 1),
   }
+
+  tour.lunch = read_lunch(row, tour)
+  tour
+}
+
+fn read_lunch(row: Row, tour: Tour) -> Lunch? {
+  if not lunch_columns.any(column => row.has_column(column) and not row.cell(column).is_empty()) {
+    return none
+  }
+
+  lunch = Lunch {
+    minutes: row.number("lunch_minutes", least: 1),
+    from: row.time("lunch_from"),
+    until: row.time("lunch_until"),
+  }
+
+  if lunch.minutes < tour.rest_minutes {
+    fail row.mistake("lunch_minutes is less than rest_minutes")
+  }
+
+  if min(lunch.until, tour.finish_by) - max(lunch.from, tour.start_time) < lunch.minutes {
+    fail row.mistake(
+      "fewer than lunch_minutes from lunch_from to lunch_until are within the day. Times are 24-hour"
+    )
+  }
+
+  lunch
 }

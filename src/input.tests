@@ -1,4 +1,4 @@
-import /test/towns { files_for, random_town }
+import /test/towns { files_for, random_town, with_lunch_between }
 import ./sheet { Mistake }
 
 const good_day = "Gate,9:00,café,12:30,10,45"
@@ -23,6 +23,9 @@ fn mistake_in(sheets: [Sheet]) -> Text {
   "no mistake"
 }
 
+// A town with or without lunch.
+fn either_day(town: Tour) -> Tour { each(town, with_lunch_between(12 * 60, 14 * 60, town)) }
+
 test "three files make a tour" {
   expect read() == Tour {
     places: [
@@ -41,7 +44,7 @@ test "three files make a tour" {
 }
 
 test "a town's files read back as that town" (seed: u64) {
-  tour = random_town(seed, 12)
+  tour = either_day(random_town(seed, 12))
   sheets = files_for(tour).map(((name, text)) => Sheet { name, text })
   expect read_tour(sheets[0], sheets[1], sheets[2]) == tour
 }
@@ -81,7 +84,7 @@ test "a damaged file is read or refused, with no panic" (file: u8, position: u8,
 }
 
 test "nonsense in any cell but a name is pointed out, with its file and line" {
-  files = files_for(random_town(1, 6))
+  files = files_for(either_day(random_town(1, 6)))
   for damaged, (file, text) in files {
     rows = text.lines().map(line => line.split(',').list())
     for row in 1..rows.size {
@@ -111,7 +114,7 @@ fn with_spill(rows: [List<Str>], row: Size, column: Size, cut_at: Size, distance
 }
 
 test "no part of a cell is lost by spilling into the cells beside it" {
-  files = files_for(random_town(1, 6))
+  files = files_for(either_day(random_town(1, 6)))
   expect files[1].1.contains(":")  // Some stops are timed.
   (damaged, distance) = (each(0..3), each(1, 2))
   (file, text) = files[damaged]
@@ -125,4 +128,109 @@ test "no part of a cell is lost by spilling into the cells beside it" {
       }
     }
   }
+}
+
+const lunch_headings = "lunch_minutes,lunch_from,lunch_until"
+const lunch_places = "lunch\nGate,,,,,no\nCafé,yes,,,, YES\nTower,no,7,20,11:00 9:30,"
+
+// The day is from 9:00 to 12:30, with rests of 10 minutes. `places` begins with its last headings.
+fn lunch_sheets(
+  cells: Str = "30,11:00,13:00",
+  headings: Str = lunch_headings,
+  places: Str = lunch_places,
+) -> List<Sheet> {
+  [
+    Sheet { name: "day", text: "{day_columns.join(",")},{headings}\n{good_day},{cells}" },
+    Sheet { name: "places", text: "{place_columns.join(",")},{places}" },
+    Sheet { name: "walks", text: "from,to,minutes\n{good_walks}" },
+  ]
+}
+
+fn tour_in(sheets: [Sheet]) -> Tour { read_tour(sheets[0], sheets[1], sheets[2]) }
+
+test "lunch is read from the day, and its places from theirs" {
+  var expected = Tour { ..read(), lunch: Lunch { minutes: 30, from: 660, until: 780 } }
+  expected.places[1].is_lunch_place = true
+  expect tour_in(lunch_sheets()) == expected
+  expect tour_in(lunch_sheets("13:00,x,30,11:00", "Lunch_Until,notes,lunch_minutes,lunch_from"))
+    == expected
+}
+
+test "a day without lunch ignores the places' lunch column, whatever it holds" {
+  (cells, headings) = each((", ,", lunch_headings), ("x", "notes"))
+  places = each(
+    "lunch\nGate,,,,,yes\nCafé,yes,,,,closed on Mondays\nTower,no,7,20,11:00 9:30,",
+    "lunch,,lunch\nGate,,,,,,yes,\nCafé,yes,,,,,,\nTower,no,7,20,11:00 9:30,,,",
+  )
+  expect tour_in(lunch_sheets(cells, headings, places)) == read()
+}
+
+test "the day has all of its lunch columns, once each, or none" {
+  expect mistake_in(lunch_sheets(each("30,11:00", ","), "lunch_minutes,lunch_from"))
+    == "day: there's no column named lunch_until"
+  expect mistake_in(lunch_sheets("13:00", "lunch_until"))
+    == "day: there's no column named lunch_minutes"
+  expect mistake_in(lunch_sheets(each("30,11:00,13:00,", ",,,"), "{lunch_headings},lunch_from"))
+    == "day: there's more than one column named lunch_from"
+}
+
+test "the day's lunch cells are all filled, or none is" {
+  (cells, column) = each(
+    (",11:00,13:00", "lunch_minutes"),
+    (",,13:00", "lunch_minutes"),
+    ("30,,13:00", "lunch_from"),
+    ("30,,", "lunch_from"),
+    ("30,11:00,", "lunch_until"),
+  )
+  expect mistake_in(lunch_sheets(cells)).starts_with("day: line 2: {column} must be ")
+}
+
+test "a spilled lunch cell is pointed out, even if it leaves all three empty" {
+  expect mistake_in(lunch_sheets(",,,13:00", "{lunch_headings},"))
+    == `day: line 2: "13:00" has no heading. Move it into lunch_until, or give its column a heading`
+}
+
+test "lunch is at least as long as a rest" {
+  expect mistake_in(lunch_sheets("10,11:00,13:00")) == "no mistake"
+  expect mistake_in(lunch_sheets("9,11:00,13:00"))
+    == "day: line 2: lunch_minutes is less than rest_minutes"
+}
+
+test "the meal has to fit in the part of the lunch hours that's within the day" {
+  for cells in ["30,12:00,24:00", "30,0:00,9:30", "30,11:00,11:30", "210,0:00,24:00"] {
+    expect mistake_in(lunch_sheets(cells)) == "no mistake"
+  }
+
+  cells = each(
+    "30,12:01,24:00",
+    "30,0:00,9:29",
+    "30,11:00,11:29",
+    "30,12:00,1:30",
+    "4294967295,0:00,24:00",
+  )
+  expect mistake_in(lunch_sheets(cells))
+    .starts_with("day: line 2: fewer than lunch_minutes from lunch_from to lunch_until are within")
+}
+
+test "mistakes in the lunch places" {
+  (places, expected) = each(
+    ("notes\nGate,,,,,\nCafé,yes,,,,yes\nTower,,,,,", "there's no column named lunch"),
+    (
+      "lunch,Lunch\nGate,,,,,,\nCafé,yes,,,,yes,yes\nTower,,,,,,",
+      "there's more than one column named lunch",
+    ),
+    (
+      "lunch\nGate,,,,,\nCafé,yes,,,,no\nTower,,,,,",
+      "the day has lunch, so lunch must be yes for at least one place",
+    ),
+    (
+      "lunch\nGate,,,,,\nCafé,yes,,,,yes\nTower,no,,,,yes",
+      `line 4: seating must be yes where lunch is yes, but is "no"`,
+    ),
+    (
+      "lunch\nGate,,,,,\nCafé,yes,,,,maybe\nTower,,,,,",
+      `line 3: lunch must be yes or no, but is "maybe"`,
+    ),
+  )
+  expect mistake_in(lunch_sheets(places: places)) == "places: {expected}"
 }

@@ -10,7 +10,9 @@ import ./sheet { Mistake, Sheet }
 import ./tour { Tour }
 
 // Picks and orders a walking tour's stops for the most interest, while meeting timed entries and
-// resting the group often enough. The three files are CSV, with these columns.
+// resting the group often enough. The three files are CSV, with the columns below.
+// To have lunch planned, also give the day lunch_minutes, lunch_from and lunch_until, and give the
+// places a lunch column, with yes where the group can eat.
 data Options {
   day: cli.File,  // start, start_time, finish, finish_by, rest_minutes, max_minutes_between_rests
   places: cli.File,  // name, seating, interest, visit_minutes, slots

@@ -282,6 +282,9 @@ test "a wrong command line exits with 2, and --help names the columns" with scen
     expect run_command("day places").exit_code == 2
     expect run_command("day places walks --time-limit soon").exit_code == 2
     expect run_command("--help").stdout.contains("name, seating, interest, visit_minutes, slots")
+    for words in ["lunch_minutes", "lunch_from", "lunch_until", "lunch column"] {
+      expect run_command("--help").stdout.contains(words)
+    }
   })
 }
 

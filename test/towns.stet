@@ -1,7 +1,7 @@
 // Random towns of a real size, for tests, and the files that describe a tour.
 import random
 import /src/clock
-import /src/tour { Place, Stop, Time, Tour }
+import /src/tour { Lunch, Place, Stop, Time, Tour }
 
 // An eight-hour day, with a rest of 15 minutes at least every 90. Each place has walks to its
 // nearest few, visits take 5 to 60 minutes, and a third of the stops have slots every 20 to 120.
@@ -51,6 +51,13 @@ pub fn hard_town(seed: u64, stop_count: Int) -> Tour {
   tour
 }
 
+// The same town with a lunch of 45 minutes, at every other one of its seats.
+pub fn with_lunch_between(from: Time, until: Time, town: Tour) -> Tour {
+  var tour = Tour { ..town, lunch: Lunch { minutes: 45, from, until } }
+  for at, seat in town.seats() { tour.places[seat].is_lunch_place = at % 2 == 0 }
+  tour
+}
+
 fn random_stop(edit rng: random.Rng) -> Stop {
   var slots = List<Time>()
   if rng.below(3) == 0 {
@@ -64,24 +71,35 @@ fn random_stop(edit rng: random.Rng) -> Stop {
 // The names and contents of the guide's three files, in the order that the command takes them.
 pub fn files_for(tour: Tour) -> List<(Text, Text)> {
   names = tour.places.map(place => place.name)
-  day = "start,start_time,finish,finish_by,rest_minutes,max_minutes_between_rests\n"
-    + "{names[tour.start]},{clock.text(tour.start_time)},"
+  var day_headings = "start,start_time,finish,finish_by,rest_minutes,max_minutes_between_rests"
+  var day_row = "{names[tour.start]},{clock.text(tour.start_time)},"
     + "{names[tour.finish]},{clock.text(tour.finish_by)},"
-    + "{tour.rest_minutes},{tour.max_between_rests}\n"
+    + "{tour.rest_minutes},{tour.max_between_rests}"
+  var places = "name,seating,interest,visit_minutes,slots"
+  if tour.lunch is some(lunch) {
+    day_headings.add(",lunch_minutes,lunch_from,lunch_until")
+    day_row.add(",{lunch.minutes},{clock.text(lunch.from)},{clock.text(lunch.until)}")
+    places.add(",lunch")
+  }
 
-  var places = "name,seating,interest,visit_minutes,slots\n"
   for place in tour.places {
-    places.add("{place.name},{if place.has_seating { "yes" } else { "no" }},")
+    places.add("\n{place.name},{yes_or_no(place.has_seating)},")
     places.add(
       if place.stop is some(stop) {
-        "{stop.interest},{stop.visit_minutes},{stop.slots.map(slot => clock.text(slot)).join(" ")}\n"
+        "{stop.interest},{stop.visit_minutes},{stop.slots.map(slot => clock.text(slot)).join(" ")}"
       } else {
-        ",,\n"
+        ",,"
       }
     )
+
+    if tour.lunch is not none { places.add(",{yes_or_no(place.is_lunch_place)}") }
   }
 
   var walks = "from,to,minutes\n"
   for (from, to), minutes in tour.walks { walks.add("{names[from]},{names[to]},{minutes}\n") }
-  [("day.csv", day), ("places.csv", places), ("walks.csv", walks)]
+  [("day.csv", "{day_headings}\n{day_row}\n"), ("places.csv", "{places}\n"), ("walks.csv", walks)]
+}
+
+fn yes_or_no(is_so: Bool) -> Str {
+  if is_so { "yes" } else { "no" }
 }
