@@ -277,6 +277,204 @@ test "a slot under an extra heading is ignored, with no warning" with scenarios 
   })
 }
 
+// Writes the files of a day with the lunch columns, given the rows below their headings.
+fn set_lunch_day(day_row: Str, place_rows: Str, walk_rows: Str) {
+  headings = "start,start_time,finish,finish_by,rest_minutes,max_minutes_between_rests"
+  write_file("day", "{headings},lunch_minutes,lunch_from,lunch_until\n{day_row}\n")
+  write_file("places", "name,seating,interest,visit_minutes,slots,lunch\n{place_rows}\n")
+  write_file("walks", "from,to,minutes\n{walk_rows}\n")
+}
+
+// A walk from Gate to Bridge, with a Cafe between a Museum and a Castle.
+fn set_cafe_day(day_row: Str, museum_slot: Str = "", castle_slot: Str = "", can_eat: Str = "yes") {
+  set_lunch_day(
+    day_row,
+    "Gate,no,,,,\nMuseum,no,8,60,{museum_slot},\nCafe,yes,,,,{can_eat}\n"
+      + "Castle,no,10,50,{castle_slot},\nBridge,no,,,,",
+    "Gate,Museum,10\nMuseum,Cafe,5\nCafe,Castle,10\nCastle,Bridge,5",
+  )
+}
+
+fn expect_plan(text: Str) {
+  expect run_command("day places walks") == CommandResult { stdout: "{text}\n" }
+}
+
+test "lunch is the rest between two stops" with scenarios {
+  with_tool(() => {
+    set_cafe_day("Gate,11:00,Bridge,15:00,15,90,45,12:00,14:00")
+    expect_plan("""
+      Total interest: 18
+      No plan has more.
+
+      11:00          Meet at Gate
+      11:00  10 min  Walk to Museum
+      11:10  60 min  Tour Museum (interest 8)
+      12:10   5 min  Walk to Cafe
+      12:15  45 min  Rest at Cafe, LUNCH from 12:15 to 13:00
+      13:00  10 min  Walk to Castle
+      13:10  50 min  Tour Castle (interest 10)
+      14:00   5 min  Walk to Bridge
+      14:05          Finish at Bridge
+
+      Longest stretch without a rest: 75 min (limit 90 min)
+      """)
+  })
+}
+
+test "an early arrival and spare time before a slot are part of lunch's row" with scenarios {
+  with_tool(() => {
+    set_cafe_day(
+      "Gate,10:40,Bridge,15:00,15,75,45,12:00,13:00",
+      museum_slot: "10:50",
+      castle_slot: "13:30",
+    )
+    expect_plan("""
+      Total interest: 18
+      No plan has more.
+
+      10:40          Meet at Gate
+      10:40  10 min  Walk to Museum
+      10:50  60 min  Tour Museum (interest 8), TIMED ENTRY at 10:50
+      11:50   5 min  Walk to Cafe
+      11:55  85 min  Rest at Cafe, LUNCH from 12:00 to 12:45
+      13:20  10 min  Walk to Castle
+      13:30  50 min  Tour Castle (interest 10), TIMED ENTRY at 13:30
+      14:20   5 min  Walk to Bridge
+      14:25          Finish at Bridge
+
+      Longest stretch without a rest: 75 min (limit 75 min)
+      """)
+  })
+}
+
+test "a stop is left out if it would cut lunch short by a minute" with scenarios {
+  with_tool(() => {
+    set_cafe_day("Gate,11:00,Bridge,15:00,15,90,45,12:15,13:00", castle_slot: "13:09")
+    expect_plan("""
+      Total interest: 8
+      No plan has more.
+
+      11:00          Meet at Gate
+      11:00  10 min  Walk to Museum
+      11:10  60 min  Tour Museum (interest 8)
+      12:10   5 min  Walk to Cafe
+      12:15  45 min  Rest at Cafe, LUNCH from 12:15 to 13:00
+      13:00  15 min  Walk to Bridge, via Castle
+      13:15          Finish at Bridge
+
+      Longest stretch without a rest: 75 min (limit 90 min)
+      Left out: Castle
+      """)
+  })
+}
+
+test "eating at a stop doesn't tour it" with scenarios {
+  with_tool(() => {
+    set_lunch_day(
+      "Gate,11:40,Bridge,15:00,15,90,30,12:00,12:30",
+      "Gate,no,,,,\nBench,yes,,,,\nMarket,yes,4,30,,yes\nCafe,yes,,,,yes\nBridge,no,,,,",
+      "Gate,Bench,10\nBench,Market,10\nGate,Cafe,15\nMarket,Bridge,5",
+    )
+    expect_plan("""
+      Total interest: 4
+      No plan has more.
+
+      11:40          Meet at Gate
+      11:40  20 min  Walk to Market, via Bench
+      12:00  30 min  Rest at Market, LUNCH from 12:00 to 12:30
+      12:30  30 min  Tour Market (interest 4)
+      13:00   5 min  Walk to Bridge
+      13:05          Finish at Bridge
+
+      Longest stretch without a rest: 35 min (limit 90 min)
+      """)
+  })
+}
+
+test "the group waits for its lunch at the finish" with scenarios {
+  with_tool(() => {
+    set_lunch_day(
+      "Gate,10:00,Cafe,12:45,15,90,45,12:00,14:00",
+      "Gate,no,,,,\nMuseum,no,8,60,10:10,\nCafe,yes,,,,yes",
+      "Gate,Museum,10\nMuseum,Cafe,5",
+    )
+    expect_plan("""
+      Total interest: 8
+      No plan has more.
+
+      10:00          Meet at Gate
+      10:00  10 min  Walk to Museum
+      10:10  60 min  Tour Museum (interest 8), TIMED ENTRY at 10:10
+      11:10   5 min  Walk to Cafe
+      11:15  90 min  Rest at Cafe, LUNCH from 12:00 to 12:45
+      12:45          Finish at Cafe
+
+      Longest stretch without a rest: 75 min (limit 90 min)
+      """)
+  })
+}
+
+test "the guide is told when it's lunch that doesn't fit" with scenarios {
+  with_tool(() => {
+    set_cafe_day(
+      "Gate,11:00,Bridge,15:00,15,90,45,12:00,12:59",
+      museum_slot: "11:10",
+      castle_slot: "12:30",
+    )
+    expect run_command("day places walks") == CommandResult {
+      exit_code: 1,
+      stdout: "Nothing fits with this lunch, though a tour would fit without it.\n",
+    }
+
+    expect run_command("day places walks --time-limit 0s") == CommandResult {
+      exit_code: 4,
+      stdout: "The search was cut short with no plan, but one may exist. Give it longer (see --time-limit).\n",
+    }
+  })
+}
+
+test "lunch isn't blamed when nothing fits without it either" with scenarios {
+  with_tool(() => {
+    set_cafe_day("Gate,11:00,Bridge,15:00,15,40,45,12:00,14:00")
+    expect run_command("day places walks") == CommandResult {
+      exit_code: 1,
+      stdout: "Nothing fits: no stop can be toured within these times and limits.\n",
+    }
+  })
+}
+
+test "lunch hours on the 12-hour clock are a mistake" with scenarios {
+  with_tool(() => {
+    set_cafe_day("Gate,11:00,Bridge,15:00,15,90,45,01:00,02:30")
+    expect run_command("day places walks") == CommandResult {
+      exit_code: 2,
+      stderr: "tourplan: day: line 2: fewer than lunch_minutes from lunch_from to lunch_until are within the day. Times are 24-hour\n",
+    }
+  })
+}
+
+test "a day whose lunch cells are empty has no lunch" with scenarios {
+  with_tool(() => {
+    set_cafe_day("Gate,11:00,Bridge,15:00,15,90,,,", can_eat: "closed on Mondays")
+    expect_plan("""
+      Total interest: 18
+      No plan has more.
+
+      11:00          Meet at Gate
+      11:00  10 min  Walk to Museum
+      11:10  60 min  Tour Museum (interest 8)
+      12:10   5 min  Walk to Cafe
+      12:15  15 min  Rest at Cafe
+      12:30  10 min  Walk to Castle
+      12:40  50 min  Tour Castle (interest 10)
+      13:30   5 min  Walk to Bridge
+      13:35          Finish at Bridge
+
+      Longest stretch without a rest: 75 min (limit 90 min)
+      """)
+  })
+}
+
 test "a wrong command line exits with 2, and --help names the columns" with scenarios {
   with_tool(() => {
     expect run_command("day places").exit_code == 2
