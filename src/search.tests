@@ -156,7 +156,7 @@ test "the search, and the planner that the scripts use, agree with the model on 
   }
 }
 
-test "the search agrees with the model on many tours with lunch" {
+test "they agree with it on many tours with lunch too" {
   set_time_limit(120s)
   batch = each(0..8)
   for seed in batch * 500..(batch + 1) * 500 {
@@ -165,6 +165,7 @@ test "the search agrees with the model on many tours with lunch" {
     outcome = plan(tour, () => false)
     expect (seed, outcome.ending) == (seed, :complete)
     expect (seed, outcome.best.map(day => summary(day))) == (seed, expected)
+    expect (seed, most_interest(tour)) == (seed, expected.map(best => best.interest))
 
     is_only_lunch = expected is none and best_by_brute_force(tour.without_lunch()) is not none
     expect (seed, outcome.without_lunch is not none) == (seed, is_only_lunch)

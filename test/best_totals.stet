@@ -7,7 +7,7 @@ import io
 import /src/tour { Tour }
 import ./exhaustive { most_interest }
 import ./guide { follow }
-import ./towns { files_for, hard_town, random_town }
+import ./towns { files_for, hard_town, random_town, with_lunch_between }
 
 fn check(title: Str, tour: Tour) { check_against(title, tour, most_interest(tour)) }
 
@@ -24,8 +24,10 @@ fn check_against(title: Str, tour: Tour, most: Int?, in_usual_time: Bool = false
 
   expected = if most is some(total) {
     "Total interest: {total}\nNo plan has more.\n"
+  } else if tour.lunch is not none and most_interest(tour.without_lunch()) is not none {
+    "Nothing fits with this lunch"
   } else {
-    "Nothing fits"
+    "Nothing fits:"
   }
 
   if not output.starts_with(expected) {
@@ -48,9 +50,18 @@ fn main() {
     check_against("hard town {seed}", hard_town(u64(seed), 15), most, in_usual_time: true)
   }
 
+  // Lunch is at a booked table, within two hours, or at any time.
+  for seed in 0..18 {
+    (from, until) = [(750, 795), (720, 840), (540, 1020)][seed % 3]
+    check("lunch, town {seed}", with_lunch_between(from, until, random_town(u64(seed), 12)))
+  }
+
   // A frail group has few plans or none, and they're hard to find.
   for seed in 0..30 {
     tour = Tour { ..random_town(u64(seed), 18), max_between_rests: 12 + seed }
     check("a frail group, town {seed}", tour)
+    if seed % 3 == 0 {
+      check("a frail group's lunch, town {seed}", with_lunch_between(570, 615, tour))
+    }
   }
 }

@@ -9,6 +9,8 @@ import /src/tour { Time, Tour }
 // This is later, and longer, than any day.
 const too_late = 1 << 30
 
+const lunch_bit = 1
+
 // The most interest that any plan has, or none if no stop fits.
 pub fn most_interest(tour: Tour) -> Int? {
   town = Town(tour)
@@ -17,9 +19,12 @@ pub fn most_interest(tour: Tour) -> Int? {
   from_seats = seats.map(seat => town.stretches_from(seat, tour.finish_by))
 
   // For each set of stops, how soon a group that has toured them can be at each of `town.ends`.
-  var soonest = List.filled(1 << interests.size, List.filled(town.ends.size, too_late))
+  // Lunch counts as one more stop, which has the lowest bit. A day without lunch begins with that
+  // bit set.
+  var soonest = List.filled(2 << interests.size, List.filled(town.ends.size, too_late))
+  at_first = if tour.lunch is none { lunch_bit } else { 0 }
   for stretch in town.stretches_from(tour.start, tour.start_time) {
-    improve(edit soonest[stretch.toured], stretch.arrivals[tour.start_time])
+    improve(edit soonest[at_first | stretch.toured], stretch.arrivals[tour.start_time])
   }
 
   var most: Int? = none
@@ -30,20 +35,37 @@ pub fn most_interest(tour: Tour) -> Int? {
       seat = waiting.swap_remove(at)
       rested = soonest[toured][seat] + tour.rest_minutes
       if rested > tour.finish_by { break }
+      fed = if (toured & lunch_bit) == 0 {
+        lunch_ends(seats[seat], soonest[toured][seat], tour)
+      } else {
+        too_late
+      }
+
       for stretch in from_seats[seat] {
         if (stretch.toured & toured) != 0 { continue }
         improve(edit soonest[toured | stretch.toured], stretch.arrivals[rested])
+        if fed <= tour.finish_by {
+          improve(edit soonest[toured | lunch_bit | stretch.toured], stretch.arrivals[fed])
+        }
       }
     }
 
-    if toured != 0 and soonest[toured][seats.size] <= tour.finish_by {
+    if (toured & lunch_bit) != 0
+        and toured != lunch_bit
+        and soonest[toured][seats.size] <= tour.finish_by {
       var total = 0
-      for bit, interest in interests { total += ((toured >> bit) & 1) * interest }
+      for bit, interest in interests { total += ((toured >> (bit + 1)) & 1) * interest }
       most = max(most else 0, total)
     }
   }
 
   most
+}
+
+fn lunch_ends(seat: Int, arrival: Int, tour: Tour) -> Int {
+  lunch = tour.lunch else return too_late
+  ends = max(arrival, lunch.from) + lunch.minutes
+  if tour.places[seat].is_lunch_place and ends <= lunch.until { ends } else { too_late }
 }
 
 fn improve(edit times: [Int], others: [Int]) {
@@ -80,7 +102,7 @@ fn Town.new(tour: Tour) -> Town {
   }
 
   var bits = List.filled(count, 0)
-  for bit, (place, _) in tour.stops() { bits[place] = 1 << bit }
+  for bit, (place, _) in tour.stops() { bits[place] = 2 << bit }
   Town { tour, walks, bits, ends: tour.seats().map(seat => Int(seat)) + [tour.finish] }
 }
 
