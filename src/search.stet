@@ -14,6 +14,7 @@ import ./beam { Beam, Rank, Width }
 import ./ceiling { Ceilings, Prospect, is_listed }
 import ./group { Group }
 import ./itinerary { Itinerary, interest_of }
+import ./lunch { LunchWalks }
 import ./partial {
   Partial, Sitting, begins_with, can_tour, has_every_rest, has_every_sitting, sittings_in, visits,
   with_rests,
@@ -131,6 +132,7 @@ type Search {
   tour: read Tour,
   routes: Routes,
   ceilings: Ceilings,
+  lunch_walks: LunchWalks,
   sittings: List<Sitting>,
   stops: List<(PlaceId, Stop)>,
   best: Finished? = none,
@@ -159,7 +161,8 @@ fn Search.new(tour: Tour) -> Search {
   }
 
   ceilings = Ceilings(stops, tour, routes)
-  Search { tour, routes, ceilings, sittings, stops }
+  lunch_walks = LunchWalks(stops, tour, routes)
+  Search { tour, routes, ceilings, lunch_walks, sittings, stops }
 }
 
 fn can_visit(
@@ -260,6 +263,7 @@ fn Search.add_candidates(
     interest = branch.interest + stop.interest
     arrivals = visits(plans, place, stop, @tour, @routes, group => {
       group.time <= leave_by
+        and not @lunch_walks.is_too_late(place, group, @tour)
         and interest + @ceilings.gain(place, group, open, @tour, @routes) >= bar
     })
 

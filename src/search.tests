@@ -1,5 +1,5 @@
 import /test/exhaustive { most_interest }
-import /test/towns { random_town }
+import /test/towns { random_town, with_lunch_between }
 import ./model { Best, best_by_brute_force, random_tour, random_tour_with_lunch }
 import ./tour { Place }
 import ./sample { bench, cafe, corner, sight, street, with_lunch, with_seats }
@@ -191,4 +191,10 @@ test "a search that's stopped doesn't guess whether a tour would fit without lun
   outcome = plan_in_turns(tour, each(0..3))
   expect outcome.ending == :stopped and outcome.best is none and outcome.without_lunch is none
   expect plan_in_turns(tour, 3).without_lunch is not none
+}
+
+test "even the narrowest search doesn't tour through lunch and lose the afternoon" {
+  tour = with_lunch_between(12 * 60, 13 * 60, random_town(u64(each(0..4)), 60, nearest: 8))
+  day = plan(tour, () => false, max_width: 1).best else panic("the town has a plan")
+  expect day.steps.any(step => step.activity is :visit and step.begins >= 15 * 60)
 }

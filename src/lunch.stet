@@ -1,0 +1,41 @@
+// Whether a group that still needs its lunch can get to it in time. The search gives up on one that
+// can't. Otherwise such plans, which have lost no time to eating, would crowd out all of the
+// others.
+import ./group { Group }
+import ./routes { Routes }
+import ./tour { PlaceId, Stop, Tour }
+
+// For each stop from which a lunch place can be reached, the walk to the nearest.
+pub type LunchWalks { minutes: Map<PlaceId, Size> }
+
+pub fn LunchWalks.new(stops: [(PlaceId, Stop)], tour: Tour, routes: Routes) -> LunchWalks {
+  claim every (place, _) in stops { result.are_fair_from(place, tour, routes) }
+
+  lunch_places = tour.seats().filter(seat => tour.is_lunch_place(seat))
+  var minutes = Map<PlaceId, Size>()
+  for (place, _) in stops {
+    if lunch_places.filter_map(seat => routes.minutes(place, seat)).min() is some(least) {
+      minutes[place] = least
+    }
+  }
+
+  LunchWalks { minutes }
+}
+
+// No walk from this place to somewhere that the group could sit and eat is shorter.
+pub spec fn LunchWalks.are_fair_from(self, from: PlaceId, tour: Tour, routes: Routes) -> Bool {
+  every to, place in tour.places {
+    if place.has_seating and place.is_lunch_place and routes.distance(from, to) is some(walk) {
+      @minutes.get(from) is some(least) and least <= walk
+    }
+  }
+}
+
+// Whether a group that has just toured `here` is sure to miss its lunch.
+pub fn LunchWalks.is_too_late(self, here: PlaceId, group: Group, tour: Tour) -> Bool {
+  if not group.needs_lunch { return false }
+  lunch = tour.lunch else return false
+  walk = @minutes.get(here) else return true
+  rest = if group.strain + walk > tour.max_between_rests { tour.rest_minutes } else { 0 }
+  group.time + walk + rest + lunch.minutes > min(lunch.until, tour.finish_by)
+}
