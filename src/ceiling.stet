@@ -215,12 +215,12 @@ fn most_minutes_on_foot(group: Group, tour: Tour) -> Int {
   // No number of rests allows more.
   claim every rests: Time {
     min(
-      tour.finish_by - group.time - rests * tour.rest_minutes,
+      tour.finish_by - group.time - extra_for_lunch(group, tour) - rests * tour.rest_minutes,
       (rests + 1) * tour.max_between_rests - group.strain,
     ) <= result
   }
 
-  left = tour.finish_by - group.time
+  left = tour.finish_by - group.time - extra_for_lunch(group, tour)
   before_rest = tour.max_between_rests - group.strain
   if left <= before_rest { return left }
 
@@ -228,4 +228,13 @@ fn most_minutes_on_foot(group: Group, tour: Tour) -> Int {
   cycles = (left - before_rest) / cycle
   last_stretch = max((left - before_rest) % cycle - tour.rest_minutes, 0)
   before_rest + cycles * tour.max_between_rests + last_stretch
+}
+
+// If lunch is still to come, one of the rests is at least this much longer than the others.
+fn extra_for_lunch(group: Group, tour: Tour) -> Int {
+  if group.needs_lunch and tour.lunch is some(lunch) {
+    lunch.minutes - tour.rest_minutes
+  } else {
+    0
+  }
 }

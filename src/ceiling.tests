@@ -1,5 +1,5 @@
-import ./model { best_by_brute_force, random_tour }
-import ./sample { corner, sight, street }
+import ./model { best_by_brute_force, random_tour, random_tour_with_lunch }
+import ./sample { corner, sight, street, with_lunch }
 
 // The ceiling for a group that has toured the street's first place by minute 0.
 fn gain_from_first(tour: Tour) -> Int {
@@ -29,11 +29,18 @@ test "rests are taken out of the time that's left" {
   expect on_foot == [20, 20, 20, 21, 50, 50, 51]
 }
 
+test "so is lunch, as one of those rests, until it has been eaten" {
+  tour = with_lunch(street([corner()], finish_by: 100, limit: 30), 40, from: 0, until: 100)
+  fed = Group { time: 0, strain: 0, can_linger: false }
+  expect most_minutes_on_foot(fed, tour) == 80
+  expect most_minutes_on_foot(Group { ..fed, needs_lunch: true }, tour) == 60
+}
+
 test "the ceiling is never below what the model gains after the same stop" {
   set_time_limit(120s)
-  batch = each(0..8)
+  (batch, has_lunch) = (each(0..8), each(false, true))
   for seed in batch * 500..(batch + 1) * 500 {
-    var tour = random_tour(u64(seed))
+    var tour = if has_lunch { random_tour_with_lunch(u64(seed)) } else { random_tour(u64(seed)) }
     if tour.places[tour.start].stop is none { continue }
     routes = Routes(tour)
     ceilings = Ceilings(tour.stops(), tour, routes)
