@@ -63,6 +63,11 @@ pub proof fn keeps_its_lead(kept: Group, dropped: Group, tour: Tour, minutes: Si
   claim stays_ahead(kept.at_slot(slot, tour), dropped.at_slot(slot, tour))
 }
 
+// Whether this group is as early and as fresh as `other`, and has had lunch if that one has.
+pub spec fn Group.is_no_worse_off(self, other: Group) -> Bool {
+  @time <= other.time and @strain <= other.strain and (other.needs_lunch or not @needs_lunch)
+}
+
 spec fn stays_ahead(kept: Group?, dropped: Group?) -> Bool {
   if dropped is some(behind) {
     kept is some(ahead) and ahead.time <= behind.time and ahead.is_as_good_as(behind)

@@ -2,6 +2,8 @@
 // can't. Otherwise such plans, which have lost no time to eating, would crowd out all of the
 // others.
 import ./group { Group }
+import ./itinerary { Itinerary }
+import ./rival
 import ./routes { Routes }
 import ./tour { PlaceId, Stop, Tour }
 
@@ -24,6 +26,7 @@ pub fn LunchWalks.new(stops: [(PlaceId, Stop)], tour: Tour, routes: Routes) -> L
 
 // No walk from this place to somewhere that the group could sit and eat is shorter.
 pub spec fn LunchWalks.are_fair_from(self, from: PlaceId, tour: Tour, routes: Routes) -> Bool {
+  opaque
   every to, place in tour.places {
     if place.has_seating and place.is_lunch_place and routes.distance(from, to) is some(walk) {
       @minutes.get(from) is some(least) and least <= walk
@@ -38,4 +41,29 @@ pub fn LunchWalks.is_too_late(self, here: PlaceId, group: Group, tour: Tour) -> 
   walk = @minutes.get(here) else return true
   rest = if group.strain + walk > tour.max_between_rests { tour.rest_minutes } else { 0 }
   group.time + walk + rest + lunch.minutes > min(lunch.until, tour.finish_by)
+}
+
+// If the rival's step `at` is a visit, a group that has toured that stop and is no worse off isn't
+// too late.
+pub proof fn LunchWalks.give_up_on_no_rival(
+  self,
+  day: Itinerary,
+  at: Int,
+  group: Group,
+  routes: Routes,
+) {
+  require routes.are_quickest(day.tour), rival.is_visit(day, at)
+  require @are_fair_from(day.steps[at].place, day.tour, routes)
+  require group.is_no_worse_off(rival.group_at(day, at + 1))
+
+  claim not @is_too_late(day.steps[at].place, group, day.tour)
+
+  if group.needs_lunch {
+    meal = rival.next_lunch(day, at + 1)
+    prove rival.is_lunch(day, meal)
+    rival.walks_at_least_the_route(day, at, meal, routes)
+    rival.needs_its_rests(day, at + 1, meal)
+    rival.stays_within_limits(day, meal)
+    rival.stays_within_limits(day, meal + 1)
+  }
 }

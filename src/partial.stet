@@ -287,6 +287,7 @@ pub spec fn leads_to(at_door: Group, stop: Stop, done: Group, tour: Tour) -> Boo
   entry = done.time - stop.visit_minutes
   in_line = if at_door.can_linger { 0 } else { entry - at_door.time }
   not done.can_linger
+    and (done.needs_lunch or not at_door.needs_lunch)
     and done.time <= tour.finish_by
     and done.strain <= tour.max_between_rests
     and at_door.time <= entry
@@ -296,9 +297,7 @@ pub spec fn leads_to(at_door: Group, stop: Stop, done: Group, tour: Tour) -> Boo
 
 pub spec fn is_turned_down(done: Group, is_promising: fn(Group) -> Bool) -> Bool {
   any asked: Group {
-    asked.time <= done.time
-      and asked.strain <= done.strain
-      and answer_of(is_promising, asked) == false
+    asked.is_no_worse_off(done) and answer_of(is_promising, asked) == false
   }
 }
 

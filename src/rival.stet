@@ -3,7 +3,9 @@
 //
 // A position `at` is the moment when the rival has taken that many steps.
 import ./group { Group }
-import ./itinerary { Itinerary, interest_of, is_long_seated_wait, place_after, time_after }
+import ./itinerary {
+  Itinerary, interest_of, is_long_seated_wait, place_after, time_after, would_do_for_lunch,
+}
 import ./partial {
   Partial, Sitting, can_tour, has_every_rest, has_every_sitting, has_rested, leads_to, rest_ends,
 }
@@ -26,6 +28,31 @@ pub spec fn strain_at(rival: Itinerary, at: Int) -> Int {
     0
   } else {
     strain_at(rival, at - 1) + step.ends - step.begins
+  }
+}
+
+pub spec fn is_lunch(rival: Itinerary, at: Int) -> Bool {
+  0 <= at < rival.steps.size and would_do_for_lunch(rival.tour, rival.steps[at])
+}
+
+// Whether lunch was asked for, and is still to come.
+pub spec fn needs_lunch(rival: Itinerary, at: Int) -> Bool {
+  rival.tour.lunch is not none and every i in 0..at { not is_lunch(rival, i) }
+}
+
+// The position of the first step from here on that would do for lunch, or the end if there's none.
+pub spec fn next_lunch(rival: Itinerary, at: Int) -> Int {
+  decreases rival.steps.size - at
+  claim if 0 <= at <= rival.steps.size {
+    at <= result
+      and (result == rival.steps.size or is_lunch(rival, result))
+      and every i in at..result { not is_lunch(rival, i) }
+  }
+
+  if at < 0 or at >= rival.steps.size or is_lunch(rival, at) {
+    at
+  } else {
+    next_lunch(rival, at + 1)
   }
 }
 
@@ -120,9 +147,10 @@ spec fn stretch_began(rival: Itinerary, at: Int) -> Int {
   stretch_began(rival, at - 1)
 }
 
-// Whether the plan's group can be where the rival is, when it is, and no more tired.
+// Whether the plan's group can be where the rival is, when it is, and no more tired or hungry.
 pub spec fn keeps_up(plan: Partial, rival: Itinerary, at: Int, routes: Routes) -> Bool {
   plan.can_be_at(place_at(rival, at), time_at(rival, at), strain_at(rival, at), routes)
+    and (needs_lunch(rival, at) or not plan.group.needs_lunch)
 }
 
 pub spec fn one_keeps_up(
@@ -134,7 +162,8 @@ pub spec fn one_keeps_up(
   any plan in plans { keeps_up(plan, rival, at, routes) }
 }
 
-// Quickest walks and soonest rests are enough to keep up with any walking, waiting and resting.
+// Quickest walks and soonest rests are enough to keep up with any walking, waiting, resting or
+// lunch.
 pub proof fn goes_on_keeping_up(
   plans: [Frozen<Partial>],
   sittings: [Sitting],
@@ -164,6 +193,7 @@ pub spec fn group_at(rival: Itinerary, at: Int) -> Group {
     time: time_at(rival, at),
     strain: min(strain_at(rival, at), rival.tour.max_between_rests),
     can_linger: false,
+    needs_lunch: needs_lunch(rival, at),
   }
 }
 
@@ -229,4 +259,20 @@ pub proof fn needs_its_rests(rival: Itinerary, at: Int, later: Int) {
     needs_its_rests(rival, at, later - 1)
     stays_within_limits(rival, later - 1)
   }
+}
+
+// One of the rests is as long as lunch, if that's among the steps.
+pub proof fn lunch_takes_longer(rival: Itinerary, at: Int, meal: Int, later: Int) {
+  require 0 <= at <= meal < later <= rival.steps.size, is_lunch(rival, meal)
+  decreases later
+
+  spec other_rests = rests_between(rival, at, later) - 1
+  claim rival.tour.lunch is some(lunch)
+    and on_foot(rival, later)
+        - on_foot(rival, at)
+        + other_rests * rival.tour.rest_minutes
+        + lunch.minutes
+      <= time_at(rival, later) - time_at(rival, at)
+
+  if meal + 1 < later { lunch_takes_longer(rival, at, meal, later - 1) }
 }

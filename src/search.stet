@@ -139,6 +139,7 @@ type Search {
 }
   claim @routes.are_quickest(@tour) and @ceilings.are_fair(@stops, @tour, @routes)
   claim has_every_sitting(@sittings, @tour) and @tour.are_stops(@stops)
+  claim every (place, _) in @stops { @lunch_walks.are_fair_from(place, @tour, @routes) }
   claim has_every_usable_stop(@stops, @tour)
 
 fn Search.new(tour: Tour) -> Search {

@@ -162,7 +162,7 @@ spec fn Prospect.is_in_reach(self, here: PlaceId, group: Group, routes: Routes) 
 }
 
 // If the rival's step `at` is a visit, what it gains afterward is within the ceiling of any group
-// that has toured that stop as soon, and is as fresh.
+// that has toured that stop and is no worse off.
 pub proof fn Ceilings.is_never_too_low(
   self,
   day: Itinerary,
@@ -180,7 +180,7 @@ pub proof fn Ceilings.is_never_too_low(
     not rival.will_tour(day, at + 1, prospect.place) or is_listed(prospect.place, open)
   }
 
-  require group.time <= rival.time_at(day, at + 1), group.strain <= rival.strain_at(day, at + 1)
+  require group.is_no_worse_off(rival.group_at(day, at + 1))
 
   claim rival.interest_from(day, at + 1)
     <= @most_gain(day.steps[at].place, group, open, day.tour, routes)
@@ -380,13 +380,16 @@ proof fn is_reached_in_time(
 
 proof fn has_time_for_the_rest(day: Itinerary, at: Int, group: Group) {
   require 0 <= at <= day.steps.size
-  require group.time <= rival.time_at(day, at), group.strain <= rival.strain_at(day, at)
+  require group.is_no_worse_off(rival.group_at(day, at))
 
   spec end = day.steps.size
   claim rival.on_foot(day, end) - rival.on_foot(day, at) <= most_minutes_on_foot(group, day.tour)
 
   rival.needs_its_rests(day, at, end)
   rival.stays_within_limits(day, end)
+  if group.needs_lunch {
+    rival.lunch_takes_longer(day, at, rival.next_lunch(day, at), end)
+  }
 }
 
 // No choice of prospects within the budget beats taking them in order. The filling is ahead of the

@@ -80,7 +80,8 @@ spec fn has_toured_too(plan: Partial, day: Itinerary, at: Int) -> Bool {
     and plan.group.is_as_good_as(rival.group_at(day, at + 1))
 }
 
-// The branch can reach the finish, and either matches the rival or is ready for its next visit.
+// The branch can have its lunch and reach the finish, and either matches the rival or is ready for
+// its next visit.
 spec fn Branch.goes_on_with(
   self,
   plans: [Frozen<Partial>],
@@ -88,7 +89,7 @@ spec fn Branch.goes_on_with(
   routes: Routes,
 ) -> Bool {
   any plan in plans {
-    plan.arrival_at(day.tour.finish, day.tour, routes) is not none
+    not plan.group.needs_lunch and plan.arrival_at(day.tour.finish, day.tour, routes) is not none
   }
     and ((@has_begun() and total(day) <= @interest)
       or any at in 0..day.steps.size { @is_at_door(plans, day, at, routes) })
@@ -175,11 +176,12 @@ spec fn Search.allows_for(
     and @tour.stop_at(place) is some(stop)
     and can_tour(plans, place, stop, done, @tour, @routes)
     and every group: Group {
-      if group.time <= done.time and group.strain <= done.strain {
-        total(day)
-          <= branch.interest
-            + stop.interest
-            + @ceilings.most_gain(place, group, open, @tour, @routes)
+      if group.is_no_worse_off(done) {
+        not @lunch_walks.is_too_late(place, group, @tour)
+          and total(day)
+            <= branch.interest
+              + stop.interest
+              + @ceilings.most_gain(place, group, open, @tour, @routes)
       }
     }
 }
@@ -314,10 +316,12 @@ proof fn Search.allows_for_the_visit(
   rival.walks_at_least_the_route(day, at, day.steps.size, @routes)
   if @tour.stop_at(place) is some(stop) { rival.can_go_in_too(plans, day, at, stop, @routes) }
   prove every group: Group {
-    if group.time <= done.time and group.strain <= done.strain {
+    if group.is_no_worse_off(done) {
       rival.interest_from(day, at + 1) <= @ceilings.most_gain(place, group, open, @tour, @routes)
+        and not @lunch_walks.is_too_late(place, group, @tour)
     }
   } by {
+    @lunch_walks.give_up_on_no_rival(day, at, group, @routes)
     @ceilings.is_never_too_low(day, at, group, open, @stops, @routes)
   }
 }
