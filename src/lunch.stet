@@ -60,7 +60,6 @@ pub proof fn LunchWalks.give_up_on_no_rival(
 
   if group.needs_lunch {
     meal = rival.next_lunch(day, at + 1)
-    prove rival.is_lunch(day, meal)
     rival.walks_at_least_the_route(day, at, meal, routes)
     rival.needs_its_rests(day, at + 1, meal)
     rival.stays_within_limits(day, meal)

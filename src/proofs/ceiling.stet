@@ -347,7 +347,6 @@ proof fn is_priced_fairly(
   rival.walks_at_least_the_route(day, before, at, routes)
   rival.walks_at_least_the_route(day, at, next, routes)
   rival.walks_at_least_the_route(day, at, day.steps.size, routes)
-  prove is_among(day.steps[before].place, stops) and day.steps[before].place != step.place
   prove day.tour.stop_at(step.place) is some(stop) and admits_at(stop, step.begins)
 }
 
