@@ -7,18 +7,19 @@ import exec
 import io
 import /src/routes { cut_off_places }
 import /test/guide { follow }
-import /test/towns { files_for, hard_town, random_town }
+import /test/towns { files_for, hard_town, random_town, with_lunch_between }
 
 const towns_of_each_size = 12
 
 type Kind = easy | hard
 
-fn measure(kind: Kind, stop_count: Int) {
+fn measure(kind: Kind, stop_count: Int, has_lunch: Bool) {
   program = Env.get("PROGRAM") else fail error.other("PROGRAM isn't set")
   var settled_in = List<Duration>(), tried = 0, seed: u64 = 0
   while tried < towns_of_each_size {
     seed += 1
-    tour = if kind is :hard { hard_town(seed, stop_count) } else { random_town(seed, stop_count) }
+    town = if kind is :hard { hard_town(seed, stop_count) } else { random_town(seed, stop_count) }
+    tour = if has_lunch { with_lunch_between(12 * 60, 14 * 60, town) } else { town }
     if not cut_off_places(tour).is_empty() { continue }  // That would be a smaller town.
     for (name, text) in files_for(tour) { io.save("./{name}", text) }
 
@@ -33,11 +34,16 @@ fn measure(kind: Kind, stop_count: Int) {
   }
 
   seconds = settled_in.sorted().map(took => took.float_seconds().to_fixed(1))
-  Console.print("{stop_count} stops, {kind}: {seconds.size} of {tried} in {seconds.join(" ")} s")
+  day = if has_lunch { "with lunch" } else { "no lunch" }
+  Console.print(
+    "{stop_count} stops, {kind}, {day}: {seconds.size} of {tried} in {seconds.join(" ")} s"
+  )
 }
 
 fn main() {
   for stop_count in [12, 15, 18, 20, 25] {
-    for kind in Kind.all { measure(kind, stop_count) }
+    for kind in Kind.all {
+      for has_lunch in [false, true] { measure(kind, stop_count, has_lunch) }
+    }
   }
 }

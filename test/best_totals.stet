@@ -11,7 +11,7 @@ import ./towns { files_for, hard_town, random_town, with_lunch_between }
 
 fn check(title: Str, tour: Tour) { check_against(title, tour, most_interest(tour)) }
 
-fn check_against(title: Str, tour: Tour, most: Int?, in_usual_time: Bool = false) {
+fn output_for(tour: Tour, in_usual_time: Bool) -> Text {
   for (name, text) in files_for(tour) { io.save("./{name}", text) }
   program = Env.get("PROGRAM") else fail error.other("PROGRAM isn't set")
   run = if in_usual_time {
@@ -20,8 +20,11 @@ fn check_against(title: Str, tour: Tour, most: Int?, in_usual_time: Bool = false
     exec.run("{program} day.csv places.csv walks.csv --time-limit 5m", timeout: 6m)
   }
 
-  output = run.unchecked_output.utf8_lossy()
+  run.unchecked_output.utf8_lossy()
+}
 
+fn check_against(title: Str, tour: Tour, most: Int?, in_usual_time: Bool = false) {
+  output = output_for(tour, in_usual_time)
   expected = if most is some(total) {
     "Total interest: {total}\nNo plan has more.\n"
   } else if tour.lunch is not none and most_interest(tour.without_lunch()) is not none {
@@ -55,6 +58,17 @@ fn main() {
     (from, until) = [(750, 795), (720, 840), (540, 1020)][seed % 3]
     check("lunch, town {seed}", with_lunch_between(from, until, random_town(u64(seed), 12)))
   }
+
+  // These are to be settled in the usual time too, and their totals came the same way.
+  for (seed, from, until, most) in [(1, 750, 795, 77), (2, 720, 840, 75), (3, 540, 1020, 80)] {
+    tour = with_lunch_between(from, until, hard_town(u64(seed), 15))
+    check_against("lunch in hard town {seed}", tour, most, in_usual_time: true)
+  }
+
+  // This town can't be settled, but it gets a plan that has its lunch.
+  city = with_lunch_between(750, 795, random_town(1, 1000, nearest: 12))
+  output = output_for(city, in_usual_time: true)
+  _ = follow(output, city) catch e { fail error.other("1,000 stops: {e}, in {output}") }
 
   // A frail group has few plans or none, and they're hard to find.
   for seed in 0..30 {
