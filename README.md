@@ -1,7 +1,7 @@
 # Timed Entry Tour Planner
 
 `tourplan` picks and orders a walking tour's stops for the most interest, while meeting timed
-entries and resting the group often enough.
+entries and resting the group often enough. It can plan the group's lunch too.
 
     stet build -o tmp/tourplan
     tmp/tourplan example/day.csv example/places.csv example/walks.csv
@@ -42,14 +42,66 @@ are 24-hour, such as `14:30`, and lengths are whole minutes.
 | | `finish`, `finish_by` | Where the tour ends, and the latest time to be there |
 | | `rest_minutes` | How long a rest takes |
 | | `max_minutes_between_rests` | The longest that the group can go without one |
+| | `lunch_minutes` | How long lunch takes, which is at least a rest. Optional, with the next two |
+| | `lunch_from`, `lunch_until` | The lunch hours. The meal may begin and end exactly on them |
 | The places | `name` | Any name, used once |
 | | `seating` | `yes` if the group can sit there, or else `no` or nothing |
 | | `interest`, `visit_minutes` | A stop's score, a whole number, and its length. Both are empty for a place that isn't a stop |
 | | `slots` | A timed stop's entry times, as in `10:00 11:30`. Empty if it admits a group at any time |
+| | `lunch` | `yes` if the group can eat there, which needs seating, or else `no` or nothing. Ignored on a day without lunch |
 | The walks | `from`, `to`, `minutes` | A walk, which takes as long both ways unless the way back has its own row |
 
 You needn't list every pair of places, since walks are joined up. A slot typed under an extra
 heading, such as "notes", is ignored, since it can't be told from a note.
+
+## Lunch
+To ask for lunch, fill in all three of the day's lunch columns, and give the places a `lunch`
+column. For a day without it, leave all three out, or leave all three empty. This day has 45 minutes
+for lunch, between 12:00 and 14:00:
+
+    tmp/tourplan example/lunch_day.csv example/places.csv example/walks.csv
+
+```
+Total interest: 25
+No plan has more.
+
+10:00          Meet at Station
+10:00   8 min  Walk to Market Square
+10:08  15 min  Tour Market Square (interest 4)
+10:23   6 min  Walk to Cathedral
+10:29  30 min  Tour Cathedral (interest 8)
+10:59   4 min  Walk to Rose Garden
+11:03  15 min  Rest at Rose Garden
+11:18  12 min  Walk to Castle
+11:30  50 min  Tour Castle (interest 10), TIMED ENTRY at 11:30
+12:20   7 min  Walk to Rose Garden
+12:27  45 min  Rest at Rose Garden, LUNCH from 12:27 to 13:12
+13:12   6 min  Walk to Old Bridge
+13:18  10 min  Tour Old Bridge (interest 3)
+13:28   6 min  Walk to Harbour
+13:34          Finish at Harbour
+
+Longest stretch without a rest: 69 min (limit 75 min)
+Left out: Clock Tower, Print Museum
+```
+
+Lunch is a rest at a lunch place, with at least `lunch_minutes` of it within the lunch hours. The
+place and the time are chosen along with the stops. For a booked table, make the hours just as long
+as the meal.
+- A group that's early sits down at once. That wait is part of the same rest, and so is any spare
+  time that it takes before a timed entry, even past `lunch_until`.
+- The meal begins as soon as the rest and `lunch_from` allow. If several rests would do, only the
+  first is marked.
+- A visit is never lunch. Eating at a stop doesn't tour it, and lunch alone isn't a tour.
+- Lunch may be at the start or the finish, and the group waits for it even if it could end sooner.
+
+"No plan has more." then compares only days that have their lunch. If there are none, but a tour
+would fit without lunch, the exit code is 1 and you're told:
+
+    Nothing fits with this lunch, though a tour would fit without it.
+
+It's a mistake in your files if no place is a lunch place, or if fewer than `lunch_minutes` of the
+lunch hours are within the day, as with 1:00 to 2:30 on the 12-hour clock.
 
 ## Slots written on the 12-hour clock
 A slot outside the day is ignored, and `2:30` is half past two at night. So you're warned of each
@@ -73,7 +125,8 @@ memory. It then prints its best plan so far, and says that a better one may exis
 
 None of those stops it while it gets ready, by finding the routes and sizing up the stops. That took
 about a second for 3,000 stops with a few walks each, but 9 to 16 seconds and 1.6 GB for 10,000, and
-4 to 10 seconds for 2,000 with every walk listed.
+4 to 10 seconds for 2,000 with every walk listed. If nothing fits with lunch, it gets ready a second
+time, to try without.
 
 **For an eight-hour day, count on 15 stops being settled in the 10 seconds, and no more than that.**
 Beyond 15 it depends on the town, and it's slowest when most of the stops fit. You still get a plan
@@ -91,10 +144,23 @@ may be slower. Each place has walks to its four nearest, visits take 5 to 60 min
 the stops have slots every 20 to 120 minutes. A hard town has shorter walks, more seats and more
 short visits.
 
+Lunch gives the search more to try. These are the same towns with 45 minutes of it between 12:00 and
+14:00, at every other seat, on a machine that took up to twice the times above:
+
+| Stops | Easy towns with lunch | Hard towns with lunch |
+|-|-|-|
+| 15 | all 12, in up to 0.4 s | all 12, in up to 1.0 s |
+| 18 | all 12, in up to 0.6 s | 11 of 12, in up to 7.9 s |
+| 20 | all 12, in up to 1.3 s | 8 of 12, in up to 7.5 s |
+
+Of 120 towns of 15 stops that were made to be awkward, one wasn't settled with lunch on that
+machine. Most of its stops had slots every 10 minutes, and lunch could be at any time of day. It
+needed 12 seconds, and 9 without lunch. A town of 1,000 stops still gets a plan with lunch.
+
 | Exit code | Means |
 |-|-|
 | 0 | A plan was printed, even if the search was cut short |
-| 1 | Nothing fits |
+| 1 | Nothing fits, or nothing fits with this lunch |
 | 2 | There's a mistake in a file or on the command line |
 | 3 | The output couldn't be written |
 | 4 | The search was cut short before it found any plan |
@@ -109,11 +175,16 @@ breaks one of these:
 - The group never goes longer than its limit without a seated wait of at least a rest's length.
 - The day runs from the start to the finish on time, each walk and visit takes the time given for
   it, and no stop is toured twice.
+- If you ask for lunch, the group has a rest at a lunch place, with the whole meal within both that
+  rest and the lunch hours.
 
 **Proved of the search,** for a town of any size, and whenever it's stopped (`plan` in
 src/search.stet). Unless it says that it was cut short:
 - No day that keeps the rules above has more interest than its plan.
 - It only finds that nothing fits if no such day has a stop in it.
+- It only blames lunch if nothing fits with it, and it has found a day that passes the checks
+  without it. If it finds that nothing fits and doesn't blame lunch, then nothing fits without lunch
+  either.
 
 That covers all of its shortcuts, and takes the claims of Stet's own libraries on trust. It also
 rests on three facts that are checked as the search runs: the plan has the interest that was counted
@@ -124,6 +195,8 @@ If any check fails, the program stops with an error and prints no plan.
 - Its rows show all of the checked plan, in order, and run from start to finish with no gap.
 - A walk's row takes as long as your walks by way of each "via" place, in that order.
 - A wait is called a rest just when it is one, and the same goes for a timed entry.
+- If you ask for lunch, just one row is marked with it, which is the first rest that would do. Its
+  meal begins as soon as it can, takes its full time, and is within that rest and the lunch hours.
 - The total is the sum of the interest beside the stops, which is the interest that you gave them.
 - The longest stretch without a rest is exact, and a stop is left out just when it isn't toured.
 
@@ -135,7 +208,9 @@ If any check fails, the program stops with an error and prints no plan.
 - That the search ends with a verdict and isn't cut short without cause, and that its plan has a
   stop and passes the checks. Its totals are compared with a minute-by-minute brute force on
   thousands of small tours, and with a planner that tries every set of stops on eight-hour days of
-  up to 18 stops.
+  up to 18 stops. Both are done with lunch too.
+- That the day which was found without lunch, when lunch is blamed, has a stop.
+- That lunch's row has no other rest or wait next to it, and takes the spare time before a slot.
 - That of two equal plans, the one that finishes sooner is chosen. That's only tried on small tours.
 - Reading the files, pointing out their mistakes, and warning of places that no walks lead to.
 - That each stop with doubtful slots gets its warning, in order, with each slot once and the right
@@ -143,4 +218,5 @@ If any check fails, the program stops with an error and prints no plan.
 - Putting the verdict, the rows and the figures into words, and the exit code. test/guide.stet
   follows the printed text row by row, on the small tours and on the real-sized ones.
 - The time limit and Ctrl-C. Speed and memory are only measured, apart from a test that some hard
-  towns of 15 stops are settled in time.
+  towns of 15 stops are settled in time, with and without lunch, and that one of 1,000 stops gets a
+  plan with its lunch.

@@ -489,10 +489,10 @@ test "a wrong command line exits with 2, and --help names the columns" with scen
 const readme: [u8] = embed "../README.md"
 const example_files: [(Str, [u8])] = embed "../example/"
 
-test "the example prints what README.md shows" with scenarios {
+test "the examples print what README.md shows" with scenarios {
   with_tool(() => {
     for (name, contents) in example_files { write_file(name, contents) }
-    output = run_command("day.csv places.csv walks.csv").stdout
+    output = run_command("{each("day", "lunch_day")}.csv places.csv walks.csv").stdout
     expect readme.contains("```\n{output}```\n")
   })
 }
