@@ -1,6 +1,5 @@
 // Whether a group that still needs its lunch can get to it in time. The search gives up on one that
-// can't. Otherwise such plans, which have lost no time to eating, would crowd out all of the
-// others.
+// can't, or else such plans, which have lost no time to eating, would crowd out the others.
 import ./group { Group }
 import ./itinerary { Itinerary }
 import ./rival

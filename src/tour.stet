@@ -70,7 +70,12 @@ pub fn Tour.seats(self) -> List<PlaceId> {
   seats
 }
 
-pub fn Tour.without_lunch(self) -> Tour { Tour { ..self, lunch: none } }
+pub fn Tour.without_lunch(self) -> Tour {
+  // The search's claims use this too, so it has its own: lunch is gone, and all else is as it was.
+  claim result.lunch is none and identical(Tour { ..result, lunch: @lunch }, self)
+
+  Tour { ..self, lunch: none }
+}
 
 pub fn Tour.is_lunch_place(self, id: PlaceId) -> Bool {
   id < @places.size and @places[id].is_lunch_place
