@@ -9,8 +9,8 @@ None.
    all count, and a wait is only a rest if there's seating and it lasts long enough.
 3. The day can be walked as it's printed: it runs from my start to my finish on time, every walk
    and visit gets its full time, and no stop is toured or counted twice.
-4. No plan has more interest than mine, unless I'm told that the search was cut short. If I ask for
-   lunch, that's among the plans that have it.
+4. No plan has more interest than mine, unless I'm told that the search was cut short. That's among
+   the plans that are early enough and, if I ask for lunch, that have it.
 5. I'm told that nothing fits only when nothing does.
 6. A mistake in my files is pointed out, and never planned around.
 7. I'm warned of every doubtful slot, and of no other slot. README.md says which are doubtful.
@@ -18,6 +18,8 @@ None.
 9. If I ask for lunch, every plan that I'm given has it: in full, at a lunch place, and within the
    lunch hours.
 10. I'm told that nothing fits with my lunch only when nothing does.
+11. We're at the door of every timed entry for the whole `early_minutes` before its slot. A day that
+    isn't that early doesn't fit, with or without lunch.
 
 ## Other rules
 - The group meets, fresh, at the start time, and the tour doesn't set off late for free. Time spent
@@ -29,9 +31,14 @@ None.
 - A walk with no stops isn't a tour, even with lunch. If no stop fits, then nothing fits.
 - Of plans with the same interest, the one that finishes soonest is preferred. In a large search
   that's only a best effort, and "No plan has more" is about interest alone.
-- A plan may reach a door exactly at its slot, and may use its whole limit. No margin is added.
-- Spare time before a timed entry lengthens the rest before it, unless another timed entry comes
-  between them. Otherwise the group waits at the door.
+- A plan may reach a door exactly `early_minutes` before its slot, and may use its whole limit. No
+  other margin is added.
+- Spare time before a timed entry goes to the door first, up to `early_minutes`. What's left
+  lengthens the rest before the entry, unless another timed entry comes between them. Otherwise the
+  group waits at the door.
+- Time at the door is a wait like any other, so it counts toward the limit unless it's a rest. If
+  the door has seating and there's time for a rest, that's the rest which takes the spare time.
+- Any walk leaves the door, even one of 0 minutes, so only the time since the last one is early.
 - A stop's seating also serves its line.
 - Lunch hours may begin before the day or end after it, if the meal fits in the part that's within.
 - When no day has its lunch, a second search asks whether any tour fits without it, within the same
