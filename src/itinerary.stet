@@ -14,6 +14,8 @@ pub type Itinerary { pub readonly tour: Tour, pub readonly steps: List<Step> }
   claim time_after(@tour, @steps, @steps.size) <= @tour.finish_by
   // Every walk and visit gets its full time, and a timed stop is entered at one of its slots.
   claim every i, step in @steps { can_follow(@tour, place_after(@tour, @steps, i), step) }
+  // The group is early enough for every timed entry.
+  claim every i in 0..@steps.size { is_early_enough(@tour, @steps, i) }
   // No stop is toured twice.
   claim is_without_repeats(@steps)
   // The group never exceeds its limit between rests.
@@ -41,6 +43,21 @@ spec fn can_follow(tour: Tour, from: Int, step: Step) -> Bool {
       and tour.places[from].stop is some(stop)
       and step.ends == step.begins + stop.visit_minutes
       and (stop.slots.size == 0 or any slot in stop.slots { slot == step.begins })
+  }
+}
+
+pub spec fn is_timed_entry(tour: Tour, step: Step) -> Bool {
+  step.activity is :visit and tour.stop_at(step.place) is some(stop) and stop.slots.size > 0
+}
+
+// If the step `at` is a timed entry, it comes straight after a wait of `early_minutes` or more.
+spec fn is_early_enough(tour: Tour, steps: [Step], at: Int) -> Bool {
+  if 0 <= at < steps.size and tour.early_minutes > 0 and is_timed_entry(tour, steps[at]) {
+    at > 0
+      and steps[at - 1].activity is :wait
+      and steps[at - 1].begins + tour.early_minutes <= steps[at - 1].ends
+  } else {
+    true
   }
 }
 
@@ -88,6 +105,7 @@ spec fn is_rested_enough(tour: Tour, steps: [Step]) -> Bool {
 pub type Violation =
   | gap
   | impossible_step
+  | not_early_enough
   | repeated_stop
   | too_long_without_rest
   | bad_finish
@@ -106,6 +124,7 @@ pub fn Itinerary.check(tour: Tour, steps: [Step]) -> Itinerary {
   }
 
   if place != tour.finish or now > tour.finish_by { fail Violation.bad_finish }
+  if cuts_it_fine(tour, steps) { fail Violation.not_early_enough }
   if repeats_a_stop(steps) { fail Violation.repeated_stop }
   if longest_stretch(tour, steps) > tour.max_between_rests { fail Violation.too_long_without_rest }
   if tour.lunch is not none and not steps.any(step => step.meal(tour) is not none) {
@@ -152,6 +171,19 @@ fn Step.is_possible(self, tour: Tour, from: PlaceId) -> Bool {
       @place == from and is_admitted and stop.visit_minutes == @minutes()
     }
   }
+}
+
+fn cuts_it_fine(tour: Tour, steps: [Step]) -> Bool {
+  claim result == any i in 0..steps.size { not is_early_enough(tour, steps, i) }
+
+  for i, step in steps {
+    if step.activity is :visit and tour.places[step.place].stop is some(stop) {
+      waited = if i > 0 and steps[i - 1].activity is :wait { steps[i - 1].minutes() } else { 0 }
+      if waited < tour.minutes_early_for(stop) { return true }
+    }
+  }
+
+  false
 }
 
 fn repeats_a_stop(steps: [Step]) -> Bool {
@@ -252,6 +284,23 @@ pub proof fn nobody_goes_hungry(day: Itinerary, lunch: Lunch) {
         and begins + lunch.minutes <= step.ends
     }
   }
+}
+
+// The harm that being late would do, told by the clock: pick any of the `early_minutes` before a
+// timed entry, and the group has met by then, and is doing nothing but waiting at that door.
+pub proof fn no_booking_is_lost(day: Itinerary, entry: Size, minute: Int) {
+  require entry < day.steps.size, is_timed_entry(day.tour, day.steps[entry])
+  require day.steps[entry].begins - day.tour.early_minutes <= minute < day.steps[entry].begins
+
+  claim day.tour.start_time <= minute
+  claim any step in day.steps { step.begins <= minute < step.ends }
+  claim every step in day.steps {
+    if step.begins <= minute < step.ends {
+      step.activity is :wait and step.place == day.steps[entry].place
+    }
+  }
+
+  in_time_order(day, day.steps.size)
 }
 
 // The position of the step, among the first `count`, that's under way in the given minute.

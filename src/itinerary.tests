@@ -123,3 +123,30 @@ test "a visit isn't lunch, and nor is a rest where the group can't eat" {
   tour.places[park].is_lunch_place = false
   expect Itinerary.check(tour, tower_then_park(5, :wait, 10)) fails :no_lunch
 }
+
+test "exactly early_minutes at the door is enough, and a stop without slots needs none" {
+  steps = tower_then_park(5, :visit, 10)
+  expect Itinerary.check(Tour { ..town(100), early_minutes: 5 }, steps) succeeds
+  expect Itinerary.check(Tour { ..town(100), early_minutes: 6 }, steps) fails :not_early_enough
+}
+
+test "waiting elsewhere, passing by and meeting at the slot aren't being early" {
+  var tour = Tour { ..town(100), finish: tower, early_minutes: 5 }
+  tour.walks[(park, tower)] = 5
+  elsewhere = day([(:wait, gate, 5), (:walk, tower, 10), (:visit, tower, 20)])
+  expect Itinerary.check(tour, elsewhere) fails :not_early_enough
+
+  passing_by = day([
+    (:walk, tower, 10),
+    (:wait, tower, 15),
+    (:walk, park, 5),
+    (:walk, tower, 5),
+    (:visit, tower, 20),
+  ])
+  expect Itinerary.check(tour, passing_by) fails :not_early_enough
+
+  at_once = Step { activity: :visit, place: tower, begins: 15, ends: 35 }
+  expect Itinerary.check(Tour { ..tour, start: tower, start_time: 15 }, [
+    at_once,
+  ]) fails :not_early_enough
+}

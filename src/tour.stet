@@ -38,6 +38,7 @@ pub data Tour {
   rest_minutes: Minutes,
   max_between_rests: Minutes,
   lunch: Lunch? = none,
+  early_minutes: Minutes = 0,  // How long the group is at a timed stop before its slot.
 }
   where start < places.size,
     finish < places.size,
@@ -79,6 +80,11 @@ pub fn Tour.without_lunch(self) -> Tour {
 
 pub fn Tour.is_lunch_place(self, id: PlaceId) -> Bool {
   id < @places.size and @places[id].is_lunch_place
+}
+
+// How long the group has to be at this stop's door before it goes in.
+pub fn Tour.minutes_early_for(self, stop: Stop) -> Minutes {
+  if stop.slots.is_empty() { 0 } else { @early_minutes }
 }
 
 // Whether a walk may set off from this place.
