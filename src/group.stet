@@ -1,6 +1,6 @@
 // The group's state partway through a plan. Each change returns none if it would take the group
 // past its limit or past the finish time.
-import ./tour { Minutes, Time, Tour }
+import ./tour { Minutes, Place, Time, Tour }
 
 pub data Group {
   time: Time,
@@ -35,6 +35,23 @@ pub fn Group.after_lunch(self, tour: Tour) -> Group? {
   time = lunch.begins(@time) + lunch.minutes
   if time > lunch.until or time > tour.finish_by { return none }
   Group { time, strain: 0, can_linger: true, needs_lunch: false }
+}
+
+// What a group does at the door while it's early for a timed entry.
+pub type Pastime = stand | rest | lunch
+
+// The group once it has been at `door` for `early_minutes`, and has finished any rest or lunch.
+pub fn Group.after_being_early(self, pastime: Pastime, door: Place, tour: Tour) -> Group? {
+  rested = match pastime {
+    :stand => return @after(tour.early_minutes, tour)
+    :rest if door.has_seating => try @after_rest(tour)
+    :lunch if door.has_seating and door.is_lunch_place and @needs_lunch => try @after_lunch(tour)
+    else => return none
+  }
+
+  time = max(rested.time, @time + tour.early_minutes)
+  if time > tour.finish_by { return none }
+  Group { ..rested, time }
 }
 
 // The group as it's admitted at `slot`, having lingered over its last rest or else stood in line.

@@ -1,11 +1,18 @@
-// A slow planner, written from SPEC.md and the rules for lunch alone, and random tours to compare
-// the real one on.
+// A slow planner, written from SPEC.md and the rules for lunch and for being early alone, and
+// random tours to compare the real one on.
 import random
 import ./tour { Lunch, Place, Stop, Time, Tour }
 
 pub data Best { interest: Int, finish_time: Int }
 
-data State { place: Int, time: Int, on_feet: Int, toured: Int, has_eaten: Bool = false }
+data State {
+  place: Int,
+  time: Int,
+  on_feet: Int,
+  toured: Int,
+  has_eaten: Bool = false,
+  waited: Int = 0,  // The minutes of waiting since the last walk, counted up to `early_minutes`.
+}
 
 // Tries every walk, every visit and every length of wait, from every state that can be reached.
 pub fn best_by_brute_force(tour: Tour) -> Best? {
@@ -31,20 +38,23 @@ fn successors(state: State, tour: Tour) -> List<State> {
   var next = List<State>()
   here = tour.places[state.place]
   for (from, to), minutes in tour.walks {
-    if from == state.place { next.push(State { ..later(state, minutes), place: to }) }
+    if from == state.place {
+      next.push(State { ..later(state, minutes), place: to, waited: 0 })
+    }
   }
 
-  next.push(later(state, 1))
+  next.push(after_waiting(state, 1, tour))
   if here.has_seating {
     for time in state.time + tour.rest_minutes..=tour.finish_by {
       has_eaten = state.has_eaten or (here.is_lunch_place and holds_lunch(state.time, time, tour))
-      next.push(State { ..state, time, on_feet: 0, has_eaten })
+      next.push(State { ..after_waiting(state, time - state.time, tour), on_feet: 0, has_eaten })
     }
   }
 
   bit = 1 << state.place
   if here.stop is some(stop) and (state.toured & bit) == 0 {
-    if stop.slots.is_empty() or stop.slots.any(slot => slot == state.time) {
+    is_early = state.waited >= tour.early_minutes
+    if stop.slots.is_empty() or (is_early and stop.slots.any(slot => slot == state.time)) {
       next.push(State { ..later(state, stop.visit_minutes), toured: state.toured | bit })
     }
   }
@@ -65,6 +75,10 @@ fn holds_lunch(begins: Int, ends: Int, tour: Tour) -> Bool {
 
 fn later(state: State, minutes: Int) -> State {
   State { ..state, time: state.time + minutes, on_feet: state.on_feet + minutes }
+}
+
+fn after_waiting(state: State, minutes: Int, tour: Tour) -> State {
+  State { ..later(state, minutes), waited: min(state.waited + minutes, tour.early_minutes) }
 }
 
 fn interest_of(toured: Int, tour: Tour) -> Int {
@@ -117,6 +131,17 @@ pub fn random_tour_with_lunch(seed: u64, max_places: Int = 6) -> Tour {
   }
 
   tour
+}
+
+// Half of these have lunch. The time at the door may be shorter or longer than a rest or the meal.
+pub fn random_early_tour(seed: u64, max_places: Int = 6) -> Tour {
+  tour = if seed % 2 == 0 {
+    random_tour(seed, max_places)
+  } else {
+    random_tour_with_lunch(seed, max_places)
+  }
+
+  Tour { ..tour, early_minutes: [1, 1, 2, 3, 4, 6, 9][seed % 7] }
 }
 
 fn random_place(edit rng: random.Rng, id: Int, finish_by: Int) -> Place {

@@ -1,8 +1,8 @@
 // Partial plans, and the moves that extend them.
-import ./group { Group }
+import ./group { Group, Pastime }
 import ./routes { Routes }
 import ./schedule { Action, Move }
-import ./tour { PlaceId, Stop, Time, Tour }
+import ./tour { Place, PlaceId, Stop, Time, Tour }
 
 // A plan so far. Plans that begin alike share that beginning.
 pub type Partial {
@@ -229,6 +229,10 @@ pub fn visits(
     keep_best(edit at_door, Way { from, group, action: :visit })
   }
 
+  if tour.minutes_early_for(stop) > 0 {
+    at_door = ways_to_be_early(at_door, tour.places[place], tour)
+  }
+
   var toured = List<Way>()
   for at, way in at_door {
     invariant every done: Group {
@@ -266,6 +270,20 @@ pub fn visits(
   }
 
   toured.map(way => Partial { place, group: way.group, came_by: (plans[way.from], way.action) })
+}
+
+// The ways to spend `early_minutes` at the door, apart from those that another beats. A rest there
+// counts from the group's arrival, so it beats a plan that has rested there and only then waits.
+fn ways_to_be_early(arrivals: [Way], door: Place, tour: Tour) -> List<Way> {
+  var ways = List<Way>()
+  for way in arrivals {
+    for pastime in Pastime.all {
+      group = way.group.after_being_early(pastime, door, tour) else continue
+      keep_best(edit ways, Way { ..way, group })
+    }
+  }
+
+  ways
 }
 
 // Whether one of the plans can go on to tour the stop, and leave the group no worse off than

@@ -1,7 +1,7 @@
 import /test/guide { follow }
 import /test/towns { random_town }
 import ./itinerary { Step }
-import ./model { random_tour, random_tour_with_lunch }
+import ./model { random_early_tour, random_tour, random_tour_with_lunch }
 import ./sample { cafe, corner, sight, street, with_lunch }
 
 test "the guide is told that a better plan may exist just when the search was cut short" {
@@ -21,6 +21,7 @@ test "what's printed can be followed, and its figures are right, on many tours" 
     for tour in [
       random_tour(u64(seed), max_places: 8),
       random_tour_with_lunch(u64(seed), max_places: 8),
+      random_early_tour(u64(seed), max_places: 8),
     ] {
       outcome = search.plan(tour, () => false)
       day = outcome.best else continue

@@ -16,7 +16,8 @@ type Schedule {
 }
 
 // Returns the steps that make these moves and then walk to the finish. Time to spare before a timed
-// entry is added to the rest before it where it can be, as `Group.at_slot` supposes.
+// entry goes to the door first. What's left is added to the rest before it where it can be, as
+// `Group.at_slot` supposes.
 pub fn steps_for(moves: [Move], tour: Tour, routes: Routes) -> List<Step> {
   var schedule = Schedule { place: tour.start, now: tour.start_time }
   for move in moves {
@@ -29,7 +30,7 @@ pub fn steps_for(moves: [Move], tour: Tour, routes: Routes) -> List<Step> {
       }
       :visit => schedule.visit(tour)
       :visit_at(slot) => {
-        schedule.wait_for(slot)
+        schedule.wait_for(slot, tour)
         schedule.visit(tour)
       }
     }
@@ -63,16 +64,20 @@ fn Schedule.walk_to(edit self, goal: PlaceId, tour: Tour, routes: Routes) {
   }
 }
 
-fn Schedule.wait_for(edit self, slot: Time) {
-  spare = slot - @now
-  if @open_rest.take() is some(rest) {
+fn Schedule.wait_for(edit self, slot: Time, tour: Tour) {
+  // A rest or a lunch that counts toward being early has no move of its own.
+  rests_at_door =
+    tour.early_minutes > 0 and tour.places[@place].has_seating and slot - @now >= tour.rest_minutes
+
+  if @open_rest.take() is some(rest) and not rests_at_door {
+    spare = slot - tour.early_minutes - @now
     @steps[rest].ends += spare
     for edit step in @steps[rest + 1..] {
       step = Step { ..step, begins: step.begins + spare, ends: step.ends + spare }
     }
 
-    @now = slot
-  } else if spare > 0 {
-    @add(:wait, spare)
+    @now += spare
   }
+
+  if slot > @now { @add(:wait, slot - @now) }
 }

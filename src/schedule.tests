@@ -1,4 +1,4 @@
-import ./sample { bench, cafe, corner, sight, street, with_lunch }
+import ./sample { bench, cafe, corner, sight, street, with_lunch, with_seats }
 
 fn timetable(moves: [Move], tour: Tour) -> Text {
   steps = steps_for(moves, tour, Routes(tour))
@@ -39,4 +39,25 @@ test "lunch is one wait, which begins on arrival and takes any spare time before
   moves = [Move { place: 0, action: :rest }, lunch, Move { place: 2, action: :visit_at(100) }]
   expect timetable(moves, tour)
     == "0-10 wait 0, 10-20 walk 1, 20-90 wait 1, 90-100 walk 2, 100-105 visit 2"
+}
+
+test "spare time goes to the door first, and what's left to the last rest or else the door" {
+  tour = Tour { ..street([bench(), sight(1, 5, [60]), sight(1, 5, [90])]), early_minutes: 4 }
+  moves = [
+    Move { place: 0, action: :rest },
+    Move { place: 1, action: :visit_at(60) },
+    Move { place: 2, action: :visit_at(90) },
+  ]
+  expect timetable(moves, tour)
+    == "0-46 wait 0, 46-56 walk 1, 56-60 wait 1, 60-65 visit 1, 65-75 walk 2, 75-90 wait 2, "
+      + "90-95 visit 2"
+}
+
+test "a door with seating takes all of the spare time, once that makes a rest" {
+  tour = Tour { ..street([bench(), with_seats(sight(1, 5, [29, 30]))]), early_minutes: 4 }
+  rest = Move { place: 0, action: :rest }
+  expect timetable([rest, Move { place: 1, action: :visit_at(29) }], tour)
+    == "0-15 wait 0, 15-25 walk 1, 25-29 wait 1, 29-34 visit 1"
+  expect timetable([rest, Move { place: 1, action: :visit_at(30) }], tour)
+    == "0-10 wait 0, 10-20 walk 1, 20-30 wait 1, 30-35 visit 1"
 }

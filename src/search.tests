@@ -1,6 +1,6 @@
 import /test/exhaustive { most_interest }
 import /test/towns { random_town, with_lunch_between }
-import ./model { Best, best_by_brute_force, random_tour, random_tour_with_lunch }
+import ./model { Best, best_by_brute_force, random_early_tour, random_tour, random_tour_with_lunch }
 import ./tour { Place }
 import ./sample { bench, cafe, corner, sight, street, with_lunch, with_seats }
 
@@ -31,17 +31,17 @@ fn plan_in_turns(tour: Tour, turns: Int) -> Outcome {
 }
 
 test "the plan has the most interest, and none is found only if none exists" (seed: u64) {
-  tour = each(random_tour(seed), random_tour_with_lunch(seed))
+  tour = each(random_tour(seed), random_tour_with_lunch(seed), random_early_tour(seed))
   expect best_plan(tour).map(day => summary(day)) == best_by_brute_force(tour)
 }
 
 test "a search that's stopped never passes off a lesser plan as the best" (seed: u64, turns: u8) {
-  tour = each(random_tour(seed), random_tour_with_lunch(seed))
+  tour = each(random_tour(seed), random_tour_with_lunch(seed), random_early_tour(seed))
   expect is_honest(plan_in_turns(tour, turns % 32), tour)
 }
 
 test "nor does a search that runs out of room" (seed: u64, extra: u8) {
-  tour = each(random_tour(seed), random_tour_with_lunch(seed))
+  tour = each(random_tour(seed), random_tour_with_lunch(seed), random_early_tour(seed))
   expect is_honest(plan(tour, () => false, max_width: 1 + Int(extra) % 4), tour)
 }
 
@@ -144,6 +144,30 @@ test "a visit isn't lunch, and lunch alone isn't a tour" {
   expect best_interest(with_lunch(street([market], finish_by: 59), 30, 0, 60)) is none
 }
 
+test "standing at the door counts toward the limit, even after a long rest" {
+  tour = street([bench(), sight(1, 10, [100])], limit: 30)
+  expect best_interest(Tour { ..tour, early_minutes: 10 }) == 1
+  expect best_interest(Tour { ..tour, early_minutes: 11 }) is none
+}
+
+test "a rest at the door counts toward being early, whichever is longer" {
+  tour = street([corner(), with_seats(sight(1, 20, [25]))], limit: 20)
+  expect best_interest(Tour { ..tour, early_minutes: each(1, 10, 15) }) == 1
+  expect best_interest(Tour { ..tour, early_minutes: 16 }) is none
+}
+
+test "so does lunch there, along with the wait for the lunch hours" {
+  museum = Place { ..cafe(), stop: sight(1, 20, [70]).stop }
+  tour = with_lunch(street([corner(), museum]), 30, from: 40, until: 70)
+  expect best_interest(Tour { ..tour, early_minutes: 60 }) == 1
+  expect best_interest(Tour { ..tour, early_minutes: 61 }) is none
+}
+
+test "a group that can never be early enough still tours the stops without slots" {
+  tour = street([sight(1, 5), with_seats(sight(7, 5, [500]))])
+  expect best_interest(Tour { ..tour, early_minutes: u32.max_value() }) == 1
+}
+
 // Some slips only show in one tour in thousands, which is more than a generated test tries.
 test "the search, and the planner that the scripts use, agree with the model on many tours" {
   set_time_limit(120s)
@@ -156,11 +180,11 @@ test "the search, and the planner that the scripts use, agree with the model on 
   }
 }
 
-test "they agree with it on many tours with lunch too" {
+test "they agree with it on many tours with lunch too, or where the group has to be early" {
   set_time_limit(120s)
-  batch = each(0..8)
+  (batch, is_early) = (each(0..8), each(false, true))
   for seed in batch * 500..(batch + 1) * 500 {
-    tour = random_tour_with_lunch(u64(seed))
+    tour = if is_early { random_early_tour(u64(seed)) } else { random_tour_with_lunch(u64(seed)) }
     expected = best_by_brute_force(tour)
     outcome = plan(tour, () => false)
     expect (seed, outcome.ending) == (seed, :complete)

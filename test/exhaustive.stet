@@ -18,6 +18,13 @@ pub fn most_interest(tour: Tour) -> Int? {
   interests = tour.stops().map(((_, stop)) => stop.interest)
   from_seats = seats.map(seat => town.stretches_from(seat, tour.finish_by))
 
+  // A group that has sat at a timed stop for `early_minutes` can go straight in.
+  from_doors = seats.map(seat => {
+    is_timed = tour.places[seat].stop is some(stop) and not stop.slots.is_empty()
+    if not is_timed or tour.early_minutes == 0 { return List<Stretch>() }
+    town.stretches_from(seat, tour.finish_by, is_early: true)
+  })
+
   // For each set of stops, how soon a group that has toured them can be at each of `town.ends`.
   // Lunch counts as one more stop, which has the lowest bit. A day without lunch begins with that
   // bit set.
@@ -41,12 +48,10 @@ pub fn most_interest(tour: Tour) -> Int? {
         too_late
       }
 
-      for stretch in from_seats[seat] {
-        if (stretch.toured & toured) != 0 { continue }
-        improve(edit soonest[toured | stretch.toured], stretch.arrivals[rested])
-        if fed <= tour.finish_by {
-          improve(edit soonest[toured | lunch_bit | stretch.toured], stretch.arrivals[fed])
-        }
+      early = soonest[toured][seat] + tour.early_minutes
+      for (done, time) in [(toured, rested), (toured | lunch_bit, fed)] {
+        set_off(edit soonest, done, time, from_seats[seat])
+        set_off(edit soonest, done, max(time, early), from_doors[seat])
       }
     }
 
@@ -60,6 +65,15 @@ pub fn most_interest(tour: Tour) -> Int? {
   }
 
   most
+}
+
+// Tries each of the stretches that repeats no stop, unless the day is over by `time`.
+fn set_off(edit soonest: [List<Int>], toured: Int, time: Int, stretches: [Stretch]) {
+  for stretch in stretches {
+    if (stretch.toured & toured) == 0 and stretch.arrivals.get(time) is some(arrivals) {
+      improve(edit soonest[toured | stretch.toured], arrivals)
+    }
+  }
 }
 
 fn lunch_ends(seat: Int, arrival: Int, tour: Tour) -> Int {
@@ -106,8 +120,9 @@ fn Town.new(tour: Tour) -> Town {
   Town { tour, walks, bits, ends: tour.seats().map(seat => Int(seat)) + [tour.finish] }
 }
 
-// The stretches that begin at `origin`, at any minute up to `latest`.
-fn Town.stretches_from(self, origin: Int, latest: Int) -> List<Stretch> {
+// The stretches that begin at `origin`, at any minute up to `latest`. `is_early` is whether the
+// group has been there for `early_minutes` already.
+fn Town.stretches_from(self, origin: Int, latest: Int, is_early: Bool = false) -> List<Stretch> {
   var arrivals = Map<Int, List<List<Int>>>()
   for begins in @tour.start_time..=latest {
     deadline = min(begins + @tour.max_between_rests, @tour.finish_by)
@@ -129,7 +144,9 @@ fn Town.stretches_from(self, origin: Int, latest: Int) -> List<Stretch> {
       for next, place in @tour.places {
         stop = place.stop else continue
         at_door = now + @walks[here][next]
-        entry = if stop.slots.is_empty() { at_door } else { first_from(stop.slots, at_door) }
+        has_waited = is_early and toured == 0 and next == origin
+        ready = if has_waited { at_door } else { at_door + @tour.early_minutes }
+        entry = if stop.slots.is_empty() { at_door } else { first_from(stop.slots, ready) }
         done = entry + stop.visit_minutes
         if (toured & @bits[next]) != 0 or done > deadline { continue }
 

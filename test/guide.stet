@@ -53,7 +53,7 @@ type Day {
   toured: Set<Size> = Set(),
   interest: Int = 0,
   has_eaten: Bool = false,
-  was_waiting: Bool = false,  // Whether the last row was a rest or a wait.
+  waited: Int = 0,  // The length of the last row, if it was a rest or a wait.
 }
 
 fn Day.obey(edit self, instruction: Str, minutes: Int) {
@@ -66,7 +66,7 @@ fn Day.obey(edit self, instruction: Str, minutes: Int) {
     is_rest = @tour.places[@here].has_seating and minutes >= @tour.rest_minutes
     is_waiting = true
     must(minutes > 0, "a wait takes time")
-    must(not @was_waiting, "a rest or a wait is one row")
+    must(@waited == 0, "a rest or a wait is one row")
     must_be(
       instruction,
       if is_rest { "Rest at {@name()}{@eat(minutes)}" } else { "Wait at {@name()} (not a rest)" },
@@ -74,7 +74,7 @@ fn Day.obey(edit self, instruction: Str, minutes: Int) {
   }
 
   @now += minutes
-  @was_waiting = is_waiting
+  @waited = if is_waiting { minutes } else { 0 }
   @on_feet = if is_rest { 0 } else { @on_feet + minutes }
   @longest = max(@longest, @on_feet)
 }
@@ -111,6 +111,7 @@ fn Day.visit(edit self, instruction: Str, minutes: Int) {
   entry = if stop.slots.is_empty() { "" } else { ", TIMED ENTRY at {@clock()}" }
   must_be(instruction, "Tour {@name()} (interest {stop.interest}){entry}")
   must(stop.slots.is_empty() or stop.slots.any(slot => slot == @now), "we go in at a slot")
+  must(stop.slots.is_empty() or @waited >= @tour.early_minutes, "we're at the door early enough")
   must(minutes == stop.visit_minutes, "a visit gets its full time")
   must(@toured.add(@here), "no stop is toured twice")
   @interest += stop.interest
