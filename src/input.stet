@@ -9,7 +9,7 @@ pub fn read_tour(day: Sheet, places: Sheet, walks: Sheet) -> Tour {
   walks.each_row(["from", "to", "minutes"], row => town.add_walk(row))
 
   var found: Tour? = none
-  day.each_row(day_columns, optional: lunch_columns, row => {
+  day.each_row(day_columns, optional: [lunch_columns, ["early_minutes"]], row => {
     if found is not none {
       fail row.mistake("there must be only one row below the headings")
     }
@@ -118,6 +118,7 @@ fn Town.tour(self, row: Row) -> Tour {
     finish_by,
     rest_minutes: row.number("rest_minutes", least: 1),
     max_between_rests: row.number("max_minutes_between_rests", least: 1),
+    early_minutes: if row.is_filled("early_minutes") { row.number("early_minutes") } else { 0 },
   }
 
   tour.lunch = read_lunch(row, tour)
@@ -125,9 +126,7 @@ fn Town.tour(self, row: Row) -> Tour {
 }
 
 fn read_lunch(row: Row, tour: Tour) -> Lunch? {
-  if not lunch_columns.any(column => row.has_column(column) and not row.cell(column).is_empty()) {
-    return none
-  }
+  if not lunch_columns.any(column => row.is_filled(column)) { return none }
 
   lunch = Lunch {
     minutes: row.number("lunch_minutes", least: 1),

@@ -23,8 +23,10 @@ fn mistake_in(sheets: [Sheet]) -> Text {
   "no mistake"
 }
 
-// A town with or without lunch.
-fn either_day(town: Tour) -> Tour { each(town, with_lunch_between(12 * 60, 14 * 60, town)) }
+// A town with or without lunch, and with or without early_minutes.
+fn each_day(town: Tour) -> Tour {
+  Tour { ..each(town, with_lunch_between(12 * 60, 14 * 60, town)), early_minutes: each(0, 10) }
+}
 
 test "three files make a tour" {
   expect read() == Tour {
@@ -44,7 +46,7 @@ test "three files make a tour" {
 }
 
 test "a town's files read back as that town" (seed: u64) {
-  tour = either_day(random_town(seed, 12))
+  tour = each_day(random_town(seed, 12))
   sheets = files_for(tour).map(((name, text)) => Sheet { name, text })
   expect read_tour(sheets[0], sheets[1], sheets[2]) == tour
 }
@@ -84,7 +86,7 @@ test "a damaged file is read or refused, with no panic" (file: u8, position: u8,
 }
 
 test "nonsense in any cell but a name is pointed out, with its file and line" {
-  files = files_for(either_day(random_town(1, 6)))
+  files = files_for(each_day(random_town(1, 6)))
   for damaged, (file, text) in files {
     rows = text.lines().map(line => line.split(',').list())
     for row in 1..rows.size {
@@ -114,7 +116,7 @@ fn with_spill(rows: [List<Str>], row: Size, column: Size, cut_at: Size, distance
 }
 
 test "no part of a cell is lost by spilling into the cells beside it" {
-  files = files_for(either_day(random_town(1, 6)))
+  files = files_for(each_day(random_town(1, 6)))
   expect files[1].1.contains(":")  // Some stops are timed.
   (damaged, distance) = (each(0..3), each(1, 2))
   (file, text) = files[damaged]
@@ -233,4 +235,21 @@ test "mistakes in the lunch places" {
     ),
   )
   expect mistake_in(lunch_sheets(places: places)) == "places: {expected}"
+}
+
+test "early_minutes may be empty, 0, or longer than the day" {
+  expect tour_in(lunch_sheets(each("", " ", "0"), "early_minutes")) == read()
+  expect tour_in(lunch_sheets(" 5000", "Early_Minutes")) == Tour { ..read(), early_minutes: 5000 }
+}
+
+test "mistakes in early_minutes" {
+  for cell in ["-1", "2.5", "0:10"] {
+    expect mistake_in(lunch_sheets(cell, "early_minutes"))
+      .starts_with("day: line 2: early_minutes must be a whole number from 0")
+  }
+
+  expect mistake_in(lunch_sheets(each("5,5", ","), "early_minutes,early_minutes"))
+    == "day: there's more than one column named early_minutes"
+  expect mistake_in(lunch_sheets(",10", "early_minutes,"))
+    == `day: line 2: "10" has no heading. Move it into early_minutes, or give its column a heading`
 }

@@ -13,6 +13,7 @@ import ./tour { Tour }
 // resting the group often enough. The three files are CSV, with the columns below.
 // To have lunch planned, also give the day lunch_minutes, lunch_from and lunch_until, and give the
 // places a lunch column, with yes where the group can eat.
+// To be at the door some minutes before each timed entry, give the day early_minutes.
 data Options {
   day: cli.File,  // start, start_time, finish, finish_by, rest_minutes, max_minutes_between_rests
   places: cli.File,  // name, seating, interest, visit_minutes, slots

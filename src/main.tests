@@ -1,5 +1,5 @@
 // These tests run the real main on a simulated machine.
-import server/scenarios { CommandResult, run_command, write_file }
+import server/scenarios { CommandResult, read_file, run_command, write_file }
 
 const places = """
   name,seating,interest,visit_minutes,slots
@@ -475,12 +475,202 @@ test "a day whose lunch cells are empty has no lunch" with scenarios {
   })
 }
 
+// Adds the column to the day that has been written.
+fn set_early_minutes(cell: Str) {
+  day = read_file("day") else panic("the day has been written")
+  [headings, row] = day.lines() else panic("a day has one row")
+  write_file("day", "{headings},early_minutes\n{row},{cell}\n")
+}
+
+// Writes the files of a day without lunch, given the rows below their headings.
+fn set_plain_day(day_row: Str, place_rows: Str, walk_rows: Str) {
+  set_day(day_row)
+  write_file("places", "name,seating,interest,visit_minutes,slots\n{place_rows}\n")
+  write_file("walks", "from,to,minutes\n{walk_rows}\n")
+}
+
+test "exactly early_minutes at the door is enough" with scenarios {
+  with_tool(() => {
+    set_plain_day(
+      "Station,09:00,Station,13:00,15,180",
+      "Station,no,,,\nCastle,no,10,50,09:12 09:21 09:22 09:40",
+      "Station,Castle,12",
+    )
+    set_early_minutes("10")
+    expect_plan("""
+      Total interest: 10
+      No plan has more.
+
+      09:00          Meet at Station
+      09:00  12 min  Walk to Castle
+      09:12  10 min  Wait at Castle (not a rest)
+      09:22  50 min  Tour Castle (interest 10), TIMED ENTRY at 09:22
+      10:12  12 min  Walk to Station
+      10:24          Finish at Station
+
+      Longest stretch without a rest: 84 min (limit 180 min)
+      """)
+  })
+}
+
+test "a day whose early_minutes is empty needn't be early" with scenarios {
+  with_tool(() => {
+    set_plain_day(
+      "Station,09:00,Station,13:00,15,180",
+      "Station,no,,,\nCastle,no,10,50,09:12 09:21 09:22 09:40",
+      "Station,Castle,12",
+    )
+    set_early_minutes("")
+    expect_plan("""
+      Total interest: 10
+      No plan has more.
+
+      09:00          Meet at Station
+      09:00  12 min  Walk to Castle
+      09:12  50 min  Tour Castle (interest 10), TIMED ENTRY at 09:12
+      10:02  12 min  Walk to Station
+      10:14          Finish at Station
+
+      Longest stretch without a rest: 74 min (limit 180 min)
+      """)
+  })
+}
+
+test "a stop is left out if it would take from the time at the door" with scenarios {
+  with_tool(() => {
+    set_plain_day(
+      "Station,09:00,Castle,10:30,15,180",
+      "Station,no,,,\nFountain,no,3,10,\nCastle,no,10,50,09:30",
+      "Station,Fountain,5\nFountain,Castle,10",
+    )
+    set_early_minutes("10")
+    expect_plan("""
+      Total interest: 10
+      No plan has more.
+
+      09:00          Meet at Station
+      09:00  15 min  Walk to Castle, via Fountain
+      09:15  15 min  Wait at Castle (not a rest)
+      09:30  50 min  Tour Castle (interest 10), TIMED ENTRY at 09:30
+      10:20          Finish at Castle
+
+      Longest stretch without a rest: 80 min (limit 180 min)
+      Left out: Fountain
+      """)
+  })
+}
+
+test "spare time goes to the door first, and what's left to lunch" with scenarios {
+  with_tool(() => {
+    set_lunch_day(
+      "Station,11:30,Castle,14:30,15,180,45,12:00,12:45",
+      "Station,no,,,,\nMarket,no,4,15,,\nCafe,yes,,,,yes\nCastle,no,10,50,13:15,",
+      "Station,Market,5\nMarket,Cafe,5\nCafe,Castle,10",
+    )
+    set_early_minutes("10")
+    expect_plan("""
+      Total interest: 14
+      No plan has more.
+
+      11:30          Meet at Station
+      11:30   5 min  Walk to Market
+      11:35  15 min  Tour Market (interest 4)
+      11:50   5 min  Walk to Cafe
+      11:55  60 min  Rest at Cafe, LUNCH from 12:00 to 12:45
+      12:55  10 min  Walk to Castle
+      13:05  10 min  Wait at Castle (not a rest)
+      13:15  50 min  Tour Castle (interest 10), TIMED ENTRY at 13:15
+      14:05          Finish at Castle
+
+      Longest stretch without a rest: 70 min (limit 180 min)
+      """)
+  })
+}
+
+test "lunch at the stop itself counts as being early" with scenarios {
+  with_tool(() => {
+    set_lunch_day(
+      "Station,11:50,Station,15:00,15,180,45,12:00,12:45",
+      "Station,no,,,,\nMuseum,yes,6,40,12:45 13:15,yes",
+      "Station,Museum,10",
+    )
+    set_early_minutes("10")
+    expect_plan("""
+      Total interest: 6
+      No plan has more.
+
+      11:50          Meet at Station
+      11:50  10 min  Walk to Museum
+      12:00  45 min  Rest at Museum, LUNCH from 12:00 to 12:45
+      12:45  40 min  Tour Museum (interest 6), TIMED ENTRY at 12:45
+      13:25  10 min  Walk to Station
+      13:35          Finish at Station
+
+      Longest stretch without a rest: 50 min (limit 180 min)
+      """)
+  })
+}
+
+test "a long wait at a door with seating is one rest" with scenarios {
+  with_tool(() => {
+    set_plain_day(
+      "Station,09:00,Station,12:00,15,180",
+      "Station,no,,,\nMuseum,yes,6,40,09:15 09:25 09:35",
+      "Station,Museum,10",
+    )
+    set_early_minutes("20")
+    expect_plan("""
+      Total interest: 6
+      No plan has more.
+
+      09:00          Meet at Station
+      09:00  10 min  Walk to Museum
+      09:10  25 min  Rest at Museum
+      09:35  40 min  Tour Museum (interest 6), TIMED ENTRY at 09:35
+      10:15  10 min  Walk to Station
+      10:25          Finish at Station
+
+      Longest stretch without a rest: 50 min (limit 180 min)
+      """)
+  })
+}
+
+test "the group is only at the start from start_time" with scenarios {
+  with_tool(() => {
+    set_plain_day(
+      "Tower,09:00,Station,12:00,15,180",
+      "Station,no,,,\nTower,no,9,25,09:00 09:09",
+      "Station,Tower,10",
+    )
+    set_early_minutes("10")
+    expect run_command("day places walks") == CommandResult {
+      exit_code: 1,
+      stdout: "Nothing fits: no stop can be toured within these times and limits.\n",
+    }
+  })
+}
+
+test "an early_minutes that can't be read is a mistake" with scenarios {
+  with_tool(() => {
+    set_plain_day(
+      "Station,09:00,Station,13:00,15,180",
+      "Station,no,,,\nCastle,no,10,50,09:40",
+      "Station,Castle,12",
+    )
+    set_early_minutes("ten")
+    expect run_command("day places walks") == CommandResult {
+      exit_code: 2,
+      stderr: "tourplan: day: line 2: early_minutes must be a whole number from 0 to 4,294,967,295, but is \"ten\"\n",
+    }
+  })
+}
+
 test "a wrong command line exits with 2, and --help names the columns" with scenarios {
   with_tool(() => {
     expect run_command("day places").exit_code == 2
     expect run_command("day places walks --time-limit soon").exit_code == 2
     expect run_command("--help").stdout.contains("name, seating, interest, visit_minutes, slots")
-    for words in ["lunch_minutes", "lunch_from", "lunch_until", "lunch column"] {
+    for words in ["lunch_minutes", "lunch_from", "lunch_until", "lunch column", "early_minutes"] {
       expect run_command("--help").stdout.contains(words)
     }
   })

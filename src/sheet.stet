@@ -18,14 +18,22 @@ pub fn Sheet.mistake(self, message: Str) -> Mistake { Mistake { file: @name, lin
 pub type Row { file: Str, headings: [Text], reader: read csv.Reader }
 
 // Calls `handle` for each row that isn't blank. Every one of `required` has to be there, so that a
-// misspelled heading can't make its cells count as empty. So does every one of `optional`, if any
-// of them is. Other columns are ignored.
-pub fn Sheet.each_row(self, required: [Str], optional: [Str] = [], handle: fn(Row) fails Mistake) {
+// misspelled heading can't make its cells count as empty. So does every column of a group in
+// `optional`, if any of that group is. Other columns are ignored.
+pub fn Sheet.each_row(
+  self,
+  required: [Str],
+  optional: [[Str]] = [],
+  handle: fn(Row) fails Mistake,
+) {
   {
     var reader = csv.reader(@text, @separator_for(required))
     headings = read_headings(edit reader)
     var columns = copy required
-    if optional.any(column => headings.has(column)) { columns.extend(optional) }
+    for group in optional {
+      if group.any(column => headings.has(column)) { columns.extend(group) }
+    }
+
     for column in columns {
       count = headings.count(heading => heading == column)
       if count == 0 { fail @mistake("there's no column named {column}") }
@@ -100,7 +108,10 @@ pub fn Row.misfit(self, column: Str, expected: Str) -> Mistake {
   @mistake("{column} must be {expected}, but is \"{@cell(column)}\"")
 }
 
-pub fn Row.has_column(self, column: Str) -> Bool { @headings.has(column) }
+// Whether an optional column is there, with something in this row's cell.
+pub fn Row.is_filled(self, column: Str) -> Bool {
+  @headings.has(column) and not @cell(column).is_empty()
+}
 
 pub fn Row.cell(self, column: Str) -> Str {
   at = @headings.find_where(heading => heading == column)

@@ -82,6 +82,11 @@ pub fn files_for(tour: Tour) -> List<(Text, Text)> {
     places.add(",lunch")
   }
 
+  if tour.early_minutes > 0 {
+    day_headings.add(",early_minutes")
+    day_row.add(",{tour.early_minutes}")
+  }
+
   for place in tour.places {
     places.add("\n{place.name},{yes_or_no(place.has_seating)},")
     places.add(
