@@ -3,6 +3,10 @@
 //
 // It fills the time that's left with the stops that give the most interest for their time, and the
 // last may count in part. A walk is charged half to each of its ends, so costs are in half minutes.
+//
+// A timed stop is also charged for being early. Where it has seating, that time may be a rest too,
+// and mustn't be counted twice. So such a door is charged `overlap` minutes, and up to that much of
+// every rest is given back. Any overlap from 0 to `early_minutes` is safe.
 part proofs/ceiling
 
 import bitset { BitSet }
@@ -10,13 +14,13 @@ import ./group { Group }
 import ./itinerary { Itinerary, interest_of }
 import ./rival
 import ./routes { Routes }
-import ./tour { Interest, PlaceId, Stop, Time, Tour, is_among, minutes_in_day }
+import ./tour { Interest, Minutes, PlaceId, Stop, Time, Tour, is_among, minutes_in_day }
 
 // A stop that may be toured after another one.
 pub type Prospect {
   pub readonly place: PlaceId,
   interest: Interest,
-  cost: Cost,  // The visit, and its share of the shortest walks in and out.
+  cost: Cost,  // The visit, being early, and its share of the shortest walks in and out.
   latest_entry: Int,
 } where interest > 0
 
@@ -26,6 +30,7 @@ pub type Ceilings {
   pub readonly prospects: List<Prospect>,  // The most interest for the cost comes first.
   // For each stop that another can follow, the least that it and the finish are charged for walks.
   end_costs: Map<PlaceId, Int>,
+  overlap: Minutes,
 }
 
 pub fn Ceilings.new(stops: [(PlaceId, Stop)], tour: Tour, routes: Routes) -> Ceilings {
@@ -33,6 +38,7 @@ pub fn Ceilings.new(stops: [(PlaceId, Stop)], tour: Tour, routes: Routes) -> Cei
   claim result.are_fair(stops, tour, routes)
 
   last_walk = stops.filter_map(((place, _)) => routes.minutes(place, tour.finish)).min()
+  overlap = overlap_for(stops, tour)
   var prospects = List<Prospect>(), end_costs = Map<PlaceId, Int>()
   for at, (place, stop) in stops {
     invariant every i in 0..at {
@@ -63,7 +69,7 @@ pub fn Ceilings.new(stops: [(PlaceId, Stop)], tour: Tour, routes: Routes) -> Cei
       end_costs[place] = way.minutes + minutes
     }
 
-    if prospect_for(place, stop, ways_in, ways_out, tour, routes) is some(prospect) {
+    if prospect_for(place, stop, ways_in, ways_out, overlap, tour, routes) is some(prospect) {
       prospects.push(prospect)
     }
   }
@@ -74,7 +80,23 @@ pub fn Ceilings.new(stops: [(PlaceId, Stop)], tour: Tour, routes: Routes) -> Cei
   prove are_different(prospects)
   prove is_in_order(prospects)
   prove every prospect in unsorted { is_listed(prospect.place, prospects) }
-  Ceilings { prospects, end_costs }
+  Ceilings { prospects, end_costs, overlap }
+}
+
+// An overlap only lowers the ceiling if there are more doors to charge than rests to give back.
+fn overlap_for(stops: [(PlaceId, Stop)], tour: Tour) -> Minutes {
+  claim result <= tour.early_minutes
+
+  doors = stops.count(((id, stop)) => tour.places[id].has_seating and not stop.slots.is_empty())
+  rests = (tour.finish_by - tour.start_time) / (tour.max_between_rests + tour.rest_minutes)
+  if doors > rests { tour.early_minutes } else { 0 }
+}
+
+// The minutes that a stop is charged for being early.
+fn door_charge(place: PlaceId, overlap: Minutes, tour: Tour) -> Minutes {
+  door = tour.places.get(place) else return 0
+  early = tour.minutes_early_for(door.stop else return 0)
+  if door.has_seating { min(early, overlap) } else { early }
 }
 
 // Returns none if the stop adds nothing, or can't be toured after another.
@@ -83,6 +105,7 @@ fn prospect_for(
   stop: Stop,
   ways_in: [Neighbor],
   ways_out: [Neighbor],
+  overlap: Minutes,
   tour: Tour,
   routes: Routes,
 ) -> Prospect? {
@@ -103,7 +126,8 @@ fn prospect_for(
 
   to_finish = try routes.minutes(place, tour.finish)
   latest_entry = try latest_entry_to(stop, tour.finish_by - to_finish)
-  cost = 2 * stop.visit_minutes + try least_walking(ways_in, ways_out, to_finish)
+  at_stop = door_charge(place, overlap, tour) + stop.visit_minutes
+  cost = 2 * at_stop + try least_walking(ways_in, ways_out, to_finish)
   if stop.interest == 0 or cost > 2 * minutes_in_day { return none }
   Prospect { place, interest: stop.interest, cost, latest_entry }
 }
@@ -192,7 +216,7 @@ pub fn Ceilings.gain(
   claim result == @most_gain(here, group, open, tour, routes)
 
   end_cost = @end_costs.get(here) else return 0
-  var budget = 2 * most_minutes_on_foot(group, tour) - end_cost, gain = 0
+  var budget = 2 * most_minutes_on_foot(group, tour, @overlap) - end_cost, gain = 0
   if budget < 0 { return 0 }
 
   for at, prospect in open {
@@ -210,31 +234,36 @@ pub fn Ceilings.gain(
   gain
 }
 
-// How much of the day is left once the rests that it needs are taken out.
-fn most_minutes_on_foot(group: Group, tour: Tour) -> Int {
+// How much of the day is left once the rests that it needs are taken out, but for their overlap.
+fn most_minutes_on_foot(group: Group, tour: Tour, overlap: Minutes = 0) -> Int {
   // No number of rests allows more.
   claim every rests: Time {
+    resting = rests * beyond(overlap, tour.rest_minutes) + extra_for_lunch(group, tour, overlap)
     min(
-      tour.finish_by - group.time - extra_for_lunch(group, tour) - rests * tour.rest_minutes,
-      (rests + 1) * tour.max_between_rests - group.strain,
+      tour.finish_by - group.time - resting,
+      (rests + 1) * tour.max_between_rests + rests * overlap - group.strain,
     ) <= result
   }
 
-  left = tour.finish_by - group.time - extra_for_lunch(group, tour)
+  left = tour.finish_by - group.time - extra_for_lunch(group, tour, overlap)
   before_rest = tour.max_between_rests - group.strain
   if left <= before_rest { return left }
 
-  cycle = tour.rest_minutes + tour.max_between_rests
-  cycles = (left - before_rest) / cycle
-  last_stretch = max((left - before_rest) % cycle - tour.rest_minutes, 0)
-  before_rest + cycles * tour.max_between_rests + last_stretch
+  rest = beyond(overlap, tour.rest_minutes)
+  stretch = overlap + tour.max_between_rests
+  cycles = (left - before_rest) / (rest + stretch)
+  last_stretch = max((left - before_rest) % (rest + stretch) - rest, 0)
+  before_rest + cycles * stretch + last_stretch
 }
 
-// If lunch is still to come, one of the rests is at least this much longer than the others.
-fn extra_for_lunch(group: Group, tour: Tour) -> Int {
+// If lunch is still to come, at least this much more is taken out for one of the rests.
+fn extra_for_lunch(group: Group, tour: Tour, overlap: Minutes) -> Int {
   if group.needs_lunch and tour.lunch is some(lunch) {
-    lunch.minutes - tour.rest_minutes
+    beyond(overlap, lunch.minutes) - beyond(overlap, tour.rest_minutes)
   } else {
     0
   }
 }
+
+// The part of a rest that isn't given back.
+fn beyond(overlap: Minutes, rest: Minutes) -> Minutes { max(rest - overlap, 0) }

@@ -1,5 +1,5 @@
-import ./model { best_by_brute_force, random_tour, random_tour_with_lunch }
-import ./sample { corner, sight, street, with_lunch }
+import ./model { best_by_brute_force, random_early_tour, random_tour, random_tour_with_lunch }
+import ./sample { corner, sight, street, with_lunch, with_seats }
 
 // The ceiling for a group that has toured the street's first place by minute 0.
 fn gain_from_first(tour: Tour) -> Int {
@@ -36,11 +36,32 @@ test "so is lunch, as one of those rests, until it has been eaten" {
   expect most_minutes_on_foot(Group { ..fed, needs_lunch: true }, tour) == 60
 }
 
+test "a timed stop is charged for being early, with or without seating" {
+  timed = each(sight(8, 10, [15]), with_seats(sight(8, 10, [15])))
+  tour = Tour { ..street([sight(50, 0), timed, sight(4, 10)]), early_minutes: 5 }
+  expect gain_from_first(Tour { ..tour, finish_by: 45 }) == 12
+  expect gain_from_first(Tour { ..tour, finish_by: 44 }) == 11
+}
+
+test "each rest gives back its overlap, but no more than its length" {
+  tour = with_lunch(street([corner()], finish_by: 100, limit: 30), 40, from: 0, until: 100)
+  hungry = Group.at_start(tour)
+  expect [4, 15, 50].map(overlap => most_minutes_on_foot(hungry, tour, overlap)) == [64, 75, 100]
+  expect most_minutes_on_foot(Group { ..hungry, needs_lunch: false }, tour, overlap: 4) == 88
+}
+
+type DayKind = plain | with_lunch | early
+
 test "the ceiling is never below what the model gains after the same stop" {
   set_time_limit(120s)
-  (batch, has_lunch) = (each(0..8), each(false, true))
+  (batch, kind) = (each(0..8), each(DayKind.all))
   for seed in batch * 500..(batch + 1) * 500 {
-    var tour = if has_lunch { random_tour_with_lunch(u64(seed)) } else { random_tour(u64(seed)) }
+    var tour = match kind {
+      :plain => random_tour(u64(seed))
+      :with_lunch => random_tour_with_lunch(u64(seed))
+      :early => random_early_tour(u64(seed))
+    }
+
     if tour.places[tour.start].stop is none { continue }
     routes = Routes(tour)
     ceilings = Ceilings(tour.stops(), tour, routes)

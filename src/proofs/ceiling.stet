@@ -128,7 +128,7 @@ pub spec fn Ceilings.most_gain(
 ) -> Int {
   opaque
   end_cost = @end_costs.get(here) else return 0
-  budget = 2 * most_minutes_on_foot(group, tour) - end_cost
+  budget = 2 * most_minutes_on_foot(group, tour, @overlap) - end_cost
   if budget < 0 { 0 } else { filled(open, 0, budget, here, group, routes) }
 }
 
