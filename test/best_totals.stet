@@ -65,6 +65,18 @@ fn main() {
     check_against("lunch in hard town {seed}", tour, most, in_usual_time: true)
   }
 
+  // The time at the door is shorter than a rest, as long, longer, or longer than lunch.
+  for seed in 0..16 {
+    town = Tour { ..random_town(u64(seed), 12), early_minutes: [5, 15, 20, 50][seed % 4] }
+    check("early, town {seed}", if seed < 8 { town } else { with_lunch_between(720, 840, town) })
+  }
+
+  // Being early mustn't keep the hard towns from being settled in the usual time.
+  for (seed, early_minutes, most) in [(1, 5, 79), (2, 10, 75), (3, 20, 79)] {
+    tour = Tour { ..with_lunch_between(720, 840, hard_town(u64(seed), 15)), early_minutes }
+    check_against("early in hard town {seed}", tour, most, in_usual_time: true)
+  }
+
   // This town can't be settled, but it gets a plan that has its lunch.
   city = with_lunch_between(750, 795, random_town(1, 1000, nearest: 12))
   output = output_for(city, in_usual_time: true)
