@@ -5,13 +5,13 @@
 // last may count in part. A walk is charged half to each of its ends, so costs are in half minutes.
 //
 // A timed stop is also charged for being early. Where it has seating, that time may be a rest too,
-// and mustn't be counted twice. So such a door is charged `overlap` minutes, and up to that much of
-// every rest is given back. Any overlap from 0 to `early_minutes` is safe.
+// and mustn't be counted twice. So such a door is charged at most `overlap`, and up to that much of
+// every rest is given back. Any overlap is safe.
 part proofs/ceiling
 
 import bitset { BitSet }
 import ./group { Group }
-import ./itinerary { Itinerary, interest_of }
+import ./itinerary { Itinerary, interest_of, is_long_seated_wait }
 import ./rival
 import ./routes { Routes }
 import ./tour { Interest, Minutes, PlaceId, Stop, Time, Tour, is_among, minutes_in_day }
@@ -49,7 +49,7 @@ pub fn Ceilings.new(stops: [(PlaceId, Stop)], tour: Tour, routes: Routes) -> Cei
       if could_follow(stops[i].0, stops, tour, routes) { is_listed(stops[i].0, prospects) }
     }
 
-    invariant every prospect in prospects { prospect.is_fair(stops, tour, routes) }
+    invariant every prospect in prospects { prospect.is_fair(stops, overlap, tour, routes) }
     invariant every prospect in prospects {
       every i in at..stops.size { prospect.place < stops[i].0 }
     }
@@ -85,8 +85,6 @@ pub fn Ceilings.new(stops: [(PlaceId, Stop)], tour: Tour, routes: Routes) -> Cei
 
 // An overlap only lowers the ceiling if there are more doors to charge than rests to give back.
 fn overlap_for(stops: [(PlaceId, Stop)], tour: Tour) -> Minutes {
-  claim result <= tour.early_minutes
-
   doors = stops.count(((id, stop)) => tour.places[id].has_seating and not stop.slots.is_empty())
   rests = (tour.finish_by - tour.start_time) / (tour.max_between_rests + tour.rest_minutes)
   if doors > rests { tour.early_minutes } else { 0 }
@@ -117,7 +115,7 @@ fn prospect_for(
           and stands_for(ways_out, other, routes.distance(place, other)))
     } {
       if result is some(prospect) {
-        prospect.is_fair(stops, tour, routes)
+        prospect.is_fair(stops, overlap, tour, routes)
       } else {
         not could_follow(place, stops, tour, routes)
       }

@@ -45,7 +45,7 @@ pub fn Group.after_being_early(self, pastime: Pastime, door: Place, tour: Tour) 
   rested = match pastime {
     :stand => return @after(tour.early_minutes, tour)
     :rest if door.has_seating => try @after_rest(tour)
-    :lunch if door.has_seating and door.is_lunch_place and @needs_lunch => try @after_lunch(tour)
+    :lunch if door.has_seating and door.is_lunch_place => try @after_lunch(tour)
     else => return none
   }
 
@@ -78,6 +78,14 @@ pub proof fn keeps_its_lead(kept: Group, dropped: Group, tour: Tour, minutes: Si
   claim stays_ahead(kept.after_rest(tour), dropped.after_rest(tour))
   claim stays_ahead(kept.after_lunch(tour), dropped.after_lunch(tour))
   claim stays_ahead(kept.at_slot(slot, tour), dropped.at_slot(slot, tour))
+  claim every door in tour.places {
+    every pastime: Pastime {
+      stays_ahead(
+        kept.after_being_early(pastime, door, tour),
+        dropped.after_being_early(pastime, door, tour),
+      )
+    }
+  }
 }
 
 // Whether this group is as early and as fresh as `other`, and has had lunch if that one has.

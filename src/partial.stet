@@ -233,6 +233,12 @@ pub fn visits(
     at_door = ways_to_be_early(at_door, tour.places[place], tour)
   }
 
+  prove every done: Group {
+    if can_tour(plans, place, stop, done, tour, routes) {
+      any way in at_door { leads_to(way.group, stop, done, tour) }
+    }
+  }
+
   var toured = List<Way>()
   for at, way in at_door {
     invariant every done: Group {
@@ -275,8 +281,14 @@ pub fn visits(
 // The ways to spend `early_minutes` at the door, apart from those that another beats. A rest there
 // counts from the group's arrival, so it beats a plan that has rested there and only then waits.
 fn ways_to_be_early(arrivals: [Way], door: Place, tour: Tour) -> List<Way> {
+  claim every arrived: Group {
+    if covers(arrivals, arrived) { covers_being_early(result, arrived, door, tour) }
+  }
+
   var ways = List<Way>()
-  for way in arrivals {
+  for at, way in arrivals {
+    invariant every i in 0..at { covers_being_early(ways, arrivals[i].group, door, tour) }
+
     for pastime in Pastime.all {
       group = way.group.after_being_early(pastime, door, tour) else continue
       keep_best(edit ways, Way { ..way, group })
@@ -284,6 +296,12 @@ fn ways_to_be_early(arrivals: [Way], door: Place, tour: Tour) -> List<Way> {
   }
 
   ways
+}
+
+spec fn covers_being_early(ways: [Way], arrived: Group, door: Place, tour: Tour) -> Bool {
+  every pastime: Pastime {
+    if arrived.after_being_early(pastime, door, tour) is some(ready) { covers(ways, ready) }
+  }
 }
 
 // Whether one of the plans can go on to tour the stop, and leave the group no worse off than
@@ -297,7 +315,18 @@ pub spec fn can_tour(
   routes: Routes,
 ) -> Bool {
   any plan in plans {
-    plan.arrival_at(place, tour, routes) is some(arrived) and leads_to(arrived, stop, done, tour)
+    plan.arrival_at(place, tour, routes) is some(arrived)
+      and gets_in(arrived, place, stop, done, tour)
+  }
+}
+
+// As `leads_to`, for a group that has only just arrived, and may have to be early.
+pub spec fn gets_in(arrived: Group, place: PlaceId, stop: Stop, done: Group, tour: Tour) -> Bool {
+  if tour.minutes_early_for(stop) == 0 { return leads_to(arrived, stop, done, tour) }
+
+  place < tour.places.size and any pastime: Pastime {
+    arrived.after_being_early(pastime, tour.places[place], tour) is some(ready)
+      and leads_to(ready, stop, done, tour)
   }
 }
 

@@ -2,12 +2,14 @@
 // that no plan has more interest follows a rival through the search. None of this is built.
 //
 // A position `at` is the moment when the rival has taken that many steps.
-import ./group { Group }
+import ./group { Group, Pastime }
 import ./itinerary {
-  Itinerary, interest_of, is_long_seated_wait, place_after, time_after, would_do_for_lunch,
+  Itinerary, interest_of, is_long_seated_wait, is_timed_entry, place_after, time_after,
+  would_do_for_lunch,
 }
 import ./partial {
-  Partial, Sitting, can_tour, has_every_rest, has_every_sitting, has_rested, leads_to, rest_ends,
+  Partial, Sitting, can_tour, gets_in, has_every_rest, has_every_sitting, has_rested, leads_to,
+  rest_ends,
 }
 import ./routes { Routes }
 import ./tour { PlaceId, Stop, Time, is_among }
@@ -182,7 +184,14 @@ pub proof fn goes_on_keeping_up(
   if at < later and plans.first_where(plan => keeps_up(plan, rival, at, routes)) is some(plan) {
     step = rival.steps[at]
     stays_within_limits(rival, at)
-    if is_long_seated_wait(rival.tour, step) { routes.stay_put(rival.tour, step.place) }
+    if is_long_seated_wait(rival.tour, step) {
+      routes.stay_put(rival.tour, step.place)
+      is_before_lunch = plan.group.needs_lunch and not is_lunch(rival, at)
+      sitting = Sitting { seat: step.place, is_before_lunch }
+      stays_within_limits(rival, at + 1)
+      prove rest_ends(plan, sitting, rival.tour, routes) is some(time) and time <= step.ends
+      prove has_rested(plans, sitting, step.ends)
+    }
 
     goes_on_keeping_up(plans, sittings, rival, at + 1, later, routes)
   }
@@ -197,6 +206,17 @@ pub spec fn group_at(rival: Itinerary, at: Int) -> Group {
   }
 }
 
+// Where the visit `at` begins, counting the wait before it if the rival has to be early.
+pub spec fn door_of(rival: Itinerary, at: Int) -> Int {
+  must_be_early = is_visit(rival, at)
+    and is_timed_entry(rival.tour, rival.steps[at])
+    and rival.tour.early_minutes > 0
+  if must_be_early { at - 1 } else { at }
+}
+
+// Whether the rival has done nothing since the start or a visit, so isn't partway through a door.
+pub spec fn is_setting_off(rival: Itinerary, at: Int) -> Bool { at == 0 or is_visit(rival, at - 1) }
+
 // A plan that keeps up with the rival as far as a door can go in with it.
 pub proof fn can_go_in_too(
   plans: [Frozen<Partial>],
@@ -205,12 +225,42 @@ pub proof fn can_go_in_too(
   stop: Stop,
   routes: Routes,
 ) {
-  require is_visit(rival, at), one_keeps_up(plans, rival, at, routes)
+  require is_visit(rival, at), one_keeps_up(plans, rival, door_of(rival, at), routes)
   require rival.tour.stop_at(rival.steps[at].place) == stop
 
   claim can_tour(plans, rival.steps[at].place, stop, group_at(rival, at + 1), rival.tour, routes)
 
   stays_within_limits(rival, at + 1)
+  door = door_of(rival, at)
+  if door < at and plans.first_where(plan => keeps_up(plan, rival, door, routes)) is some(plan) {
+    can_be_early_too(plan, rival, at, stop, routes)
+  }
+}
+
+// The plan spends its time at the door as the rival does.
+proof fn can_be_early_too(plan: Partial, rival: Itinerary, at: Int, stop: Stop, routes: Routes) {
+  require is_visit(rival, at), door_of(rival, at) < at, keeps_up(plan, rival, at - 1, routes)
+  require rival.tour.stop_at(rival.steps[at].place) == stop
+
+  spec (tour, place, done) = (rival.tour, rival.steps[at].place, group_at(rival, at + 1))
+  claim plan.arrival_at(place, tour, routes) is some(arrived)
+    and gets_in(arrived, place, stop, done, tour)
+
+  prove at > 0 and rival.steps[at - 1].activity is :wait and rival.steps[at - 1].place == place
+  prove place_at(rival, at - 1) == place
+  stays_within_limits(rival, at - 1)
+  stays_within_limits(rival, at + 1)
+  pastime: Pastime = if is_lunch(rival, at - 1) {
+    :lunch
+  } else if is_long_seated_wait(tour, rival.steps[at - 1]) {
+    :rest
+  } else {
+    :stand
+  }
+
+  prove plan.arrival_at(place, tour, routes) is some(arrived)
+    and arrived.after_being_early(pastime, tour.places[place], tour) is some(ready)
+    and leads_to(ready, stop, done, tour)
 }
 
 // The minutes of the first `count` steps that aren't spent resting.
@@ -259,20 +309,4 @@ pub proof fn needs_its_rests(rival: Itinerary, at: Int, later: Int) {
     needs_its_rests(rival, at, later - 1)
     stays_within_limits(rival, later - 1)
   }
-}
-
-// One of the rests is as long as lunch, if that's among the steps.
-pub proof fn lunch_takes_longer(rival: Itinerary, at: Int, meal: Int, later: Int) {
-  require 0 <= at <= meal < later <= rival.steps.size, is_lunch(rival, meal)
-  decreases later
-
-  spec other_rests = rests_between(rival, at, later) - 1
-  claim rival.tour.lunch is some(lunch)
-    and on_foot(rival, later)
-        - on_foot(rival, at)
-        + other_rests * rival.tour.rest_minutes
-        + lunch.minutes
-      <= time_at(rival, later) - time_at(rival, at)
-
-  if meal + 1 < later { lunch_takes_longer(rival, at, meal, later - 1) }
 }

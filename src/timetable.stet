@@ -37,6 +37,9 @@ pub fn rows_of(day: Itinerary) -> List<Row> {
   claim day.tour.lunch is none or any row in result { is_marked(row) }
   claim marks_only_the_first(result, day.tour)
 
+  // The time at the door of a timed entry is all in the row before it.
+  claim shows_time_at_doors(result, day.tour)
+
   tour = day.tour
   var rows = List<Row>(), via = List<PlaceId>(), now = tour.start_time, has_eaten = false
   for at, step in day.steps {
@@ -64,6 +67,11 @@ pub fn rows_of(day: Itinerary) -> List<Row> {
     invariant marks_only_the_first(rows, tour)
     invariant has_eaten == any row in rows { is_marked(row) }
     invariant has_eaten or every i in 0..at { not would_do_for_lunch(tour, day.steps[i]) }
+
+    invariant shows_time_at_doors(rows, tour)
+    invariant if at > 0 and day.steps[at - 1].activity is :wait {
+      minutes_waited(rows, rows.size) == day.steps[at - 1].minutes()
+    }
 
     if step.activity is :walk and day.steps.get(at + 1)?.activity == :walk {
       via.push(step.place)
@@ -138,6 +146,20 @@ spec fn marks_only_the_first(rows: [Row], tour: Tour) -> Bool {
     is_marked(row)
       == (has_room_for_lunch(row, tour)
         and every i in 0..j { not has_room_for_lunch(rows[i], tour) })
+  }
+}
+
+// The length of the last of `count` rows, if that's a wait or a rest.
+spec fn minutes_waited(rows: [Row], count: Int) -> Int {
+  row = rows.get(count - 1) else return 0
+  if row.task is :wait | :rest(_) { row.ends - row.begins } else { 0 }
+}
+
+spec fn shows_time_at_doors(rows: [Row], tour: Tour) -> Bool {
+  every i, row in rows {
+    if row.task is :visit(_, true) and tour.early_minutes > 0 {
+      minutes_waited(rows, i) >= tour.early_minutes
+    }
   }
 }
 

@@ -6,7 +6,7 @@ pub spec fn Ceilings.are_fair(self, stops: [(PlaceId, Stop)], tour: Tour, routes
   opaque
   is_in_order(@prospects)
     and are_different(@prospects)
-    and every prospect in @prospects { prospect.is_fair(stops, tour, routes) }
+    and every prospect in @prospects { prospect.is_fair(stops, @overlap, tour, routes) }
     and every (place, _) in stops {
       has_fair_end(@end_costs.get(place), place, stops, tour, routes)
         and (not could_follow(place, stops, tour, routes) or is_listed(place, @prospects))
@@ -60,12 +60,18 @@ spec fn could_follow(place: PlaceId, stops: [(PlaceId, Stop)], tour: Tour, route
     and any (from, _) in stops {
       from != place
         and routes.distance(from, place) is some(way_in)
-        and way_in + stop.visit_minutes + to_finish <= minutes_in_day
+        and way_in + tour.minutes_early_for(stop) + stop.visit_minutes + to_finish <= minutes_in_day
     }
 }
 
 // The prospect's last entry is never too early, and its cost is never too high.
-spec fn Prospect.is_fair(self, stops: [(PlaceId, Stop)], tour: Tour, routes: Routes) -> Bool {
+spec fn Prospect.is_fair(
+  self,
+  stops: [(PlaceId, Stop)],
+  overlap: Minutes,
+  tour: Tour,
+  routes: Routes,
+) -> Bool {
   opaque
   tour.stop_at(@place) is some(stop)
     and @interest == stop.interest
@@ -77,9 +83,10 @@ spec fn Prospect.is_fair(self, stops: [(PlaceId, Stop)], tour: Tour, routes: Rou
     }
     and every (from, _) in stops {
       if from != @place and routes.distance(from, @place) is some(way_in) {
-        @cost <= way_in + 2 * stop.visit_minutes + to_finish and every (to, _) in stops {
+        at_stop = door_charge(@place, overlap, tour) + stop.visit_minutes
+        @cost <= way_in + 2 * at_stop + to_finish and every (to, _) in stops {
           if to != @place and to != from and routes.distance(@place, to) is some(way_out) {
-            @cost <= way_in + 2 * stop.visit_minutes + way_out
+            @cost <= way_in + 2 * at_stop + way_out
           }
         }
       }
@@ -196,15 +203,16 @@ pub proof fn Ceilings.is_never_too_low(
     last = last_visit(day, next)
     rival.walks_at_least_the_route(day, last, end, routes)
     prove has_fair_end(@end_costs.get(here), here, stops, tour, routes)
-    visits_pay_for_their_walks(day, at, next, open, stops, routes)
-    has_time_for_the_rest(day, at + 1, group)
-    budget = 2 * most_minutes_on_foot(group, tour) - (@end_costs.get(here) else 0)
+    visits_pay_for_their_walks(day, at, next, open, stops, @overlap, routes)
+    pays_for_the_leg(day, at, next, @overlap, routes)
+    has_time_for_the_rest(day, at + 1, group, @overlap)
+    budget = 2 * most_minutes_on_foot(group, tour, @overlap) - (@end_costs.get(here) else 0)
 
     // The rival only tours prospects that the filling could take, so it does no better.
     prove every prospect in open {
       if rival.will_tour(day, next, prospect.place) { prospect.is_in_reach(here, group, routes) }
     } by {
-      is_reached_in_time(prospect, day, at, group, stops, routes)
+      is_reached_in_time(prospect, day, at, group, stops, @overlap, routes)
     }
 
     filling_is_best(open, 0, budget, 0, 0, day, next, here, group, routes)
@@ -224,6 +232,68 @@ spec fn last_visit(day: Itinerary, at: Int) -> Int {
 // The length of the route from the visit `at` to wherever the rival is later.
 spec fn leg(day: Itinerary, at: Int, later: Int, routes: Routes) -> Int {
   routes.distance(rival.place_at(day, at + 1), rival.place_at(day, later)) else 0
+}
+
+// What the rests among the first `count` steps give back.
+spec fn given_back(day: Itinerary, count: Int, overlap: Minutes) -> Int {
+  if not (0 < count <= day.steps.size) { return 0 }
+  step = day.steps[count - 1]
+  given_back(day, count - 1, overlap)
+    + if is_long_seated_wait(day.tour, step) { min(step.ends - step.begins, overlap) } else { 0 }
+}
+
+// The minutes of the budget that the first `count` steps use.
+spec fn used(day: Itinerary, count: Int, overlap: Minutes) -> Int {
+  rival.on_foot(day, count) + given_back(day, count, overlap)
+}
+
+// What the step `at` is charged for being early.
+spec fn charge_at(day: Itinerary, at: Int, overlap: Minutes) -> Int {
+  if rival.is_visit(day, at) { door_charge(day.steps[at].place, overlap, day.tour) } else { 0 }
+}
+
+// A rest gives back no more than the overlap, and what's beyond that still takes time.
+proof fn rests_give_back(day: Itinerary, at: Int, later: Int, overlap: Minutes) {
+  require 0 <= at <= later <= day.steps.size
+  decreases later
+
+  spec rests = rival.rests_between(day, at, later)
+  claim 0 <= given_back(day, later, overlap) - given_back(day, at, overlap) <= rests * overlap
+  claim used(day, later, overlap)
+      - used(day, at, overlap)
+      + rests * beyond(overlap, day.tour.rest_minutes)
+    <= rival.time_at(day, later) - rival.time_at(day, at)
+
+  if at < later { rests_give_back(day, at, later - 1, overlap) }
+}
+
+// One of the rests is as long as lunch, if that's among the steps.
+proof fn lunch_takes_longer(day: Itinerary, at: Int, meal: Int, later: Int, overlap: Minutes) {
+  require 0 <= at <= meal < later <= day.steps.size, rival.is_lunch(day, meal)
+  decreases later
+
+  spec other_rests = rival.rests_between(day, at, later) - 1
+  claim day.tour.lunch is some(lunch)
+    and used(day, later, overlap)
+        - used(day, at, overlap)
+        + other_rests * beyond(overlap, day.tour.rest_minutes)
+        + beyond(overlap, lunch.minutes)
+      <= rival.time_at(day, later) - rival.time_at(day, at)
+
+  rests_give_back(day, at, meal, overlap)
+  if meal + 1 < later { lunch_takes_longer(day, at, meal, later - 1, overlap) }
+}
+
+// After the visit `at`, the rival uses enough to pay for the route and for being early at its end.
+proof fn pays_for_the_leg(day: Itinerary, at: Int, later: Int, overlap: Minutes, routes: Routes) {
+  require routes.are_quickest(day.tour), rival.is_visit(day, at), at < later <= day.steps.size
+
+  claim leg(day, at, later, routes) + charge_at(day, later, overlap)
+    <= used(day, later, overlap) - used(day, at + 1, overlap)
+
+  door = rival.door_of(day, later)
+  rival.walks_at_least_the_route(day, at, door, routes)
+  rests_give_back(day, at + 1, door, overlap)
 }
 
 // The interest of the prospects, from position `first` on, that the rival has yet to tour.
@@ -275,11 +345,12 @@ proof fn visits_pay_for_their_walks(
   at: Int,
   open: [Prospect],
   stops: [(PlaceId, Stop)],
+  overlap: Minutes,
   routes: Routes,
 ) {
   require routes.are_quickest(day.tour), rival.keeps_to(day, stops), are_different(open)
   require before < at, rival.is_visit(day, before), rival.is_visit(day, at)
-  require every prospect in open { prospect.is_fair(stops, day.tour, routes) }
+  require every prospect in open { prospect.is_fair(stops, overlap, day.tour, routes) }
   require every (place, _) in stops {
     if could_follow(place, stops, day.tour, routes) and rival.will_tour(day, at, place) {
       is_listed(place, open)
@@ -291,19 +362,21 @@ proof fn visits_pay_for_their_walks(
   spec end = day.steps.size
   claim rival.interest_from(day, at) <= interest_ahead(open, 0, day, at)
   claim cost_ahead(open, 0, day, at) + leg(day, last_visit(day, at), end, routes)
-    <= leg(day, before, at, routes) + 2 * (rival.on_foot(day, end) - rival.on_foot(day, at))
+    <= leg(day, before, at, routes)
+      + 2 * (charge_at(day, at, overlap) + used(day, end, overlap) - used(day, at, overlap))
 
   next = rival.next_visit(day, at + 1)
   step = day.steps[at]
   visit_counts_once(open, 0, day, at)
   rival.only_visits_count(day, at + 1)
   rival.walks_at_least_the_route(day, at, next, routes)
+  pays_for_the_leg(day, at, next, overlap, routes)
   if next < end {
-    visits_pay_for_their_walks(day, at, next, open, stops, routes)
+    visits_pay_for_their_walks(day, at, next, open, stops, overlap, routes)
   }
 
   if open.first_where(prospect => prospect.place == step.place) is some(prospect) {
-    is_priced_fairly(prospect, day, before, at, stops, routes)
+    is_priced_fairly(prospect, day, before, at, stops, overlap, routes)
   } else {
     is_a_prospect(day, before, at, stops, routes)
   }
@@ -322,7 +395,7 @@ proof fn is_a_prospect(
   claim interest_of(day.tour, day.steps[at]) == 0
     or could_follow(day.steps[at].place, stops, day.tour, routes)
 
-  rival.walks_at_least_the_route(day, before, at, routes)
+  rival.walks_at_least_the_route(day, before, rival.door_of(day, at), routes)
   rival.walks_at_least_the_route(day, at, day.steps.size, routes)
 }
 
@@ -332,17 +405,20 @@ proof fn is_priced_fairly(
   before: Int,
   at: Int,
   stops: [(PlaceId, Stop)],
+  overlap: Minutes,
   routes: Routes,
 ) {
   require routes.are_quickest(day.tour), rival.keeps_to(day, stops)
   require before < at, rival.is_visit(day, before), rival.is_visit(day, at)
-  require prospect.place == day.steps[at].place, prospect.is_fair(stops, day.tour, routes)
+  require prospect.place == day.steps[at].place, prospect.is_fair(stops, overlap, day.tour, routes)
 
   spec step = day.steps[at]
   spec next = rival.next_visit(day, at + 1)
   claim prospect.interest == interest_of(day.tour, step) and step.begins <= prospect.latest_entry
   claim prospect.cost
-    <= leg(day, before, at, routes) + 2 * (step.ends - step.begins) + leg(day, at, next, routes)
+    <= leg(day, before, at, routes)
+      + 2 * (charge_at(day, at, overlap) + step.ends - step.begins)
+      + leg(day, at, next, routes)
 
   rival.walks_at_least_the_route(day, before, at, routes)
   rival.walks_at_least_the_route(day, at, next, routes)
@@ -356,11 +432,12 @@ proof fn is_reached_in_time(
   at: Int,
   group: Group,
   stops: [(PlaceId, Stop)],
+  overlap: Minutes,
   routes: Routes,
 ) {
   require routes.are_quickest(day.tour),
     rival.keeps_to(day, stops),
-    prospect.is_fair(stops, day.tour, routes)
+    prospect.is_fair(stops, overlap, day.tour, routes)
   require rival.is_visit(day, at), group.time <= rival.time_at(day, at + 1)
 
   claim if rival.will_tour(day, at + 1, prospect.place) {
@@ -372,22 +449,24 @@ proof fn is_reached_in_time(
       prospect.is_in_reach(day.steps[at].place, group, routes)
     }
   } by {
-    is_priced_fairly(prospect, day, at, later, stops, routes)
+    is_priced_fairly(prospect, day, at, later, stops, overlap, routes)
     rival.walks_at_least_the_route(day, at, later, routes)
   }
 }
 
-proof fn has_time_for_the_rest(day: Itinerary, at: Int, group: Group) {
+proof fn has_time_for_the_rest(day: Itinerary, at: Int, group: Group, overlap: Minutes) {
   require 0 <= at <= day.steps.size
   require group.is_no_worse_off(rival.group_at(day, at))
 
   spec end = day.steps.size
-  claim rival.on_foot(day, end) - rival.on_foot(day, at) <= most_minutes_on_foot(group, day.tour)
+  claim used(day, end, overlap) - used(day, at, overlap)
+    <= most_minutes_on_foot(group, day.tour, overlap)
 
+  rests_give_back(day, at, end, overlap)
   rival.needs_its_rests(day, at, end)
   rival.stays_within_limits(day, end)
   if group.needs_lunch {
-    rival.lunch_takes_longer(day, at, rival.next_lunch(day, at), end)
+    lunch_takes_longer(day, at, rival.next_lunch(day, at), end, overlap)
   }
 }
 

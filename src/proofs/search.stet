@@ -47,7 +47,9 @@ spec fn Branch.has_begun(self) -> Bool {
 spec fn Branch.follows(self, day: Itinerary, routes: Routes) -> Bool {
   opaque
   any at in 0..=day.steps.size {
-    @is_on_course(day, at) and any plan in @arrivals { rival.keeps_up(plan, day, at, routes) }
+    rival.is_setting_off(day, at)
+      and @is_on_course(day, at)
+      and any plan in @arrivals { rival.keeps_up(plan, day, at, routes) }
   }
 }
 
@@ -60,7 +62,9 @@ spec fn Branch.is_at_door(
   routes: Routes,
 ) -> Bool {
   opaque
-  rival.is_visit(day, at) and @is_on_course(day, at) and rival.one_keeps_up(plans, day, at, routes)
+  rival.is_visit(day, at)
+    and @is_on_course(day, at)
+    and rival.one_keeps_up(plans, day, rival.door_of(day, at), routes)
 }
 
 spec fn Search.is_at_door(
@@ -99,6 +103,7 @@ spec fn Candidate.follows(self, parents: [Branch], day: Itinerary, routes: Route
   opaque
   @parent < parents.size and any at in 0..=day.steps.size {
     total(day) <= @interest + rival.interest_from(day, at)
+      and rival.is_setting_off(day, at)
       and rival.keeps_up(@plan, day, at, routes)
       and every i in at..day.steps.size {
         place = day.steps[i].place
@@ -216,7 +221,7 @@ proof fn could_come_first(
   claim day.tour.stop_at(place) is some(stop)
     and can_tour(openings, place, stop, rival.group_at(day, at + 1), day.tour, routes)
 
-  rival.goes_on_keeping_up(openings, sittings, day, 0, at, routes)
+  rival.goes_on_keeping_up(openings, sittings, day, 0, rival.door_of(day, at), routes)
   if day.tour.stop_at(place) is some(stop) { rival.can_go_in_too(openings, day, at, stop, routes) }
 }
 
@@ -258,13 +263,14 @@ proof fn follows_to_the_next_visit(
 
   end = day.steps.size
   prove every at in 0..=end {
-    if branch.is_on_course(day, at)
+    if rival.is_setting_off(day, at)
+        and branch.is_on_course(day, at)
         and any plan in branch.arrivals { rival.keeps_up(plan, day, at, routes) } {
       branch.goes_on_with(plans, day, routes)
     }
   } by {
     next = rival.next_visit(day, at)
-    rival.goes_on_keeping_up(plans, sittings, day, at, next, routes)
+    rival.goes_on_keeping_up(plans, sittings, day, at, rival.door_of(day, next), routes)
     rival.goes_on_keeping_up(plans, sittings, day, at, end, routes)
     rival.stays_within_limits(day, end)
     rival.only_visits_count(day, at)
