@@ -233,12 +233,6 @@ pub fn visits(
     at_door = ways_to_be_early(at_door, tour.places[place], tour)
   }
 
-  prove every done: Group {
-    if can_tour(plans, place, stop, done, tour, routes) {
-      any way in at_door { leads_to(way.group, stop, done, tour) }
-    }
-  }
-
   var toured = List<Way>()
   for at, way in at_door {
     invariant every done: Group {

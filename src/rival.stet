@@ -190,7 +190,6 @@ pub proof fn goes_on_keeping_up(
       sitting = Sitting { seat: step.place, is_before_lunch }
       stays_within_limits(rival, at + 1)
       prove rest_ends(plan, sitting, rival.tour, routes) is some(time) and time <= step.ends
-      prove has_rested(plans, sitting, step.ends)
     }
 
     goes_on_keeping_up(plans, sittings, rival, at + 1, later, routes)
@@ -246,8 +245,6 @@ proof fn can_be_early_too(plan: Partial, rival: Itinerary, at: Int, stop: Stop, 
   claim plan.arrival_at(place, tour, routes) is some(arrived)
     and gets_in(arrived, place, stop, done, tour)
 
-  prove at > 0 and rival.steps[at - 1].activity is :wait and rival.steps[at - 1].place == place
-  prove place_at(rival, at - 1) == place
   stays_within_limits(rival, at - 1)
   stays_within_limits(rival, at + 1)
   pastime: Pastime = if is_lunch(rival, at - 1) {
@@ -258,6 +255,7 @@ proof fn can_be_early_too(plan: Partial, rival: Itinerary, at: Int, stop: Stop, 
     :stand
   }
 
+  // It arrives no later, so the same pastime has it ready by the rival's slot.
   prove plan.arrival_at(place, tour, routes) is some(arrived)
     and arrived.after_being_early(pastime, tour.places[place], tour) is some(ready)
     and leads_to(ready, stop, done, tour)

@@ -293,7 +293,6 @@ proof fn pays_for_the_leg(day: Itinerary, at: Int, later: Int, overlap: Minutes,
 
   door = rival.door_of(day, later)
   rival.walks_at_least_the_route(day, at, door, routes)
-  rests_give_back(day, at + 1, door, overlap)
 }
 
 // The interest of the prospects, from position `first` on, that the rival has yet to tour.
@@ -369,7 +368,6 @@ proof fn visits_pay_for_their_walks(
   step = day.steps[at]
   visit_counts_once(open, 0, day, at)
   rival.only_visits_count(day, at + 1)
-  rival.walks_at_least_the_route(day, at, next, routes)
   pays_for_the_leg(day, at, next, overlap, routes)
   if next < end {
     visits_pay_for_their_walks(day, at, next, open, stops, overlap, routes)
