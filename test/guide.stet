@@ -53,7 +53,8 @@ type Day {
   toured: Set<Size> = Set(),
   interest: Int = 0,
   has_eaten: Bool = false,
-  waited: Int = 0,  // The length of the last row, if it was a rest or a wait.
+  waited: Int = 0,           // The length of the last row, if it was a rest or a wait.
+  has_rested: Bool = false,  // Whether there has been a rest since the last timed entry.
 }
 
 fn Day.obey(edit self, instruction: Str, minutes: Int) {
@@ -75,6 +76,7 @@ fn Day.obey(edit self, instruction: Str, minutes: Int) {
 
   @now += minutes
   @waited = if is_waiting { minutes } else { 0 }
+  if is_rest { @has_rested = true }
   @on_feet = if is_rest { 0 } else { @on_feet + minutes }
   @longest = max(@longest, @on_feet)
 }
@@ -111,10 +113,19 @@ fn Day.visit(edit self, instruction: Str, minutes: Int) {
   entry = if stop.slots.is_empty() { "" } else { ", TIMED ENTRY at {@clock()}" }
   must_be(instruction, "Tour {@name()} (interest {stop.interest}){entry}")
   must(stop.slots.is_empty() or stop.slots.any(slot => slot == @now), "we go in at a slot")
-  must(stop.slots.is_empty() or @waited >= @tour.early_minutes, "we're at the door early enough")
+  if not stop.slots.is_empty() { @check_time_at_door() }
   must(minutes == stop.visit_minutes, "a visit gets its full time")
   must(@toured.add(@here), "no stop is toured twice")
   @interest += stop.interest
+}
+
+fn Day.check_time_at_door(edit self) {
+  must(@waited >= @tour.early_minutes, "we're at the door early enough")
+  if @has_rested and @on_feet > 0 {
+    must(@waited == @tour.early_minutes, "the last rest takes the spare time that's left")
+  }
+
+  @has_rested = false
 }
 
 fn Day.name(self) -> Text { @tour.places[@here].name }
