@@ -1,7 +1,8 @@
 # Timed Entry Tour Planner
 
 `tourplan` picks and orders a walking tour's stops for the most interest, while meeting timed
-entries and resting the group often enough. It can plan the group's lunch too.
+entries and resting the group often enough. It can plan the group's lunch too, and have it at the door a few
+minutes before each timed entry.
 
     stet build -o tmp/tourplan
     tmp/tourplan example/day.csv example/places.csv example/walks.csv
@@ -44,6 +45,7 @@ are 24-hour, such as `14:30`, and lengths are whole minutes.
 | | `max_minutes_between_rests` | The longest that the group can go without one |
 | | `lunch_minutes` | How long lunch takes, which is at least a rest. Optional, with the next two |
 | | `lunch_from`, `lunch_until` | The lunch hours. The meal may begin and end exactly on them |
+| | `early_minutes` | How long to be at the door before a timed entry. Optional, and 0 if it's empty |
 | The places | `name` | Any name, used once |
 | | `seating` | `yes` if the group can sit there, or else `no` or nothing |
 | | `interest`, `visit_minutes` | A stop's score, a whole number, and its length. Both are empty for a place that isn't a stop |
@@ -103,6 +105,47 @@ would fit without lunch, the exit code is 1 and you're told:
 It's a mistake in your files if no place is a lunch place, or if fewer than `lunch_minutes` of the
 lunch hours are within the day, as with 1:00 to 2:30 on the 12-hour clock.
 
+## Being early for timed entries
+Give the day `early_minutes`, and the group is at each timed stop at least that long before its slot.
+It stays there, and still goes in exactly at the slot. Here's the first day again, with 5 minutes:
+
+    tmp/tourplan example/early_day.csv example/places.csv example/walks.csv
+
+```
+Total interest: 30
+No plan has more.
+
+09:00          Meet at Station
+09:00  12 min  Walk to Clock Tower, via Market Square
+09:12   8 min  Wait at Clock Tower (not a rest)
+09:20  25 min  Tour Clock Tower (interest 9), TIMED ENTRY at 09:20
+09:45   4 min  Walk to Market Square
+09:49  15 min  Tour Market Square (interest 4)
+10:04   7 min  Walk to Print Museum
+10:11  19 min  Rest at Print Museum
+10:30  45 min  Tour Print Museum (interest 6), TIMED ENTRY at 10:30
+11:15   7 min  Walk to Market Square
+11:22  15 min  Rest at Market Square
+11:37   6 min  Walk to Cathedral
+11:43  30 min  Tour Cathedral (interest 8)
+12:13  10 min  Walk to Old Bridge, via Rose Garden
+12:23  10 min  Tour Old Bridge (interest 3)
+12:33   6 min  Walk to Harbour
+12:39          Finish at Harbour
+
+Longest stretch without a rest: 71 min (limit 75 min)
+Left out: Castle
+```
+
+- The time at the door is one row. It counts toward the limit, unless it's a rest.
+- A rest or lunch at that stop, just before going in, counts as being early. Passing by earlier
+  doesn't, and at the start the group is only there from `start_time`.
+- Spare time goes to the door first, up to `early_minutes`. What's left lengthens the latest rest
+  since the last timed entry, which may be at the door itself. If there's none, it's spent at the door.
+- Nobody need be early for a stop without slots, for lunch or for the finish.
+
+"No plan has more." and "Nothing fits" then speak only of days that are early enough.
+
 ## Slots written on the 12-hour clock
 A slot outside the day is ignored, and `2:30` is half past two at night. So you're warned of each
 slot that's **doubtful**, which is when all three of these hold:
@@ -157,6 +200,10 @@ Of 120 towns of 15 stops that were made to be awkward, one wasn't settled with l
 machine. Most of its stops had slots every 10 minutes, and lunch could be at any time of day. It
 needed 12 seconds, and 9 without lunch. A town of 1,000 stops still gets a plan with lunch.
 
+`early_minutes` makes little difference overall. Another 120 awkward towns of 15 stops, most with
+lunch, were each tried with seven values from 2 to 60. All were settled, the slowest in 7.4 seconds,
+against 4.3 without the column.
+
 | Exit code | Means |
 |-|-|
 | 0 | A plan was printed, even if the search was cut short |
@@ -172,6 +219,8 @@ timetable's rows and figures, and a stop's doubtful slots, just before those are
 **Checked on every run,** before a plan is printed. The check is proved to let no plan through that
 breaks one of these:
 - A timed stop is entered at one of its slots.
+- If you give `early_minutes`, each timed entry comes straight after a wait or a rest at that stop
+  which is at least that long.
 - The group never goes longer than its limit without a seated wait of at least a rest's length.
 - The day runs from the start to the finish on time, each walk and visit takes the time given for
   it, and no stop is toured twice.
@@ -195,6 +244,8 @@ If any check fails, the program stops with an error and prints no plan.
 - Its rows show all of the checked plan, in order, and run from start to finish with no gap.
 - A walk's row takes as long as your walks by way of each "via" place, in that order.
 - A wait is called a rest just when it is one, and the same goes for a timed entry.
+- If you give `early_minutes`, the row before a timed entry is a wait or a rest there, of at least
+  that long.
 - If you ask for lunch, just one row is marked with it, which is the first rest that would do. Its
   meal begins as soon as it can, takes its full time, and is within that rest and the lunch hours.
 - The total is the sum of the interest beside the stops, which is the interest that you gave them.
@@ -208,15 +259,17 @@ If any check fails, the program stops with an error and prints no plan.
 - That the search ends with a verdict and isn't cut short without cause, and that its plan has a
   stop and passes the checks. Its totals are compared with a minute-by-minute brute force on
   thousands of small tours, and with a planner that tries every set of stops on eight-hour days of
-  up to 18 stops. Both are done with lunch too.
+  up to 18 stops. Both are done with lunch too, and with `early_minutes`.
 - That the day which was found without lunch, when lunch is blamed, has a stop.
 - That lunch's row has no other rest or wait next to it, and takes the spare time before a slot.
-- That of two equal plans, the one that finishes sooner is chosen. That's only tried on small tours.
+- That the row at a door has no other rest or wait before it, and where the spare time beyond
+  `early_minutes` goes.
+ plans, the one that finishes sooner is chosen. That's only tried on small tours.
 - Reading the files, pointing out their mistakes, and warning of places that no walks lead to.
 - That each stop with doubtful slots gets its warning, in order, with each slot once and the right
   afternoon times, and that a warning changes neither the plan nor the exit code.
 - Putting the verdict, the rows and the figures into words, and the exit code. test/guide.stet
   follows the printed text row by row, on the small tours and on the real-sized ones.
 - The time limit and Ctrl-C. Speed and memory are only measured, apart from a test that some hard
-  towns of 15 stops are settled in time, with and without lunch, and that one of 1,000 stops gets a
-  plan with its lunch.
+  towns of 15 stops are settled in time, with and without lunch and `early_minutes`, and that one of
+  1,000 stops gets a plan with its lunch.

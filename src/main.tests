@@ -682,7 +682,7 @@ const example_files: [(Str, [u8])] = embed "../example/"
 test "the examples print what README.md shows" with scenarios {
   with_tool(() => {
     for (name, contents) in example_files { write_file(name, contents) }
-    output = run_command("{each("day", "lunch_day")}.csv places.csv walks.csv").stdout
+    output = run_command("{each("day", "lunch_day", "early_day")}.csv places.csv walks.csv").stdout
     expect readme.contains("```\n{output}```\n")
   })
 }
