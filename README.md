@@ -216,24 +216,27 @@ against 4.3 without the column.
 The proofs begin at the tour as it was read from your files. They end at the search's verdict, the
 timetable's rows and figures, and a stop's doubtful slots, just before those are put into words.
 
+So they can't tell if a column went unread. **If the `early_minutes` heading is misspelled, or all
+three lunch headings are, the day is planned and checked without them, and you aren't told.**
+
 **Checked on every run,** before a plan is printed. The check is proved to let no plan through that
 breaks one of these:
 - A timed stop is entered at one of its slots.
-- If you give `early_minutes`, each timed entry comes straight after a wait or a rest at that stop
-  which is at least that long.
+- If `early_minutes` is above 0, each timed entry comes straight after a wait or a rest at that
+  stop which is at least that long.
 - The group never goes longer than its limit without a seated wait of at least a rest's length.
 - The day runs from the start to the finish on time, each walk and visit takes the time given for
   it, and no stop is toured twice.
 - If you ask for lunch, the group has a rest at a lunch place, with the whole meal within both that
   rest and the lunch hours.
 
-**Proved of the search,** for a town of any size, and whenever it's stopped (`plan` in
-src/search.stet). Unless it says that it was cut short:
+**Proved of the search** (`plan` in src/search.stet), for a town of any size. Unless it says that it
+was cut short:
 - No day that keeps the rules above has more interest than its plan.
-- It only finds that nothing fits if no such day has a stop in it.
+- If it finds that nothing fits and doesn't blame lunch, then no stop can be toured within those
+  rules, with or without lunch.
 - It only blames lunch if nothing fits with it, and it has found a day that passes the checks
-  without it. If it finds that nothing fits and doesn't blame lunch, then nothing fits without lunch
-  either.
+  without it.
 
 That covers all of its shortcuts, and takes the claims of Stet's own libraries on trust. It also
 rests on three facts that are checked as the search runs: the plan has the interest that was counted
@@ -243,8 +246,9 @@ If any check fails, the program stops with an error and prints no plan.
 **Proved of the timetable** (src/timetable.stet and src/itinerary.stet):
 - Its rows show all of the checked plan, in order, and run from start to finish with no gap.
 - A walk's row takes as long as your walks by way of each "via" place, in that order.
-- A wait is called a rest just when it is one, and the same goes for a timed entry.
-- If you give `early_minutes`, the row before a timed entry is a wait or a rest there, of at least
+- A wait is called a rest just when it has seating and lasts long enough.
+- A visit is called a timed entry just when its stop has slots.
+- If `early_minutes` is above 0, the row before a timed entry is a wait or a rest there, of at least
   that long.
 - If you ask for lunch, just one row is marked with it, which is the first rest that would do. Its
   meal begins as soon as it can, takes its full time, and is within that rest and the lunch hours.
@@ -262,9 +266,9 @@ If any check fails, the program stops with an error and prints no plan.
   up to 18 stops. Both are done with lunch too, and with `early_minutes`.
 - That the day which was found without lunch, when lunch is blamed, has a stop.
 - That lunch's row has no other rest or wait next to it, and takes the spare time before a slot.
-- That the row at a door has no other rest or wait before it, and where the spare time beyond
-  `early_minutes` goes.
- plans, the one that finishes sooner is chosen. That's only tried on small tours.
+- That the time at a door is all in one row, and where the spare time beyond `early_minutes` goes.
+- That of two plans with the same interest, the one that finishes sooner is chosen. That's only
+  tried on small tours, and in a large search it's only a best effort.
 - Reading the files, pointing out their mistakes, and warning of places that no walks lead to.
 - That each stop with doubtful slots gets its warning, in order, with each slot once and the right
   afternoon times, and that a warning changes neither the plan nor the exit code.
