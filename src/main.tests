@@ -665,6 +665,38 @@ test "an early_minutes that can't be read is a mistake" with scenarios {
   })
 }
 
+// A morning with a Cafe and a Castle, for the slips that a guide can make in the files.
+fn set_castle_morning(
+  more_headings: Str = "",
+  more_cells: Str = "",
+  castle_cells: Str = "09:20 09:30,",
+) {
+  headings = "start,start_time,finish,finish_by,rest_minutes,max_minutes_between_rests"
+  write_file("day", "{headings}{more_headings}\nStation,09:00,Station,13:00,15,180{more_cells}\n")
+  write_file(
+    "places",
+    "name,seating,interest,visit_minutes,slots,lunch\nStation,no,,,,\nCafe,yes,,,,yes\n"
+      + "Castle,no,10,50,{castle_cells}\n",
+  )
+  write_file("walks", "from,to,minutes\nCastle,Cafe,7\nStation,Cafe,5\nCafe,Castle,12\n")
+}
+
+fn expect_mistake(message: Str) {
+  expect run_command("day places walks")
+    == CommandResult { exit_code: 2, stderr: "tourplan: {message}\n" }
+}
+
+test "slots that have slipped under lunch are pointed out on a day without it" with scenarios {
+  with_tool(() => {
+    advice = "is under lunch, but looks like slots. Move it into slots, or reword it"
+    set_castle_morning(castle_cells: ",09:20 09:30")
+    expect_mistake("places: line 4: \"09:20 09:30\" {advice}")
+
+    set_castle_morning(",lunch_minutes,lunch_from,lunch_until", ",,,", castle_cells: "09:20,09:30")
+    expect_mistake("places: line 4: \"09:30\" {advice}")
+  })
+}
+
 test "a wrong command line exits with 2, and --help names the columns" with scenarios {
   with_tool(() => {
     expect run_command("day places").exit_code == 2
