@@ -132,6 +132,37 @@ test "no part of a cell is lost by spilling into the cells beside it" {
   }
 }
 
+// The rows once the end of one cell has been typed in the cell to its right.
+fn with_slip(rows: [List<Str>], row: Size, column: Size, cut_at: Size) -> Text {
+  var cells = copy rows
+  cells[row][column] = rows[row][column][..cut_at]
+  cells[row][column + 1] = rows[row][column][cut_at..]
+  cells.map(line => line.join(",")).join("\n")
+}
+
+test "no slot is lost by slipping into another of README.md's columns" (seed: u64) {
+  tour = each_day(random_town(seed, 6))
+  var sheets = files_for(tour).map(((name, text)) => Sheet { name, text })
+  text = copy sheets[1].text
+  var rows = text.lines().map(line => line.split(',').list())
+  if tour.lunch is none {
+    for at, edit cells in rows {
+      cells.push(if at == 0 { "lunch" } else { "" })
+    }
+  }
+
+  // Each of the other columns takes a turn on the right of the slots.
+  slots = place_columns.size - 1
+  neighbor = each(1, 2, 3, 5)
+  for edit cells in rows { cells.swap(neighbor, slots + 1) }
+  for row in 1..rows.size {
+    for cut_at in 0..rows[row][slots].size {
+      sheets[1].text = with_slip(rows, row, slots, cut_at)
+      expect mistake_in(sheets).starts_with("places.csv: line {row + 1}: ")
+    }
+  }
+}
+
 const lunch_headings = "lunch_minutes,lunch_from,lunch_until"
 const lunch_places = "lunch\nGate,,,,,no\nCafé,yes,,,, YES\nTower,no,7,20,11:00 9:30,"
 
