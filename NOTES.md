@@ -54,8 +54,8 @@ None.
 - A stop with an interest of 0 is allowed, and counts as a stop.
 - Names and headings match in any case. Extra columns and blank rows are ignored, but every column
   in README.md has to be there, once. The day's three lunch columns may be left out together, and on
-  a day without lunch the places' `lunch` is an extra column. Semicolons, tabs or bars may separate
-  the cells.
+  a day without lunch the places' `lunch` is an extra column, but for any slots in it. Semicolons,
+  tabs or bars may separate the cells.
 - A filled cell with no heading is a mistake if the nearest heading to its left is one of those
   columns, since it may be a second slot, say. That goes for the day's lunch columns even when all
   three are empty. Any other such cell is ignored.

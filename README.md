@@ -50,7 +50,7 @@ are 24-hour, such as `14:30`, and lengths are whole minutes.
 | | `seating` | `yes` if the group can sit there, or else `no` or nothing |
 | | `interest`, `visit_minutes` | A stop's score, a whole number, and its length. Both are empty for a place that isn't a stop |
 | | `slots` | A timed stop's entry times, as in `10:00 11:30`. Empty if it admits a group at any time |
-| | `lunch` | `yes` if the group can eat there, which needs seating, or else `no` or nothing. Ignored on a day without lunch |
+| | `lunch` | `yes` if the group can eat there, which needs seating, or else `no` or nothing. Ignored on a day without lunch, unless it holds slots |
 | The walks | `from`, `to`, `minutes` | A walk, which takes as long both ways unless the way back has its own row |
 
 You needn't list every pair of places, since walks are joined up. A slot typed under an extra

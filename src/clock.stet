@@ -15,6 +15,13 @@ pub fn parse(text: Str) -> Time? {
   Time.of(hour * 60 + minute)
 }
 
+// Reads times with spaces between them, and returns them in order, each once.
+pub fn parse_all(text: Str) -> List<Time>? {
+  var times = List<Time>()
+  for word in text.words() { times.push_unique(try parse(word)) }
+  times.sorted()
+}
+
 pub fn text(time: Time) -> Text { "{(time / 60).zero_pad(2)}:{(time % 60).zero_pad(2)}" }
 
 expect text(545) == "09:05"

@@ -1,5 +1,6 @@
 // Reads a tour from the guide's three files. README.md describes them.
 import unicode
+import ./clock
 import ./sheet { Row, Sheet }
 import ./tour { Lunch, Minutes, Place, PlaceId, Stop, Tour }
 
@@ -28,6 +29,8 @@ pub fn read_tour(day: Sheet, places: Sheet, walks: Sheet) -> Tour {
     if not tour.places.any(place => place.is_lunch_place) {
       fail places.mistake("the day has lunch, so lunch must be yes for at least one place")
     }
+  } else {
+    places.each_row(place_columns, row => check_for_slipped_slots(row))
   }
 
   tour
@@ -78,6 +81,17 @@ fn mark_lunch_place(edit place: Place, row: Row) {
   place.is_lunch_place = row.is_yes("lunch")
   if place.is_lunch_place and not place.has_seating {
     fail row.misfit("seating", "yes where lunch is yes")
+  }
+}
+
+// The lunch column is often next to the slots. To ignore one there would be to plan around it.
+fn check_for_slipped_slots(row: Row) {
+  for cell in row.cells("lunch") {
+    if clock.parse_all(cell) is some(slots) and not slots.is_empty() {
+      fail row.mistake(
+        "\"{cell}\" is under lunch, but looks like slots. Move it into slots, or reword it"
+      )
+    }
   }
 }
 

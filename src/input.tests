@@ -189,13 +189,22 @@ test "lunch is read from the day, and its places from theirs" {
     == expected
 }
 
-test "a day without lunch ignores the places' lunch column, whatever it holds" {
+test "a day without lunch ignores the places' lunch column, unless it holds slots" {
   (cells, headings) = each((", ,", lunch_headings), ("x", "notes"))
   places = each(
     "lunch\nGate,,,,,yes\nCafé,yes,,,,closed on Mondays\nTower,no,7,20,11:00 9:30,",
+    "lunch\nGate,,,,,12\nCafé,yes,,,,opens at 12:30\nTower,no,7,20,11:00 9:30,12:00-14:00",
+    "lunch,\nGate,,,,,,\nCafé,yes,,,,,\nTower,no,7,20,11:00 9:30,,12:00",
     "lunch,,lunch\nGate,,,,,,yes,\nCafé,yes,,,,,,\nTower,no,7,20,11:00 9:30,,,",
   )
   expect tour_in(lunch_sheets(cells, headings, places)) == read()
+}
+
+test "slots are pointed out in any lunch column, and for a place that isn't a stop" {
+  cell = each("12:00", " 09:30:00  24:00\u{a0}")
+  places = "lunch,Lunch\nGate,,,,,,\nCafé,yes,,,,yes,{cell}\nTower,,,,,,"
+  expect mistake_in(lunch_sheets("x", "notes", places))
+    .starts_with("places: line 3: \"{unicode.trim(cell)}\" is under lunch, but looks like slots")
 }
 
 test "the day has all of its lunch columns, once each, or none" {

@@ -131,16 +131,19 @@ pub fn Row.time(self, column: Str) -> Time {
   clock.parse(@cell(column)) else fail @misfit(column, "a 24-hour time such as 14:30")
 }
 
-// Returns the times in order, each once.
-pub fn Row.times(self, column: Str) -> List<Time> {
-  var times = List<Time>()
-  for word in @cell(column).words() {
-    time = clock.parse(word)
-      else fail @misfit(column, "24-hour times with spaces between them, such as 9:30 14:00")
-    times.push_unique(time)
+// What's under every heading of this name, which may be that of an extra column.
+pub fn Row.cells(self, column: Str) -> List<Str> {
+  var cells = List<Str>()
+  for at, heading in @headings {
+    if heading == column { cells.push(unicode.trim(@reader.row[at])) }
   }
 
-  times.sorted()
+  cells
+}
+
+pub fn Row.times(self, column: Str) -> List<Time> {
+  clock.parse_all(@cell(column))
+    else fail @misfit(column, "24-hour times with spaces between them, such as 9:30 14:00")
 }
 
 // An empty cell means no.
