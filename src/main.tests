@@ -697,6 +697,54 @@ test "slots that have slipped under lunch are pointed out on a day without it" w
   })
 }
 
+const castle_morning = """
+  Total interest: 10
+  No plan has more.
+
+  09:00          Meet at Station
+  09:00  17 min  Walk to Castle, via Cafe
+  09:17  13 min  Wait at Castle (not a rest)
+  09:30  50 min  Tour Castle (interest 10), TIMED ENTRY at 09:30
+  10:20  12 min  Walk to Station, via Cafe
+  10:32          Finish at Station
+
+  Longest stretch without a rest: 92 min (limit 180 min)
+  """
+
+fn replace_in(file: Str, written: Str, typed: Str) {
+  text = read_file(file) else panic("the file has been written")
+  write_file(file, text.replace(written, typed))
+}
+
+test "invisible spaces around a heading are ignored" with scenarios {
+  with_tool(() => {
+    set_castle_morning(",early_minutes\u{a0}", ",5")
+    expect_plan(castle_morning)
+
+    replace_in("places", "slots", "\u{a0}slots")
+    replace_in("walks", "minutes", "minutes\u{200b}")
+    expect_plan(castle_morning)
+  })
+}
+
+test "a heading that may have been meant for early_minutes or lunch is a mistake" with scenarios {
+  with_tool(() => {
+    for heading in ["Minutes Early", "early minutes", "early_mins"] {
+      set_castle_morning(",{heading}", ",5")
+      expect_mistake(
+        "day: there's no column named early_minutes, but there's \"{heading}\". "
+          + "Correct that heading, or take \"early\" out of it"
+      )
+    }
+
+    set_castle_morning(",lunch minutes,lunch from,lunch until", ",30,11:00,12:00")
+    expect_mistake(
+      "day: there's no column named lunch_minutes, but there's \"lunch minutes\". "
+        + "Correct that heading, or take \"lunch\" out of it"
+    )
+  })
+}
+
 test "a wrong command line exits with 2, and --help names the columns" with scenarios {
   with_tool(() => {
     expect run_command("day places").exit_code == 2
