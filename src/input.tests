@@ -1,3 +1,4 @@
+import random
 import /test/towns { files_for, random_town, with_lunch_between }
 import ./sheet { Mistake }
 
@@ -161,6 +162,52 @@ test "no slot is lost by slipping into another of README.md's columns" (seed: u6
       expect mistake_in(sheets).starts_with("places.csv: line {row + 1}: ")
     }
   }
+}
+
+// The tour's files, with their headings as `retype` gives them.
+fn sheets_with_headings(tour: Tour, retype: fn(Str) -> Text) -> List<Sheet> {
+  files_for(tour).map(((name, text)) => {
+    (headings, some(rows)) = text.cut('\n') else panic("a file has rows")
+    Sheet { name, text: "{headings.split(',').map(heading => retype(heading)).join(",")}\n{rows}" }
+  })
+}
+
+// The no-break and zero-width spaces, and the plain one.
+const spaces = " \u{a0}\u{2007}\u{202f}\u{200b}\u{200c}\u{200d}\u{2060}\u{feff}"
+
+fn some_spaces(edit rng: random.Rng) -> Text {
+  choices = spaces.char_list()
+  List.filled_by(rng.below(3), _ => "{choices[rng.below(choices.size)]}").join("")
+}
+
+test "headings that look right are read, whatever spaces are around them" (seed: u64) {
+  tour = each_day(random_town(seed, 6))
+  var rng = random.new(seed)
+  sheets = sheets_with_headings(tour, heading => {
+    "{some_spaces(edit rng)}{heading}{some_spaces(edit rng)}"
+  })
+
+  expect tour_in(sheets) == tour
+}
+
+test "being early and lunch aren't lost while their headings have the word" (
+  before: Text,
+  after: Text,
+  is_upper: Bool,
+) {
+  tour = Tour { ..with_lunch_between(12 * 60, 14 * 60, random_town(1, 6)), early_minutes: 10 }
+  (word, column) = each(("early", "early_minutes"), ("lunch", "lunch_minutes"))
+  typed = "?{before}{if is_upper { word.upper_ascii() } else { word }}{after}?"
+  sheets = sheets_with_headings(tour, heading => {
+    if heading.contains(word) and heading != word {
+      "\"{typed.replace("\"", "\"\"")}\""
+    } else {
+      heading
+    }
+  })
+
+  expect mistake_in(sheets)
+    .starts_with("day.csv: there's no column named {column}, but there's \"{typed}\"")
 }
 
 const lunch_headings = "lunch_minutes,lunch_from,lunch_until"
