@@ -56,6 +56,8 @@ None.
   in README.md has to be there, once. The day's three lunch columns may be left out together, and on
   a day without lunch the places' `lunch` is an extra column, but for any slots in it. Semicolons,
   tabs or bars may separate the cells.
+- Any Unicode space around a heading is ignored, as a no-break or zero-width one is. One that's
+  inside a heading makes it a different heading.
 - A filled cell with no heading is a mistake if the nearest heading to its left is one of those
   columns, since it may be a second slot, say. That goes for the day's lunch columns even when all
   three are empty. Any other such cell is ignored.

@@ -1,7 +1,7 @@
 // Reads a tour from the guide's three files. README.md describes them.
 import unicode
 import ./clock
-import ./sheet { Row, Sheet }
+import ./sheet { OptionalColumns, Row, Sheet }
 import ./tour { Lunch, Minutes, Place, PlaceId, Stop, Tour }
 
 pub fn read_tour(day: Sheet, places: Sheet, walks: Sheet) -> Tour {
@@ -10,7 +10,7 @@ pub fn read_tour(day: Sheet, places: Sheet, walks: Sheet) -> Tour {
   walks.each_row(["from", "to", "minutes"], row => town.add_walk(row))
 
   var found: Tour? = none
-  day.each_row(day_columns, optional: [lunch_columns, ["early_minutes"]], row => {
+  day.each_row(day_columns, optional: optional_day_columns, row => {
     if found is not none {
       fail row.mistake("there must be only one row below the headings")
     }
@@ -48,6 +48,11 @@ const day_columns: [Str] = [
 ]
 
 const lunch_columns: [Str] = ["lunch_minutes", "lunch_from", "lunch_until"]
+
+const optional_day_columns: [OptionalColumns] = [
+  OptionalColumns { word: "lunch", columns: lunch_columns },
+  OptionalColumns { word: "early", columns: ["early_minutes"] },
+]
 
 type Town {
   places: List<Place> = [],

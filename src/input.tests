@@ -329,6 +329,13 @@ test "early_minutes may be empty, 0, or longer than the day" {
   expect tour_in(lunch_sheets(" 5000", "Early_Minutes")) == Tour { ..read(), early_minutes: 5000 }
 }
 
+test "a heading may have early or lunch in it if the day has those columns, or in other files" {
+  expect tour_in(lunch_sheets(",x", "early_minutes,why_early")) == read()
+  expect tour_in(lunch_sheets(",,,x", "{lunch_headings},lunch_notes")) == read()
+  places = "early,lunch notes\nGate,,,,,,\nCafé,yes,,,,,\nTower,no,7,20,11:00 9:30,5,12:00"
+  expect tour_in(lunch_sheets("x", "notes", places)) == read()
+}
+
 test "mistakes in early_minutes" {
   for cell in ["-1", "2.5", "0:10"] {
     expect mistake_in(lunch_sheets(cell, "early_minutes"))

@@ -17,13 +17,17 @@ pub fn Sheet.mistake(self, message: Str) -> Mistake { Mistake { file: @name, lin
 
 pub type Row { file: Str, headings: [Text], reader: read csv.Reader }
 
+// Columns that may be left out together. They then can't be told from misspelled ones, so it's a
+// mistake if another heading has `word` in it.
+pub data OptionalColumns { word: Str, columns: [Str] }
+
 // Calls `handle` for each row that isn't blank. Every one of `required` has to be there, so that a
 // misspelled heading can't make its cells count as empty. So does every column of a group in
 // `optional`, if any of that group is. Other columns are ignored.
 pub fn Sheet.each_row(
   self,
   required: [Str],
-  optional: [[Str]] = [],
+  optional: [OptionalColumns] = [],
   handle: fn(Row) fails Mistake,
 ) {
   {
@@ -31,13 +35,22 @@ pub fn Sheet.each_row(
     headings = read_headings(edit reader)
     var columns = copy required
     for group in optional {
-      if group.any(column => headings.has(column)) { columns.extend(group) }
+      if group.columns.any(column => headings.has(column)) { columns.extend(group.columns) }
     }
 
     for column in columns {
       count = headings.count(heading => heading == column)
       if count == 0 { fail @mistake("there's no column named {column}") }
       if count > 1 { fail @mistake("there's more than one column named {column}") }
+    }
+
+    for group in optional {
+      if columns.has(group.columns[0]) { continue }
+      at = headings.find_where(heading => heading.contains(group.word)) else continue
+      fail @mistake(
+        "there's no column named {group.columns[0]}, but there's \"{trim_blanks(reader.row[at])}\". "
+          + "Correct that heading, or take \"{group.word}\" out of it"
+      )
     }
 
     while next_filled_row(edit reader) {
@@ -66,7 +79,15 @@ fn Sheet.separator_for(self, columns: [Str]) -> csv.Separator {
 
 fn read_headings(edit reader: csv.Reader) -> List<Text> {
   if not next_filled_row(edit reader) { return [] }
-  reader.row.map(heading => heading.trim().lower_ascii())
+  reader.row.map(heading => trim_blanks(heading).lower_ascii())
+}
+
+// Unlike `unicode.trim`, this takes off zero-width spaces too.
+fn trim_blanks(text: Str) -> Text {
+  letters = text.char_list().map(char => "{char}")
+  first = letters.find_where(letter => not letter.is_blank()) else return ""
+  last = letters.find_last_where(letter => not letter.is_blank()) else first
+  letters[first..last + 1].join("")
 }
 
 // Returns false if only blank rows are left.
