@@ -745,6 +745,40 @@ test "a heading that may have been meant for early_minutes or lunch is a mistake
   })
 }
 
+test "ditto marks are pointed out, and don't swallow a row" with scenarios {
+  with_tool(() => {
+    set_castle_morning()
+    write_file(
+      "walks",
+      each(
+        "from,to,minutes,notes\nCastle,Cafe,7,cobbles\nStation,Cafe,5,\"\nCafe,Castle,12,\"\n",
+        "from,to,minutes,notes,checked\nCastle,Cafe,7,cobbles,May\nStation,Cafe,5,\" ,May\n"
+          + "Cafe,Castle,12,\",June\n",
+      ),
+    )
+    expect_mistake(
+      "walks: line 3: a quotation mark on its own takes in the lines below it. "
+        + "If it's a ditto mark, write the words out"
+    )
+  })
+}
+
+test "notes that only look like slips are read as they were" with scenarios {
+  with_tool(() => {
+    set_castle_morning(
+      ",early_minutes,why_early,lunch_minutes,lunch_from,lunch_until,lunch_notes",
+      ",5,tickets,,,,none today",
+    )
+    replace_in("places", "Cafe,yes,,,,yes", "Cafe,yes,,,,opens at 12:30")
+    write_file(
+      "walks",
+      "from,to,minutes,notes\nCastle,Cafe,7,\"cobbles,\nthen steps\"\n"
+        + "Station,Cafe,5,\", or by tram\"\nCafe,Castle,12,\"\"\"\"\n",
+    )
+    expect_plan(castle_morning)
+  })
+}
+
 test "a wrong command line exits with 2, and --help names the columns" with scenarios {
   with_tool(() => {
     expect run_command("day places").exit_code == 2
