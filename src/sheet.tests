@@ -122,3 +122,44 @@ test "a sheet gives the same cells however it's laid out" {
     expect (seed, found) == (seed, expected)
   }
 }
+
+// Notes that are quoted as they should be. A comma stands for the separator.
+const quoted_notes: [Str] = [
+  "\"cobbles,\nthen steps\"",
+  "\"a\n\n\"",
+  "\", or by tram\"",
+  "\" \"",
+  "\"\"",
+  "\"\"\"\"",
+  "\"\"\"\nsee above\"",
+  "\" \"\",\nsee above\"",
+  "\"a \"\",\n\"\"\n\"",
+]
+
+const ditto_marks: [Str] = ["\"", "\"  ", "\"\u{a0}"]
+
+test "every row that was typed is read, or else the first ditto mark is pointed out" {
+  for seed in 0..3000 {
+    var rng = random.new(u64(seed)), text = pick(edit rng, ["", "\u{feff}"])
+    var expected = List<Entry>(), first_ditto: Int? = none
+    notes_column = rng.below(wanted.size + 1)
+    for row in 0..1 + rng.below(6) {
+      line = 1 + text.count("\n")
+      var cells = wanted.map(column => if row == 0 { "{column}" } else { "{row}" })
+      if row > 0 { expected.push((line, cells)) }
+      is_ditto = rng.below(4) == 0
+      if is_ditto and first_ditto is none { first_ditto = line }
+      cells.insert(notes_column, pick(edit rng, if is_ditto { ditto_marks } else { quoted_notes }))
+      text.add("{cells.join(",")}\n")
+    }
+
+    separator = pick(edit rng, [",", ";", "\t", "|"])
+    text = text.replace(",", separator).replace("\n", pick(edit rng, ["\n", "\r\n"]))
+    found = entries_in(text) catch mistake {
+      expect (seed, mistake.line) == (seed, first_ditto)
+      continue
+    }
+
+    expect (seed, found, first_ditto) == (seed, expected, none)
+  }
+}
