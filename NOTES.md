@@ -61,6 +61,8 @@ None.
 - A filled cell with no heading is a mistake if the nearest heading to its left is one of those
   columns, since it may be a second slot, say. That goes for the day's lunch columns even when all
   three are empty. Any other such cell is ignored.
+- A ditto mark is pointed out before any other mistake in its file, even if nothing closes it. Tabs
+  and no-break spaces after the mark count as spaces.
 - A walk that's listed twice in one direction with different times is a mistake.
 - A place that no walks lead to from the start gets a warning, and the rest are still planned.
 - A rest and the limit are each at least a minute.

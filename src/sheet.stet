@@ -30,8 +30,15 @@ pub fn Sheet.each_row(
   optional: [OptionalColumns] = [],
   handle: fn(Row) fails Mistake,
 ) {
+  separator = @separator_for(required)
+  if @line_of_ditto_mark(separator) is some(line) {
+    message = "a quotation mark on its own takes in the lines below it. "
+      + "If it's a ditto mark, write the words out"
+    fail Mistake { file: @name, line, message }
+  }
+
   {
-    var reader = csv.reader(@text, @separator_for(required))
+    var reader = csv.reader(@text, separator)
     headings = read_headings(edit reader)
     var columns = copy required
     for group in optional {
@@ -66,15 +73,43 @@ pub fn Sheet.each_row(
 const separators: [csv.Separator] = [',', ';', '\t', '|']
 
 // The separator that finds the most of `columns` among the headings. The other rows aren't a safe
-// guide, since blank ones have any width, and names and notes hold commas.
+// guide, since blank ones have any width, and names and notes hold commas. If a ditto mark hides
+// the headings from all of them, it's the one that shows up the mark.
 fn Sheet.separator_for(self, columns: [Str]) -> csv.Separator {
   best = separators.max_by(separator => {
     var reader = csv.reader(@text, separator)
-    headings = read_headings(edit reader) catch csv.ParseError(_) { return -1 }
-    columns.count(column => headings.has(column))
+    found = {
+      headings = read_headings(edit reader)
+      columns.count(column => headings.has(column))
+    } catch csv.ParseError(_) {
+      -1
+    }
+
+    (found, found <= 0 and @line_of_ditto_mark(separator) is not none)
   })
 
   best else panic("there are separators")
+}
+
+// To CSV, a ditto mark opens a cell that takes in every row down to the next quotation mark. This
+// looks at the text itself, since the reader might only fail there, and name the wrong line.
+fn Sheet.line_of_ditto_mark(self, separator: csv.Separator) -> Size? {
+  text = @text.trim_prefix("\u{feff}")
+  var line = 1, is_quoted = false, stands_alone = false
+  for at, byte in text.bytes {
+    if byte == '\n' {
+      if is_quoted and stands_alone { return line }
+      line += 1
+    } else if byte == '"' {
+      is_quoted = not is_quoted
+      previous = text.get(at - 1) else '\n'
+      if not is_quoted or previous == '"' { continue }  // A doubled mark is within its cell.
+      if previous != '\n' and previous != separator { return none }  // The reader refuses this.
+      stands_alone = text[at + 1..].cut('\n').0.cut(separator).0.is_blank()
+    }
+  }
+
+  none
 }
 
 fn read_headings(edit reader: csv.Reader) -> List<Text> {

@@ -44,6 +44,15 @@ test "a mistake is named, with its line" {
   expect read(`"from";"to"`) == "a.csv: there's no column named n"
 }
 
+test "a quotation mark in the middle of a cell is blamed, and not a good note below it" {
+  expect read("n,at,ok,notes\n1,,,a 6\" step\n1,,,\"a,\"\n").starts_with("a.csv: line 2: ")
+}
+
+test "a ditto mark's line counts those of a note before it in the row" {
+  expect read("n,at,ok,a,b\n1,,,\"x\ny\",\"\n1,,,,\"\n")
+    .starts_with("a.csv: line 3: a quotation mark on its own")
+}
+
 test "a number has to be whole and in range" {
   cell = each("", "0", "-1", "1.5", "ten", "4294967296", "99999999999999999999999")
   expect read("n,at,ok\n{cell},,no\n")
@@ -123,7 +132,8 @@ test "a sheet gives the same cells however it's laid out" {
   }
 }
 
-// Notes that are quoted as they should be. A comma stands for the separator.
+// Notes that are quoted as they should be. A comma stands for the separator. The first three would
+// do as headings, which a blank one wouldn't.
 const quoted_notes: [Str] = [
   "\"cobbles,\nthen steps\"",
   "\"a\n\n\"",
@@ -149,7 +159,15 @@ test "every row that was typed is read, or else the first ditto mark is pointed 
       if row > 0 { expected.push((line, cells)) }
       is_ditto = rng.below(4) == 0
       if is_ditto and first_ditto is none { first_ditto = line }
-      cells.insert(notes_column, pick(edit rng, if is_ditto { ditto_marks } else { quoted_notes }))
+      notes = if is_ditto {
+        ditto_marks
+      } else if row == 0 {
+        quoted_notes[..3]
+      } else {
+        quoted_notes
+      }
+
+      cells.insert(notes_column, pick(edit rng, notes))
       text.add("{cells.join(",")}\n")
     }
 
