@@ -52,8 +52,21 @@ fn complain(exit: Exit, message: Str) -> u8 {
   io.report(exit.code, "tourplan: {system.unquoted_line(message)}")
 }
 
+// Returns `code`, unless the text can't be written.
+fn finish_with(text: Str, code: u8) -> u8 {
+  io.write_stdout(text) catch e {
+    return complain(:output_lost, "the output is incomplete: {e.text()}")
+  }
+
+  code
+}
+
 fn main() -> u8 {
-  options = cli.read<Options>("tourplan") catch e { return cli.report(e) }
+  options = cli.read<Options>("tourplan", prints_help: false) catch e {
+    if e.reason is not :help { return cli.report(e) }
+    return finish_with(e.help.map(line => "{line}\n").join(""), 0)
+  }
+
   tour = input.read_tour(load(options.day), load(options.places), load(options.walks)) catch e {
     return match e {
       Mistake(mistake) => complain(:bad_input, mistake.describe())
@@ -66,9 +79,5 @@ fn main() -> u8 {
   }
 
   outcome = search_for(options.time_limit, tour)
-  io.write_stdout(report.describe(outcome)) catch e {
-    return complain(:output_lost, "the output is incomplete: {e.text()}")
-  }
-
-  exit_for(outcome).code
+  finish_with(report.describe(outcome), exit_for(outcome).code)
 }
