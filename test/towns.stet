@@ -58,6 +58,33 @@ pub fn with_lunch_between(from: Time, until: Time, town: Tour) -> Tour {
   tour
 }
 
+// Places in rows of `width`, each `walk` minutes from its neighbors, with no seats or stops. The
+// day is as in `random_town`, and starts and finishes at the first corner.
+pub fn grid_town(place_count: Int, width: Int, walk: Int) -> Tour {
+  var tour = Tour {
+    ..random_town(0, 0),
+    places: List.filled_by(place_count, id => Place { name: "P{id}" }),
+    walks: Map(),
+    finish: 0,
+  }
+
+  for id in 0..place_count {
+    for other in [if id % width > 0 { id - 1 } else { -1 }, id - width] {
+      if other < 0 { continue }
+      tour.walks[(other, id)] = walk
+      tour.walks[(id, other)] = walk
+    }
+  }
+
+  tour
+}
+
+pub fn slots_every(gap: Int, from: Int = 9 * 60, until: Int = 17 * 60) -> List<Time> {
+  var slots = List<Time>()
+  for slot in from..until by gap { slots.push(slot) }
+  slots
+}
+
 fn random_stop(edit rng: random.Rng) -> Stop {
   var slots = List<Time>()
   if rng.below(3) == 0 {
