@@ -1,8 +1,10 @@
 // README.md says to count on an eight-hour day of 15 stops being settled in the usual time. This
 // holds the built program, $PROGRAM, to that where there are frequent slots or many seats.
+import error
 import /src/tour { Lunch, Stop, Tour }
-import ./command { check_against }
-import ./towns { grid_town, slots_every }
+import ./command { check, check_against, output_for }
+import ./guide { follow }
+import ./towns { grid_town, slots_every, town_with_frequent_slots }
 
 fn stop_every(gap: Int) -> Stop {
   Stop { interest: 5, visit_minutes: 10, slots: slots_every(gap) }
@@ -38,4 +40,17 @@ fn main() {
   }
 
   check_against("60 seats", town_of_seats(), 70, in_usual_time: true)
+
+  for seed in 0..12 {
+    tour = town_with_frequent_slots(u64(seed), 15, most_places: 60)
+    output = output_for(tour, in_usual_time: true)
+    if not output.contains("No plan has more.") { fail error.other("town {seed}: {output}") }
+    _ = follow(output, tour) catch e { fail error.other("town {seed}: {e}, in {output}") }
+  }
+
+  // These are small enough for their totals to be checked. They end early, or all would fit.
+  for seed in 0..40 {
+    town = town_with_frequent_slots(u64(seed), 9, most_places: 16)
+    check("9 stops, town {seed}", Tour { ..town, finish_by: 13 * 60 + seed })
+  }
 }

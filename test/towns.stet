@@ -85,6 +85,33 @@ pub fn slots_every(gap: Int, from: Int = 9 * 60, until: Int = 17 * 60) -> List<T
   slots
 }
 
+// A grid of up to `most_places`, whose stops have frequent slots, and may open late or close early.
+// They're equally interesting, and only most of 15 would fit, so many plans have to be ruled out.
+pub fn town_with_frequent_slots(seed: u64, stop_count: Int, most_places: Int) -> Tour {
+  var rng = random.new(seed)
+  place_count = stop_count + 1 + rng.below(most_places - stop_count)
+  var tour = grid_town(place_count, width: 4 + rng.below(3), walk: 3 + rng.below(4))
+  tour.rest_minutes = 10 + rng.below(11)
+  tour.max_between_rests = 50 + rng.below(60)
+  tour.early_minutes = rng.below(2) * rng.below(8)
+
+  seat_gap = 1 + rng.below(3)
+  for id, edit place in tour.places { place.has_seating = id % seat_gap == 0 }
+
+  gaps = [1, 1, 2, 3, 5, 10, 15]
+  (usual_gap, is_mixed) = (gaps[rng.below(gaps.size)], rng.below(3) == 0)
+  for edit place in tour.places[1..stop_count + 1] {
+    slots = slots_every(
+      if is_mixed { gaps[rng.below(gaps.size)] } else { usual_gap },
+      from: 9 * 60 + rng.below(2) * rng.below(90),
+      until: 17 * 60 - rng.below(2) * rng.below(90),
+    )
+    place.stop = Stop { interest: 5, visit_minutes: 12 + rng.below(14), slots }
+  }
+
+  if rng.below(2) == 0 { with_lunch_between(12 * 60, 14 * 60, tour) } else { tour }
+}
+
 fn random_stop(edit rng: random.Rng) -> Stop {
   var slots = List<Time>()
   if rng.below(3) == 0 {
