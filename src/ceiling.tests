@@ -21,7 +21,7 @@ test "a stop whose last slot is out of reach adds nothing" {
 }
 
 test "rests are taken out of the time that's left" {
-  group = Group { time: 0, strain: 10, can_linger: false }
+  group = Group { time: 0, strain: 10, latest: 0 }
   on_foot = [20, 25, 30, 31, 60, 70, 71].map(finish_by => {
     most_minutes_on_foot(group, street([corner()], finish_by, limit: 30))
   })
@@ -31,7 +31,7 @@ test "rests are taken out of the time that's left" {
 
 test "so is lunch, as one of those rests, until it has been eaten" {
   tour = with_lunch(street([corner()], finish_by: 100, limit: 30), 40, from: 0, until: 100)
-  fed = Group { time: 0, strain: 0, can_linger: false }
+  fed = Group { time: 0, strain: 0, latest: 0 }
   expect most_minutes_on_foot(fed, tour) == 80
   expect most_minutes_on_foot(Group { ..fed, needs_lunch: true }, tour) == 60
 }

@@ -1,18 +1,28 @@
 // The group's state partway through a plan. Each change returns none if it would take the group
 // past its limit or past the finish time.
+import ./run { Gap }
 import ./tour { Minutes, Place, Time, Tour }
 
 pub data Group {
   time: Time,
   strain: Minutes,  // The minutes since the last rest.
-  // True if no timed entry has come since the last rest. That rest can then still be made longer,
-  // so the group can be here at any later time with no more strain.
-  can_linger: Bool,
+  // By lingering over that rest, the group can also be here every `gap` minutes until `latest`,
+  // with no more strain. That's at any time until there's a timed entry, which has to move to a
+  // later slot.
+  latest: Time,
+  gap: Gap = 1,
   needs_lunch: Bool = false,
-}
+} where time <= latest
 
 pub fn Group.at_start(tour: Tour) -> Group {
-  Group { time: tour.start_time, strain: 0, can_linger: false, needs_lunch: tour.lunch is not none }
+  time = tour.start_time
+  Group { time, strain: 0, latest: time, needs_lunch: tour.lunch is not none }
+}
+
+// The group as it gets up from a rest that can end at this time.
+pub fn Group.rested(time: Int, needs_lunch: Bool, tour: Tour) -> Group? {
+  if time > tour.finish_by { return none }
+  Group { time, strain: 0, latest: tour.finish_by, needs_lunch }
 }
 
 // The group after it has walked, toured or stood for this long.
@@ -20,21 +30,18 @@ pub fn Group.after(self, minutes: Size, tour: Tour) -> Group? {
   time = @time + minutes
   strain = @strain + minutes
   if time > tour.finish_by or strain > tour.max_between_rests { return none }
-  Group { ..self, time, strain }
+  Group { ..self, time, strain, latest: min(@latest + minutes, tour.finish_by) }
 }
 
 pub fn Group.after_rest(self, tour: Tour) -> Group? {
-  time = @time + tour.rest_minutes
-  if time > tour.finish_by { return none }
-  Group { ..self, time, strain: 0, can_linger: true }
+  Group.rested(@time + tour.rest_minutes, @needs_lunch, tour)
 }
 
 // The group after it has sat down at once, waited for the lunch hours if it's early, and eaten.
 pub fn Group.after_lunch(self, tour: Tour) -> Group? {
   lunch = try tour.lunch
   time = lunch.begins(@time) + lunch.minutes
-  if time > lunch.until or time > tour.finish_by { return none }
-  Group { time, strain: 0, can_linger: true, needs_lunch: false }
+  if time > lunch.until { none } else { Group.rested(time, needs_lunch: false, tour: tour) }
 }
 
 // What a group does at the door while it's early for a timed entry.
@@ -49,24 +56,42 @@ pub fn Group.after_being_early(self, pastime: Pastime, door: Place, tour: Tour) 
     else => return none
   }
 
-  time = max(rested.time, @time + tour.early_minutes)
-  if time > tour.finish_by { return none }
-  Group { ..rested, time }
+  Group.rested(max(rested.time, @time + tour.early_minutes), rested.needs_lunch, tour)
 }
 
-// The group as it's admitted at `slot`, having lingered over its last rest or else stood in line.
+// How long the group has to stand here until `time`, if it has lingered as long as it can.
+pub fn Group.standing_until(self, time: Int) -> Int {
+  max(time - @latest, if @gap == 1 { 0 } else { (time - @time) % @gap })
+}
+
+// The group as it's admitted at `slot`, having lingered over its last rest and then stood in line.
 pub fn Group.at_slot(self, slot: Time, tour: Tour) -> Group? {
-  strain = if @can_linger { @strain } else { @strain + slot - @time }
-  if slot < @time or slot > tour.finish_by or strain > tour.max_between_rests { return none }
-  Group { ..self, time: slot, strain, can_linger: false }
+  if slot < @time or slot > tour.finish_by { return none }
+  strain = @strain + @standing_until(slot)
+  if strain > tour.max_between_rests { return none }
+  Group { time: slot, strain, latest: slot, needs_lunch: @needs_lunch }
+}
+
+// As `at_slot`, where there's another slot every `gap` minutes until `last`. That's a multiple of
+// the group's own gap, so it would stand as long for each one that it can linger for.
+pub fn Group.at_slots(self, slot: Time, gap: Int, last: Time, tour: Tour) -> Group? {
+  admitted = try @at_slot(slot, tour)
+  spare = min(last, @latest + @standing_until(slot)) - slot
+  if spare < gap { return admitted }
+  Group { ..admitted, latest: min(slot + spare.round_down(gap), tour.finish_by), gap }
 }
 
 // Whether this group can do all that `other` can, from the same place. Being earlier and fresher
-// isn't enough, since a group that can't linger may have to stand for the time that it's ahead.
+// isn't enough, since it may have to stand until a time that the other can linger for.
 pub fn Group.is_as_good_as(self, other: Group) -> Bool {
   if @time > other.time or (@needs_lunch and not other.needs_lunch) { return false }
-  if @can_linger { return @strain <= other.strain }
-  not other.can_linger and @strain + (other.time - @time) <= other.strain
+  spare = other.strain - @strain
+  if spare < 0 or other.latest - @latest > spare { return false }
+  if @gap - 1 <= spare { return true }
+
+  // It stands this long for the other's first time, and for the rest too if they keep in step.
+  standing = (other.time - @time) % @gap
+  standing + (other.latest - other.time) <= spare or (standing <= spare and other.gap % @gap == 0)
 }
 
 // The search drops a group when it has one that's as good. This is why that loses no plan: whatever

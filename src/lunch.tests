@@ -4,7 +4,7 @@ fn is_too_late(time: Int, strain: Int, needs_lunch: Bool = true) -> Bool {
   places = [sight(1, 5), bench(), cafe(), cafe()]
   tour = with_lunch(street(places, limit: 40), 30, from: 0, until: 100)
   LunchWalks(tour.stops(), tour, Routes(tour))
-    .is_too_late(0, Group { time, strain, can_linger: false, needs_lunch }, tour)
+    .is_too_late(0, Group { time, strain, latest: time, needs_lunch }, tour)
 }
 
 test "a group needs time to walk to the nearest lunch place and eat, unless it has eaten" {

@@ -144,6 +144,31 @@ pub fn random_early_tour(seed: u64, max_places: Int = 6) -> Tour {
   Tour { ..tour, early_minutes: [1, 1, 2, 3, 4, 6, 9][seed % 7] }
 }
 
+// Most stops have a few runs of evenly spaced slots. The days are longer, so that the group can
+// linger for many of them.
+pub fn random_tour_with_runs(seed: u64) -> Tour {
+  var tour = if seed % 3 == 0 { random_tour(seed) } else { random_early_tour(seed / 3) }
+  var rng = random.new(seed +% 1)
+  if seed % 3 == 1 { tour.early_minutes = 0 }
+  tour.finish_by += rng.below(20)
+  for edit place in tour.places {
+    edit stop = place.stop else continue
+    var slots = List<Time>(), slot = 0
+    for _ in 0..rng.below(4) {
+      slot += rng.below(16)
+      gap = 1 + rng.below(6)
+      for _ in 0..1 + rng.below(12) {
+        slots.push(slot)
+        slot += gap
+      }
+    }
+
+    stop.slots = slots
+  }
+
+  tour
+}
+
 fn random_place(edit rng: random.Rng, id: Int, finish_by: Int) -> Place {
   slot_count = if rng.below(2) == 0 { 0 } else { 1 + rng.below(3) }
   slots: List<Time> = List.filled_by(slot_count, _ => Time(rng.below(finish_by + 2)))

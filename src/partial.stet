@@ -1,6 +1,7 @@
 // Partial plans, and the moves that extend them.
 import ./group { Group, Pastime }
 import ./routes { Routes }
+import ./run { Run }
 import ./schedule { Action, Move }
 import ./tour { Place, PlaceId, Stop, Time, Tour }
 
@@ -9,6 +10,7 @@ pub type Partial {
   pub readonly place: PlaceId,
   pub readonly group: Group,
   came_by: (Frozen<Partial>, Action)?,
+  has_rested: Bool = false,  // Whether that move had a rest in it, as one at a door does.
 }
 
 pub fn Partial.at_start(tour: Tour) -> Partial {
@@ -30,12 +32,18 @@ pub spec fn Partial.arrival_at(self, goal: PlaceId, tour: Tour, routes: Routes) 
 pub spec fn Partial.can_be_at(self, goal: PlaceId, time: Int, strain: Int, routes: Routes) -> Bool {
   routes.distance(@place, goal) is some(walk)
     and @group.time + walk <= time
-    and @group.strain + (if @group.can_linger { walk } else { time - @group.time }) <= strain
+    and @group.strain + walk + @group.standing_until(time - walk) <= strain
 }
 
-pub fn Partial.moves(self) -> List<Move> {
+// The moves that have the group here `delay` minutes after its time, which it can linger for.
+pub fn Partial.moves(self, delay: Int = 0) -> List<Move> {
   (earlier, action) = @came_by else return []
-  earlier.moves() + [Move { place: @place, action }]
+
+  // Without a rest in this move, the earlier plan's last rest has to end just when this one's does.
+  rested_at = @group.time + delay - @group.strain
+  lingering = if @has_rested { 0 } else { rested_at - (earlier.group.time - earlier.group.strain) }
+  delayed: Action = if action is :visit_at(slot) { :visit_at(slot + delay) } else { action }
+  earlier.moves(lingering) + [Move { place: @place, action: delayed }]
 }
 
 // A rest at a seat. Lunch is one too, so a sitting that isn't before lunch is the meal itself for a
@@ -91,15 +99,15 @@ pub fn with_rests(
   while next < plans.size {
     invariant 0 <= next and (next < plans.size or plans.size == 0)
     invariant every i in next..plans.size { settled_by <= plans[i].group.time }
-    invariant every entry in open { entry.is_no_sooner_than(settled_by) }
+    invariant every entry in open { entry.is_no_sooner_than(settled_by, tour) }
     invariant every sitting in sittings {
-      has_rested(plans, sitting, settled_by) or any entry in open { entry.sitting == sitting }
+      has_rested(plans, sitting, settled_by, tour) or any entry in open { entry.sitting == sitting }
     }
 
     invariant every i in 0..next {
       every sitting in sittings {
         if rest_ends(plans[i], sitting, tour, routes) is some(time) {
-          has_rested(plans, sitting, time)
+          has_rested(plans, sitting, time, tour)
             or any entry in open { entry.sitting == sitting and entry.time() <= time }
         }
       }
@@ -111,7 +119,7 @@ pub fn with_rests(
     prove every i in 0..next {
       every sitting in sittings {
         if rest_ends(plans[i], sitting, tour, routes) is some(time) {
-          has_rested(plans, sitting, time)
+          has_rested(plans, sitting, time, tour)
             or any entry in open { entry.sitting == sitting and entry.time() <= time }
         }
       }
@@ -126,6 +134,7 @@ pub fn with_rests(
       place: entry.sitting.seat,
       group,
       came_by: (plans[from], action),
+      has_rested: true,
     }))
 
     spec settled_by = group.time
@@ -149,7 +158,9 @@ pub spec fn has_every_rest(
 ) -> Bool {
   every plan in plans {
     every sitting in sittings {
-      if rest_ends(plan, sitting, tour, routes) is some(time) { has_rested(plans, sitting, time) }
+      if rest_ends(plan, sitting, tour, routes) is some(time) {
+        has_rested(plans, sitting, time, tour)
+      }
     }
   }
 }
@@ -162,14 +173,21 @@ pub spec fn rest_ends(plan: Partial, sitting: Sitting, tour: Tour, routes: Route
   sitting.taken_by(try plan.arrival_at(sitting.seat, tour, routes), tour)?.time
 }
 
-pub spec fn has_rested(plans: [Frozen<Partial>], sitting: Sitting, latest: Int) -> Bool {
+pub spec fn has_rested(
+  plans: [Frozen<Partial>],
+  sitting: Sitting,
+  latest: Int,
+  tour: Tour,
+) -> Bool {
   any plan in plans {
-    plan.place == sitting.seat and is_fresh_from(sitting, plan.group) and plan.group.time <= latest
+    plan.place == sitting.seat
+      and is_fresh_from(sitting, plan.group, tour)
+      and plan.group.time <= latest
   }
 }
 
-pub spec fn is_fresh_from(sitting: Sitting, group: Group) -> Bool {
-  group.strain == 0 and group.can_linger and group.needs_lunch == sitting.is_before_lunch
+pub spec fn is_fresh_from(sitting: Sitting, group: Group, tour: Tour) -> Bool {
+  group == Group.rested(group.time, sitting.is_before_lunch, tour)
 }
 
 // `soonest` has the position of the plan to come from, and the group after its rest here.
@@ -184,28 +202,30 @@ fn OpenSitting.time(self) -> Int {
 fn OpenSitting.consider(edit self, from: Size, plan: Partial, tour: Tour, routes: Routes) {
   claim @sitting == old @sitting and @time() <= (old self).time()
   claim if rest_ends(plan, @sitting, tour, routes) is some(time) { @time() <= time }
-  claim @soonest == old @soonest or @is_no_sooner_than(plan.group.time)
+  claim @soonest == old @soonest or @is_no_sooner_than(plan.group.time, tour)
 
   arrived = plan.walk_to(@sitting.seat, tour, routes) else return
   rested = @sitting.taken_by(arrived, tour) else return
   if rested.time < @time() { @soonest = (from, rested) }
 }
 
-spec fn OpenSitting.is_no_sooner_than(self, time: Int) -> Bool {
+spec fn OpenSitting.is_no_sooner_than(self, time: Int, tour: Tour) -> Bool {
   if @soonest is some((_, group)) {
-    is_fresh_from(@sitting, group) and time <= group.time
+    is_fresh_from(@sitting, group, tour) and time <= group.time
   } else {
     true
   }
 }
 
 // The ways to go on from any of `plans` and tour one stop, apart from those that another beats.
+// `runs` has its slots.
 // `is_promising` is asked of the group after the visit. Once it has turned a group down, it isn't
 // asked about the same strain at a later slot.
 pub fn visits(
   plans: [Frozen<Partial>],
   place: PlaceId,
   stop: Stop,
+  runs: [Run],
   tour: Tour,
   routes: Routes,
   is_promising: fn(Group) -> Bool,
@@ -248,28 +268,50 @@ pub fn visits(
 
     // The first slot isn't always the best. After a longer rest, a later one can mean less standing
     // at the next stop.
-    for tried, slot in stop.slots {
-      invariant every done: Group {
-        if covers(before, done) { covers(toured, done) }
-      }
-
-      invariant every done: Group {
-        if leads_to(way.group, stop, done, tour) and every i in tried..stop.slots.size {
-          stop.slots[i] + stop.visit_minutes != done.time
-        } {
-          covers(toured, done) or is_turned_down(done, is_promising)
-        }
-      }
-
-      admitted = way.group.at_slot(slot, tour) else continue
-      group = admitted.after(stop.visit_minutes, tour) else break
-      if not is_promising(group) { break }
-      keep_best(edit toured, Way { from: way.from, group, action: :visit_at(slot) })
-      if not way.group.can_linger { break }
+    for run in runs {
+      if run.last < way.group.time { continue }
+      if not try_run(edit toured, way, run, stop, tour, is_promising) { break }
     }
   }
 
-  toured.map(way => Partial { place, group: way.group, came_by: (plans[way.from], way.action) })
+  toured.map(way => Partial {
+    place,
+    group: way.group,
+    came_by: (plans[way.from], way.action),
+    has_rested: way.has_rested,
+  })
+}
+
+// Adds the ways to go in at the run's slots. Returns whether any later slots are worth trying.
+fn try_run(
+  edit toured: List<Way>,
+  way: Way,
+  run: Run,
+  stop: Stop,
+  tour: Tour,
+  is_promising: fn(Group) -> Bool,
+) -> Bool {
+  // The group's times and the slots fall the same way every `cycle` minutes, so each slot of the
+  // first cycle stands for those of the later ones.
+  at_door = way.group
+  cycle = run.gap / run.gap.gcd(at_door.gap) * at_door.gap
+  first = run.first_from(at_door.time)
+  var slot = first
+  while slot <= run.last {
+    toured_by = at_door.at_slots(slot, cycle, run.last, tour)?.after(stop.visit_minutes, tour)
+    if toured_by is some(group) and is_promising(group) {
+      keep_best(edit toured, Way { ..way, group, action: :visit_at(slot) })
+    } else if at_door.standing_until(slot) == 0 {
+      return false
+    }
+
+    // Once it can linger no more, a later slot only means more standing.
+    if slot >= at_door.latest { return false }
+    slot += run.gap
+    if slot == first + cycle { slot = max(slot, run.first_from(at_door.latest)) }
+  }
+
+  true
 }
 
 // The ways to spend `early_minutes` at the door, apart from those that another beats. A rest there
@@ -285,7 +327,7 @@ fn ways_to_be_early(arrivals: [Way], door: Place, tour: Tour) -> List<Way> {
 
     for pastime in Pastime.all {
       group = way.group.after_being_early(pastime, door, tour) else continue
-      keep_best(edit ways, Way { ..way, group })
+      keep_best(edit ways, Way { ..way, group, has_rested: pastime is not :stand })
     }
   }
 
@@ -326,13 +368,12 @@ pub spec fn gets_in(arrived: Group, place: PlaceId, stop: Stop, done: Group, tou
 
 pub spec fn leads_to(at_door: Group, stop: Stop, done: Group, tour: Tour) -> Bool {
   entry = done.time - stop.visit_minutes
-  in_line = if at_door.can_linger { 0 } else { entry - at_door.time }
-  not done.can_linger
+  done.latest == done.time
     and (done.needs_lunch or not at_door.needs_lunch)
     and done.time <= tour.finish_by
     and done.strain <= tour.max_between_rests
     and at_door.time <= entry
-    and at_door.strain + in_line + stop.visit_minutes <= done.strain
+    and at_door.strain + at_door.standing_until(entry) + stop.visit_minutes <= done.strain
     and (stop.slots.size == 0 or any slot in stop.slots { slot == entry })
 }
 
@@ -346,7 +387,7 @@ pub spec fn is_turned_down(done: Group, is_promising: fn(Group) -> Bool) -> Bool
 fn answer_of(is_promising: fn(Group) -> Bool, group: Group) -> Bool? { is_promising(group) }
 
 // A move from the plan at position `from`, and the group that results.
-type Way { from: Size, action: Action, group: Group }
+type Way { from: Size, action: Action, group: Group, has_rested: Bool = false }
 
 fn keep_best(edit ways: List<Way>, way: Way) {
   // A way is only dropped for one that's as good, which `keeps_its_lead` shows to be safe.

@@ -1,3 +1,4 @@
+import ./run { runs_in }
 import ./sample { bench, corner, sight, street }
 
 fn rests_from_start(tour: Tour, seats: [PlaceId]) -> List<Frozen<Partial>> {
@@ -11,16 +12,36 @@ test "a distant seat is reached by resting on the way, and only as often as need
   expect plans[3].moves() == [Move { place: 1, action: :rest }, Move { place: 3, action: :rest }]
 }
 
+// The ways to tour the stop, once the group has had the chance to rest at `seat`.
+fn visits_to(
+  place: PlaceId,
+  seat: PlaceId,
+  tour: Tour,
+  is_promising: fn(Group) -> Bool,
+) -> List<Partial> {
+  stop = tour.places[place].stop else panic("it's a sight")
+  plans = rests_from_start(tour, [seat])
+  visits(plans, place, stop, runs_in(stop.slots), tour, Routes(tour), is_promising)
+}
+
 test "later slots aren't tried once one has been turned down" {
-  tour = street([bench(), sight(1, 5, [20, 40, 60])])
-  stop = tour.places[1].stop else panic("it's a sight")
-  ways = visits(rests_from_start(tour, [0]), 1, stop, tour, Routes(tour), group => group.time != 45)
-  expect ways.map(way => way.group.time) == [25]
+  tour = street([bench(), sight(1, 5, [20, 21, 40, 41, 60])])
+  ways = visits_to(1, seat: 0, tour: tour, is_promising: group => group.time != 45)
+  expect ways.map(way => (way.group.time, way.group.latest)) == [(25, 26)]
 }
 
 test "a visit is kept if it's sooner or leaves the group fresher" {
   tour = street([corner(), bench(), sight(1, 5, [20, 40, 60])])
-  stop = tour.places[2].stop else panic("it's a sight")
-  ways = visits(rests_from_start(tour, [1]), 2, stop, tour, Routes(tour), _ => true)
-  expect ways.map(way => (way.group.time, way.group.strain)) == [(25, 25), (45, 15), (65, 15)]
+  ways = visits_to(2, seat: 1, tour: tour, is_promising: _ => true)
+  expect ways.map(way => way.group) == [
+    Group { time: 25, strain: 25, latest: 25 },
+    Group { time: 45, strain: 15, latest: 65, gap: 20 },
+  ]
+}
+
+test "one visit stands for a whole day of slots, and its moves can be put off to any of them" {
+  tour = street([bench(), sight(1, 5, List.filled_by(900, minute => 20 + minute))])
+  [way] = visits_to(1, seat: 0, tour: tour, is_promising: _ => true) else panic("there's one way")
+  expect way.moves(delay: 77)
+    == [Move { place: 0, action: :rest }, Move { place: 1, action: :visit_at(97) }]
 }

@@ -1,7 +1,7 @@
 import /test/guide { follow }
 import /test/towns { random_town }
 import ./itinerary { Step }
-import ./model { random_early_tour, random_tour, random_tour_with_lunch }
+import ./model { random_early_tour, random_tour, random_tour_with_lunch, random_tour_with_runs }
 import ./sample { cafe, corner, sight, street, with_lunch }
 
 test "the guide is told that a better plan may exist just when the search was cut short" {
@@ -22,6 +22,7 @@ test "what's printed can be followed, and its figures are right, on many tours" 
       random_tour(u64(seed), max_places: 8),
       random_tour_with_lunch(u64(seed), max_places: 8),
       random_early_tour(u64(seed), max_places: 8),
+      random_tour_with_runs(u64(seed)),
     ] {
       outcome = search.plan(tour, () => false)
       day = outcome.best else continue

@@ -200,7 +200,7 @@ pub spec fn group_at(rival: Itinerary, at: Int) -> Group {
   Group {
     time: time_at(rival, at),
     strain: min(strain_at(rival, at), rival.tour.max_between_rests),
-    can_linger: false,
+    latest: time_at(rival, at),
     needs_lunch: needs_lunch(rival, at),
   }
 }

@@ -21,6 +21,7 @@ import ./partial {
 }
 import ./rival
 import ./routes { Routes }
+import ./run { Run, runs_in }
 import ./schedule { steps_for }
 import ./tour { PlaceId, Stop, Time, Tour, is_among }
 
@@ -135,6 +136,7 @@ type Search {
   lunch_walks: LunchWalks,
   sittings: List<Sitting>,
   stops: List<(PlaceId, Stop)>,
+  runs: List<List<Run>>,  // The slots of each of those stops.
   best: Finished? = none,
 }
   claim @routes.are_quickest(@tour) and @ceilings.are_fair(@stops, @tour, @routes)
@@ -163,7 +165,8 @@ fn Search.new(tour: Tour) -> Search {
 
   ceilings = Ceilings(stops, tour, routes)
   lunch_walks = LunchWalks(stops, tour, routes)
-  Search { tour, routes, ceilings, lunch_walks, sittings, stops }
+  runs = stops.map(((_, stop)) => runs_in(stop.slots))
+  Search { tour, routes, ceilings, lunch_walks, sittings, stops, runs }
 }
 
 fn can_visit(
@@ -177,7 +180,7 @@ fn can_visit(
     if can_tour(plans, place, stop, done, tour, routes) { result }
   }
 
-  not visits(plans, place, stop, tour, routes, _ => true).is_empty()
+  not visits(plans, place, stop, runs_in(stop.slots), tour, routes, _ => true).is_empty()
 }
 
 // Returns the highest ceiling among the plans that there wasn't room for, if there were any.
@@ -262,7 +265,7 @@ fn Search.add_candidates(
     if branch.toured.has(place) { continue }
     leave_by = @tour.finish_by - (@routes.minutes(place, @tour.finish) else continue)
     interest = branch.interest + stop.interest
-    arrivals = visits(plans, place, stop, @tour, @routes, group => {
+    arrivals = visits(plans, place, stop, @runs[tried], @tour, @routes, group => {
       group.time <= leave_by
         and not @lunch_walks.is_too_late(place, group, @tour)
         and interest + @ceilings.gain(place, group, open, @tour, @routes) >= bar

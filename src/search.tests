@@ -1,6 +1,9 @@
 import /test/exhaustive { most_interest }
 import /test/towns { random_town, with_lunch_between }
-import ./model { Best, best_by_brute_force, random_early_tour, random_tour, random_tour_with_lunch }
+import ./model {
+  Best, best_by_brute_force, random_early_tour, random_tour, random_tour_with_lunch,
+  random_tour_with_runs,
+}
 import ./tour { Place }
 import ./sample { bench, cafe, corner, sight, street, with_lunch, with_seats }
 
@@ -193,6 +196,15 @@ test "they agree with it on many tours with lunch too, or where the group has to
 
     is_only_lunch = expected is none and best_by_brute_force(tour.without_lunch()) is not none
     expect (seed, outcome.without_lunch is not none) == (seed, is_only_lunch)
+  }
+}
+
+test "the search agrees with the model on many tours whose slots come in runs" {
+  set_time_limit(120s)
+  batch = each(0..8)
+  for seed in batch * 400..(batch + 1) * 400 {
+    tour = random_tour_with_runs(u64(seed))
+    expect (seed, best_plan(tour).map(day => summary(day))) == (seed, best_by_brute_force(tour))
   }
 }
 
