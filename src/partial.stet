@@ -94,50 +94,31 @@ pub fn with_rests(
   }
 
   // This is Dijkstra's algorithm. `open` has the sittings whose soonest end isn't yet certain.
-  var open = sittings.map(sitting => OpenSitting { sitting }), next = 0
-  spec var settled_by = 0  // When the latest of the certain rests ends.
-  while next < plans.size {
-    invariant 0 <= next and (next < plans.size or plans.size == 0)
-    invariant every i in next..plans.size { settled_by <= plans[i].group.time }
-    invariant every entry in open { entry.is_no_sooner_than(settled_by, tour) }
-    invariant every sitting in sittings {
-      has_rested(plans, sitting, settled_by, tour) or any entry in open { entry.sitting == sitting }
+  needs_lunch = plans.any(plan => plan.group.needs_lunch)
+  var open = sittings.filter_map(sitting => {
+    if sitting.is_before_lunch and not needs_lunch { none } else { OpenSitting { sitting } }
+  })
+
+  var considered = 0
+  loop {
+    for from in considered..plans.size {
+      plan = plans[from]
+      for edit entry in open { entry.consider(from, plan, tour, routes) }
     }
 
-    invariant every i in 0..next {
-      every sitting in sittings {
-        if rest_ends(plans[i], sitting, tour, routes) is some(time) {
-          has_rested(plans, sitting, time, tour)
-            or any entry in open { entry.sitting == sitting and entry.time() <= time }
-        }
+    considered = plans.size
+    soonest = open.min_by(entry => entry.ends)?.ends else break
+    if soonest > tour.finish_by { break }
+
+    // A rest that follows any of the open ones can't end before this.
+    certain_by = min(soonest + tour.rest_minutes, tour.finish_by)
+    for entry in open {
+      if entry.ends <= certain_by {
+        plans.push(Frozen.of(entry.rest_after(plans[entry.from], tour)))
       }
     }
 
-    for edit entry in open { entry.consider(next, plans[next], tour, routes) }
-
-    next += 1
-    prove every i in 0..next {
-      every sitting in sittings {
-        if rest_ends(plans[i], sitting, tour, routes) is some(time) {
-          has_rested(plans, sitting, time, tour)
-            or any entry in open { entry.sitting == sitting and entry.time() <= time }
-        }
-      }
-    }
-
-    if next < plans.size { continue }
-
-    entry = open.swap_remove(open.find_min_by(other => other.time()) else break)
-    (from, group) = entry.soonest else break
-    action: Action = if group.needs_lunch == plans[from].group.needs_lunch { :rest } else { :lunch }
-    plans.push(Frozen.of(Partial {
-      place: entry.sitting.seat,
-      group,
-      came_by: (plans[from], action),
-      has_rested: true,
-    }))
-
-    spec settled_by = group.time
+    open.retain(entry => entry.ends > certain_by)
   }
 
   plans
@@ -190,31 +171,23 @@ pub spec fn is_fresh_from(sitting: Sitting, group: Group, tour: Tour) -> Bool {
   group == Group.rested(group.time, sitting.is_before_lunch, tour)
 }
 
-// `soonest` has the position of the plan to come from, and the group after its rest here.
-type OpenSitting { sitting: Sitting, soonest: (Size, Group)? = none }
-
-fn OpenSitting.time(self) -> Int {
-  if @soonest is some((_, group)) { group.time } else { Int.max_value() }
-}
+// `ends` is the soonest that's been found, and `from` the position of the plan to come from.
+type OpenSitting { sitting: Sitting, ends: Int = Int.max_value(), from: Size = 0 }
 
 // Takes the rest that `plan`, at position `from`, could have here, if that's the soonest so far.
 // A tie goes to the earlier plan, so a group that's early for lunch takes no needless rest first.
 fn OpenSitting.consider(edit self, from: Size, plan: Partial, tour: Tour, routes: Routes) {
-  claim @sitting == old @sitting and @time() <= (old self).time()
-  claim if rest_ends(plan, @sitting, tour, routes) is some(time) { @time() <= time }
-  claim @soonest == old @soonest or @is_no_sooner_than(plan.group.time, tour)
-
-  arrived = plan.walk_to(@sitting.seat, tour, routes) else return
+  walk = routes.minutes(plan.place, @sitting.seat) else return
+  if plan.group.time + walk + tour.rest_minutes >= @ends { return }
+  arrived = plan.group.after(walk, tour) else return
   rested = @sitting.taken_by(arrived, tour) else return
-  if rested.time < @time() { @soonest = (from, rested) }
+  if rested.time < @ends { (@ends, @from) = (rested.time, from) }
 }
 
-spec fn OpenSitting.is_no_sooner_than(self, time: Int, tour: Tour) -> Bool {
-  if @soonest is some((_, group)) {
-    is_fresh_from(@sitting, group, tour) and time <= group.time
-  } else {
-    true
-  }
+fn OpenSitting.rest_after(self, earlier: Frozen<Partial>, tour: Tour) -> Partial {
+  group = Group.rested(@ends, @sitting.is_before_lunch, tour) else panic("it ends within the day")
+  action: Action = if group.needs_lunch == earlier.group.needs_lunch { :rest } else { :lunch }
+  Partial { place: @sitting.seat, group, came_by: (earlier, action), has_rested: true }
 }
 
 // The ways to go on from any of `plans` and tour one stop, apart from those that another beats.

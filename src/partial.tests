@@ -12,6 +12,20 @@ test "a distant seat is reached by resting on the way, and only as often as need
   expect plans[3].moves() == [Move { place: 1, action: :rest }, Move { place: 3, action: :rest }]
 }
 
+test "a seat that a tired plan can only reach after a rest is taken if that's sooner" {
+  tour = street([bench(), bench(), bench()], limit: 30)
+  tired = Partial { place: 0, group: Group { time: 0, strain: 25, latest: 0 }, came_by: none }
+  late = Partial {
+    place: 2,
+    group: Group { time: each(29, 31), strain: 0, latest: 31 },
+    came_by: none,
+  }
+
+  plans = with_rests([tired, late], sittings_in(tour), tour, Routes(tour))
+  expect plans[2..].map(plan => (plan.place, plan.group.time)).sorted()
+    == [(0, 10), (1, 30), (2, min(late.group.time + 10, 40))]
+}
+
 // The ways to tour the stop, once the group has had the chance to rest at `seat`.
 fn visits_to(
   place: PlaceId,
