@@ -87,6 +87,7 @@ pub fn with_rests(
   claim has_every_rest(result, sittings, tour, routes)
 
   var plans = List<Frozen<Partial>>()
+  plans.reserve(arrivals.size + sittings.size)
   for at, arrival in take arrivals {
     invariant plans.size == at and begins_with(plans, (old arrivals)[..at])
 
@@ -213,6 +214,7 @@ pub fn visits(
   }
 
   var at_door = List<Way>()
+  at_door.reserve(usual_ways)
   for from, plan in plans {
     invariant every i in 0..from {
       if plans[i].arrival_at(place, tour, routes) is some(arrived) { covers(at_door, arrived) }
@@ -227,6 +229,7 @@ pub fn visits(
   }
 
   var toured = List<Way>()
+  toured.reserve(usual_ways)
   for at, way in at_door {
     invariant every done: Group {
       if any i in 0..at { leads_to(at_door[i].group, stop, done, tour) } {
@@ -362,6 +365,9 @@ fn answer_of(is_promising: fn(Group) -> Bool, group: Group) -> Bool? { is_promis
 // A move from the plan at position `from`, and the group that results.
 type Way { from: Size, action: Action, group: Group, has_rested: Bool = false }
 
+// Room for this many saves growing a list of ways a few times over.
+const usual_ways = 8
+
 fn keep_best(edit ways: List<Way>, way: Way) {
   // A way is only dropped for one that's as good, which `keeps_its_lead` shows to be safe.
   claim covers(ways, way.group)
@@ -369,7 +375,8 @@ fn keep_best(edit ways: List<Way>, way: Way) {
     if covers(old ways, group) { covers(ways, group) }
   }
 
-  if ways.any(kept => kept.group.is_as_good_as(way.group)) { return }
+  // The newest ways have mostly just rested, so they're the likeliest to be as good.
+  if ways.find_last_where(kept => kept.group.is_as_good_as(way.group)) is not none { return }
   ways.retain(kept => not way.group.is_as_good_as(kept.group))
   ways.push(way)
 }
