@@ -112,7 +112,8 @@ fn look_for(goal: Goal, tour: Tour, should_stop: fn() -> Bool, max_width: Width)
 
     if is_settled and width >= min(tie_breaking_width, max_width) { break }
     if width >= max_width { return search.outcome(:out_of_room) }
-    width = min(width * 4, max_width)
+    skips_ahead = not is_settled and search.is_near_its_full_cost()
+    width = if skips_ahead { max_width } else { min(width * 4, max_width) }
   }
 
   search.outcome(:complete)
@@ -138,6 +139,7 @@ type Search {
   stops: List<(PlaceId, Stop)>,
   runs: List<List<Run>>,  // The slots of each of those stops.
   best: Finished? = none,
+  branches_tried: Int = 0,  // In the latest pass.
 }
   claim @routes.are_quickest(@tour) and @ceilings.are_fair(@stops, @tour, @routes)
   claim has_every_sitting(@sittings, @tour) and @tour.are_stops(@stops)
@@ -169,6 +171,13 @@ fn Search.new(tour: Tour) -> Search {
   Search { tour, routes, ceilings, lunch_walks, sittings, stops, runs }
 }
 
+// With many seats, a pass spends its time on each branch's rests, however few plans it keeps. Once
+// it has tried an eighth of all the sets of stops, the widest pass costs less than working up to
+// it.
+fn Search.is_near_its_full_cost(self) -> Bool {
+  @sittings.size > 2 * @stops.size and @stops.size < 32 and 8 * @branches_tried >= 1 << @stops.size
+}
+
 fn can_visit(
   place: PlaceId,
   stop: Stop,
@@ -188,6 +197,7 @@ fn Search.pass(edit self, width: Width, should_stop: fn() -> Bool) -> Int? {
   claim identical(@tour, old @tour) and is_no_worse(@best, old @best)
   claim if succeeds { @is_unbeaten(result) }
 
+  @branches_tried = 0
   start = Branch { toured: BitSet(), interest: 0, arrivals: [Partial.at_start(@tour)] }
   var layer: List<Branch> = [start], dropped = List<Int>()
   proof @follows_from_the_start(layer[0])
@@ -211,6 +221,7 @@ fn Search.pass(edit self, width: Width, should_stop: fn() -> Bool) -> Int? {
       }
 
       if should_stop() { fail Stopped {} }
+      @branches_tried += 1
       plans = with_rests(branch.arrivals, @sittings, @tour, @routes)
       proof @follows_through_the_rests(branch, plans)
 
