@@ -1,6 +1,6 @@
 // The group's state partway through a plan. Each change returns none if it would take the group
 // past its limit or past the finish time.
-import ./run { Gap }
+import ./run { Gap, remainders_add_up }
 import ./tour { Minutes, Place, Time, Tour }
 
 pub data Group {
@@ -111,6 +111,26 @@ pub proof fn keeps_its_lead(kept: Group, dropped: Group, tour: Tour, minutes: Si
       )
     }
   }
+
+  if dropped.time <= slot { stands_no_longer(kept, dropped, slot) }
+}
+
+// Whatever the time, a group that's as good is no more tired once it has stood until then.
+pub proof fn stands_no_longer(kept: Group, dropped: Group, time: Int) {
+  require kept.is_as_good_as(dropped), dropped.time <= time
+
+  claim kept.strain + kept.standing_until(time) <= dropped.strain + dropped.standing_until(time)
+
+  remainders_add_up(dropped.time - kept.time, time - dropped.time, kept.gap, dropped.gap)
+}
+
+pub proof fn passes_on_its_lead(first: Group, second: Group, third: Group) {
+  require first.is_as_good_as(second), second.is_as_good_as(third)
+
+  claim first.is_as_good_as(third)
+
+  remainders_add_up(second.time - first.time, third.time - second.time, first.gap, second.gap)
+  remainders_add_up(0, third.gap, first.gap, second.gap)
 }
 
 // Whether this group is as early and as fresh as `other`, and has had lunch if that one has.

@@ -1,7 +1,7 @@
 // Partial plans, and the moves that extend them.
-import ./group { Group, Pastime }
+import ./group { Group, Pastime, keeps_its_lead, passes_on_its_lead, stands_no_longer }
 import ./routes { Routes }
-import ./run { Run }
+import ./run { Run, common_cycle, hold_all, remainders_add_up }
 import ./schedule { Action, Move }
 import ./tour { Place, PlaceId, Stop, Time, Tour }
 
@@ -101,28 +101,111 @@ pub fn with_rests(
   })
 
   var considered = 0
+  spec var settled_by = 0  // None of the certain rests ends later, and no other can end sooner.
   loop {
-    for from in considered..plans.size {
-      plan = plans[from]
-      for edit entry in open { entry.consider(from, plan, tour, routes) }
+    invariant 0 <= considered <= plans.size and begins_with(plans, old arrivals)
+    invariant needs_lunch or every plan in plans { not plan.group.needs_lunch }
+    invariant needs_lunch or every entry in open { not entry.sitting.is_before_lunch }
+    invariant every i in considered..plans.size {
+      settled_by <= plans[i].group.time + tour.rest_minutes
     }
 
+    invariant settled_by <= tour.finish_by and every entry in open { settled_by <= entry.ends }
+    invariant every sitting in sittings {
+      (sitting.is_before_lunch and not needs_lunch)
+        or has_rested(plans, sitting, settled_by, tour)
+        or any entry in open { entry.sitting == sitting }
+    }
+
+    invariant every i in 0..considered {
+      is_considered(plans[i], plans, open, sittings, tour, routes)
+    }
+
+    consider_all(edit open, plans, considered, tour, routes)
     considered = plans.size
+    prove every plan in plans { is_considered(plan, plans, open, sittings, tour, routes) }
     soonest = open.min_by(entry => entry.ends)?.ends else break
     if soonest > tour.finish_by { break }
 
     // A rest that follows any of the open ones can't end before this.
     certain_by = min(soonest + tour.rest_minutes, tour.finish_by)
-    for entry in open {
-      if entry.ends <= certain_by {
-        plans.push(Frozen.of(entry.rest_after(plans[entry.from], tour)))
-      }
-    }
-
+    add_rests(edit plans, open, certain_by, tour)
     open.retain(entry => entry.ends > certain_by)
+    spec settled_by = certain_by
   }
 
   plans
+}
+
+// Has each open sitting consider the plans from position `first` on.
+fn consider_all(
+  edit open: [OpenSitting],
+  plans: [Frozen<Partial>],
+  first: Size,
+  tour: Tour,
+  routes: Routes,
+) {
+  claim every j, entry in old open {
+    open[j].sitting == entry.sitting and open[j].ends <= entry.ends
+  }
+
+  claim every j, entry in old open {
+    open[j].ends == entry.ends
+      or any i in first..plans.size { plans[i].group.time + tour.rest_minutes <= open[j].ends }
+  }
+
+  claim every i in first..plans.size {
+    every entry in open {
+      if rest_ends(plans[i], entry.sitting, tour, routes) is some(time) { entry.ends <= time }
+    }
+  }
+
+  for from in first..plans.size {
+    plan = plans[from]
+    for edit entry in open { entry.consider(from, plan, tour, routes) }
+  }
+}
+
+// Adds a plan for each of the open sittings that ends by this time.
+fn add_rests(edit plans: List<Frozen<Partial>>, open: [OpenSitting], latest: Int, tour: Tour) {
+  claim old plans.size <= plans.size and every i, plan in old plans { identical(plans[i], plan) }
+  claim every i in old plans.size..plans.size {
+    any entry in open {
+      plans[i].group.time == entry.ends
+        and plans[i].group.needs_lunch == entry.sitting.is_before_lunch
+    }
+  }
+
+  claim every entry in open {
+    entry.ends > latest or has_rested(plans, entry.sitting, entry.ends, tour)
+  }
+
+  for entry in open {
+    if entry.ends > latest { continue }
+    group = Group.rested(entry.ends, entry.sitting.is_before_lunch, tour)
+      else panic("a certain rest ends within the day")
+    earlier = plans[entry.from]
+    action: Action = if group.needs_lunch == earlier.group.needs_lunch { :rest } else { :lunch }
+    came_by = (earlier, action)
+    plans.push(Frozen.of(Partial { place: entry.sitting.seat, group, came_by, has_rested: true }))
+  }
+}
+
+// Each rest that the plan could have next is matched by a certain one or an open one.
+spec fn is_considered(
+  plan: Partial,
+  plans: [Frozen<Partial>],
+  open: [OpenSitting],
+  sittings: [Sitting],
+  tour: Tour,
+  routes: Routes,
+) -> Bool {
+  every sitting in sittings {
+    if rest_ends(plan, sitting, tour, routes) is some(time) {
+      has_rested(plans, sitting, time, tour)
+        or any entry in open { entry.sitting == sitting and entry.ends <= time }
+    }
+  }
 }
 
 pub spec fn begins_with(plans: [Frozen<Partial>], arrivals: [Partial]) -> Bool {
@@ -150,7 +233,10 @@ pub spec fn has_every_rest(
 pub spec fn rest_ends(plan: Partial, sitting: Sitting, tour: Tour, routes: Routes) -> Time? {
   opaque
 
-  claim if result is some(time) { plan.group.time <= time }
+  claim if result is some(time) {
+    plan.group.time + tour.rest_minutes <= time <= tour.finish_by
+      and (plan.group.needs_lunch or not sitting.is_before_lunch)
+  }
 
   sitting.taken_by(try plan.arrival_at(sitting.seat, tour, routes), tour)?.time
 }
@@ -178,17 +264,15 @@ type OpenSitting { sitting: Sitting, ends: Int = Int.max_value(), from: Size = 0
 // Takes the rest that `plan`, at position `from`, could have here, if that's the soonest so far.
 // A tie goes to the earlier plan, so a group that's early for lunch takes no needless rest first.
 fn OpenSitting.consider(edit self, from: Size, plan: Partial, tour: Tour, routes: Routes) {
+  claim @sitting == old @sitting and @ends <= old @ends
+  claim if rest_ends(plan, @sitting, tour, routes) is some(time) { @ends <= time }
+  claim @ends == old @ends or plan.group.time + tour.rest_minutes <= @ends
+
   walk = routes.minutes(plan.place, @sitting.seat) else return
   if plan.group.time + walk + tour.rest_minutes >= @ends { return }
   arrived = plan.group.after(walk, tour) else return
   rested = @sitting.taken_by(arrived, tour) else return
   if rested.time < @ends { (@ends, @from) = (rested.time, from) }
-}
-
-fn OpenSitting.rest_after(self, earlier: Frozen<Partial>, tour: Tour) -> Partial {
-  group = Group.rested(@ends, @sitting.is_before_lunch, tour) else panic("it ends within the day")
-  action: Action = if group.needs_lunch == earlier.group.needs_lunch { :rest } else { :lunch }
-  Partial { place: @sitting.seat, group, came_by: (earlier, action), has_rested: true }
 }
 
 // The ways to go on from any of `plans` and tour one stop, apart from those that another beats.
@@ -204,6 +288,7 @@ pub fn visits(
   routes: Routes,
   is_promising: fn(Group) -> Bool,
 ) -> List<Partial> {
+  proved require hold_all(runs, stop.slots)
   claim every plan in result { plan.place == place }
 
   // Each way is matched by one that's kept, unless a group that's no worse off was turned down.
@@ -238,16 +323,38 @@ pub fn visits(
     }
 
     spec before = toured
-    if stop.slots.is_empty() and way.group.after(stop.visit_minutes, tour) is some(group) {
-      if is_promising(group) { keep_best(edit toured, Way { ..way, group }) }
-    }
+    if stop.slots.is_empty() { try_at_once(edit toured, way, stop, tour, is_promising) }
 
     // The first slot isn't always the best. After a longer rest, a later one can mean less standing
     // at the next stop.
-    for run in runs {
+    for tried, run in runs {
+      invariant every done: Group {
+        if covers(before, done) { covers(toured, done) }
+      }
+
+      invariant every done: Group {
+        if leads_to(way.group, stop, done, tour)
+            and (stop.slots.size == 0
+              or any i in 0..tried { runs[i].has(done.time - stop.visit_minutes) }) {
+          covers(toured, done) or is_turned_down(done, is_promising)
+        }
+      }
+
       if run.last < way.group.time { continue }
       if not try_run(edit toured, way, run, stop, tour, is_promising) { break }
     }
+  }
+
+  prove every done: Group {
+    every way in at_door {
+      every arrived: Group {
+        if way.group.is_as_good_as(arrived) and leads_to(arrived, stop, done, tour) {
+          leads_to(way.group, stop, done, tour)
+        }
+      }
+    }
+  } by {
+    stands_no_longer(way.group, arrived, done.time - stop.visit_minutes)
   }
 
   toured.map(way => Partial {
@@ -256,6 +363,34 @@ pub fn visits(
     came_by: (plans[way.from], way.action),
     has_rested: way.has_rested,
   })
+}
+
+// Adds the way to go straight in, at a stop with no slots.
+fn try_at_once(
+  edit toured: List<Way>,
+  way: Way,
+  stop: Stop,
+  tour: Tour,
+  is_promising: fn(Group) -> Bool,
+) {
+  claim every done: Group {
+    if covers(old toured, done) { covers(toured, done) }
+  }
+
+  claim every done: Group {
+    if leads_to(way.group, stop, done, tour) {
+      covers(toured, done) or is_turned_down(done, is_promising)
+    }
+  }
+
+  group = way.group.after(stop.visit_minutes, tour) else return
+  prove every done: Group {
+    if leads_to(way.group, stop, done, tour) {
+      group.is_no_worse_off(done) and group.is_as_good_as(done)
+    }
+  }
+
+  if is_promising(group) { keep_best(edit toured, Way { ..way, group }) }
 }
 
 // Adds the ways to go in at the run's slots. Returns whether any later slots are worth trying.
@@ -267,27 +402,141 @@ fn try_run(
   tour: Tour,
   is_promising: fn(Group) -> Bool,
 ) -> Bool {
+  claim every done: Group {
+    if covers(old toured, done) { covers(toured, done) }
+  }
+
+  claim every done: Group {
+    entry = done.time - stop.visit_minutes
+    if leads_to(way.group, stop, done, tour)
+        and (run.has(entry) or (not result and run.last <= entry)) {
+      covers(toured, done) or is_turned_down(done, is_promising)
+    }
+  }
+
   // The group's times and the slots fall the same way every `cycle` minutes, so each slot of the
-  // first cycle stands for those of the later ones.
-  at_door = way.group
-  cycle = run.gap / run.gap.gcd(at_door.gap) * at_door.gap
-  first = run.first_from(at_door.time)
+  // first cycle stands for those of the later ones, as long as the group can linger.
+  cycle = common_cycle(run.gap, way.group.gap)
+  first = run.first_from(way.group.time)
   var slot = first
   while slot <= run.last {
-    toured_by = at_door.at_slots(slot, cycle, run.last, tour)?.after(stop.visit_minutes, tour)
-    if toured_by is some(group) and is_promising(group) {
-      keep_best(edit toured, Way { ..way, group, action: :visit_at(slot) })
-    } else if at_door.standing_until(slot) == 0 {
+    invariant first <= slot and (slot - run.first) % run.gap == 0
+    invariant every done: Group {
+      if covers(old toured, done) { covers(toured, done) }
+    }
+
+    invariant every done: Group {
+      entry = done.time - stop.visit_minutes
+      if leads_to(way.group, stop, done, tour)
+          and is_passed(entry, slot, first, cycle, run, way.group) {
+        covers(toured, done) or is_turned_down(done, is_promising)
+      }
+    }
+
+    if not try_slots(edit toured, way, slot, cycle, run.last, stop, tour, is_promising) {
       return false
     }
 
-    // Once it can linger no more, a later slot only means more standing.
-    if slot >= at_door.latest { return false }
+    spec tried = slot
     slot += run.gap
-    if slot == first + cycle { slot = max(slot, run.first_from(at_door.latest)) }
+    if slot == first + cycle { slot = max(slot, run.first_from(way.group.latest)) }
+    proof passes_no_other_slot(tried, slot, first, cycle, run, way.group)
   }
 
   true
+}
+
+// Whether a slot before `next` has stood for the run's slot at `entry`.
+spec fn is_passed(entry: Int, next: Int, first: Int, cycle: Int, run: Run, group: Group) -> Bool {
+  run.has(entry)
+    and first <= entry
+    and cycle > 0
+    and (entry < next or (entry <= group.latest and first + (entry - first) % cycle < next))
+}
+
+proof fn passes_no_other_slot(
+  tried: Int,
+  next: Int,
+  first: Int,
+  cycle: Int,
+  run: Run,
+  group: Group,
+) {
+  require run.first <= first <= tried, run.has(tried), (first - run.first) % run.gap == 0
+  require cycle > 0, cycle % run.gap == 0, (next - run.first) % run.gap == 0
+  require next == tried + run.gap
+    or (tried + run.gap == first + cycle and next < group.latest + run.gap)
+
+  claim every entry: Int {
+    if is_passed(entry, next, first, cycle, run, group) {
+      is_passed(entry, tried, first, cycle, run, group)
+        or stands_for(tried, entry, cycle, run.last, group)
+    }
+  } by {
+    if first <= entry {
+      remainders_add_up(first - run.first, entry - first, run.gap, cycle)
+    }
+  }
+}
+
+spec fn stands_for(slot: Int, entry: Int, cycle: Int, last: Int, group: Group) -> Bool {
+  entry == slot
+    or (slot < entry <= min(last, group.latest) and cycle > 0 and (entry - slot) % cycle == 0)
+}
+
+// Adds the way to go in at `slot`, or a whole number of cycles later. Returns whether any later
+// slots are worth trying.
+fn try_slots(
+  edit toured: List<Way>,
+  way: Way,
+  slot: Time,
+  cycle: Int,
+  last: Time,
+  stop: Stop,
+  tour: Tour,
+  is_promising: fn(Group) -> Bool,
+) -> Bool {
+  proved require way.group.time <= slot, cycle > 0, cycle % way.group.gap == 0
+  claim every done: Group {
+    if covers(old toured, done) { covers(toured, done) }
+  }
+
+  claim every done: Group {
+    entry = done.time - stop.visit_minutes
+    if leads_to(way.group, stop, done, tour)
+        and (stands_for(slot, entry, cycle, last, way.group) or (not result and slot <= entry)) {
+      covers(toured, done) or is_turned_down(done, is_promising)
+    }
+  }
+
+  prove every done: Group {
+    entry = done.time - stop.visit_minutes
+    if leads_to(way.group, stop, done, tour)
+        and (stands_for(slot, entry, cycle, last, way.group)
+          or (slot <= entry and way.group.standing_until(slot) == slot - way.group.latest)) {
+      way.group.at_slots(slot, cycle, last, tour)?.after(stop.visit_minutes, tour) is some(group)
+        and group.is_as_good_as(done)
+    }
+  } by {
+    remainders_add_up(
+      slot - way.group.time,
+      done.time - stop.visit_minutes - slot,
+      way.group.gap,
+      cycle,
+    )
+  }
+
+  // If it has had to stand, it might be fresher for a later slot.
+  standing = way.group.standing_until(slot)
+  group = way.group.at_slots(slot, cycle, last, tour)?.after(stop.visit_minutes, tour)
+  if group is some(toured_by) and is_promising(toured_by) {
+    keep_best(edit toured, Way { ..way, group: toured_by, action: :visit_at(slot) })
+  } else if standing == 0 {
+    return false
+  }
+
+  // Once it can linger no more, a later slot only means more standing.
+  standing > slot - way.group.latest
 }
 
 // The ways to spend `early_minutes` at the door, apart from those that another beats. A rest there
@@ -307,7 +556,31 @@ fn ways_to_be_early(arrivals: [Way], door: Place, tour: Tour) -> List<Way> {
     }
   }
 
+  prove every way in arrivals {
+    every arrived: Group {
+      if way.group.is_as_good_as(arrived) { covers_being_early(ways, arrived, door, tour) }
+    }
+  } by {
+    is_early_as_well(ways, way.group, arrived, door, tour)
+  }
+
   ways
+}
+
+proof fn is_early_as_well(ways: [Way], kept: Group, dropped: Group, door: Place, tour: Tour) {
+  require kept.is_as_good_as(dropped), covers_being_early(ways, kept, door, tour)
+
+  claim covers_being_early(ways, dropped, door, tour)
+
+  prove every pastime: Pastime {
+    if dropped.after_being_early(pastime, door, tour) is some(behind) { covers(ways, behind) }
+  } by {
+    if kept.after_being_early(pastime, door, tour) is some(ahead)
+        and dropped.after_being_early(pastime, door, tour) is some(behind)
+        and ways.first_where(way => way.group.is_as_good_as(ahead)) is some(way) {
+      passes_on_its_lead(way.group, ahead, behind)
+    }
+  }
 }
 
 spec fn covers_being_early(ways: [Way], arrived: Group, door: Place, tour: Tour) -> Bool {
@@ -372,11 +645,32 @@ fn keep_best(edit ways: List<Way>, way: Way) {
   // A way is only dropped for one that's as good, which `keeps_its_lead` shows to be safe.
   claim covers(ways, way.group)
   claim every group: Group {
-    if covers(old ways, group) { covers(ways, group) }
+    if covers(old ways, group) or way.group.is_as_good_as(group) { covers(ways, group) }
+  }
+
+  prove every kept in ways {
+    every group: Group {
+      if kept.group.is_as_good_as(way.group) and way.group.is_as_good_as(group) {
+        kept.group.is_as_good_as(group)
+      }
+    }
+  } by {
+    passes_on_its_lead(kept.group, way.group, group)
   }
 
   // The newest ways have mostly just rested, so they're the likeliest to be as good.
   if ways.find_last_where(kept => kept.group.is_as_good_as(way.group)) is not none { return }
+
+  prove every kept in ways {
+    every group: Group {
+      if way.group.is_as_good_as(kept.group) and kept.group.is_as_good_as(group) {
+        way.group.is_as_good_as(group)
+      }
+    }
+  } by {
+    passes_on_its_lead(way.group, kept.group, group)
+  }
+
   ways.retain(kept => not way.group.is_as_good_as(kept.group))
   ways.push(way)
 }

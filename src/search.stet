@@ -21,7 +21,7 @@ import ./partial {
 }
 import ./rival
 import ./routes { Routes }
-import ./run { Run, runs_in }
+import ./run { Run, hold_all, runs_in }
 import ./schedule { steps_for }
 import ./tour { PlaceId, Stop, Time, Tour, is_among }
 
@@ -145,6 +145,8 @@ type Search {
   claim has_every_sitting(@sittings, @tour) and @tour.are_stops(@stops)
   claim every (place, _) in @stops { @lunch_walks.are_fair_from(place, @tour, @routes) }
   claim has_every_usable_stop(@stops, @tour)
+  claim @runs.size == @stops.size
+    and every i, (_, stop) in @stops { hold_all(@runs[i], stop.slots) }
 
 fn Search.new(tour: Tour) -> Search {
   claim identical(result.tour, tour)
