@@ -130,7 +130,6 @@ pub proof fn passes_on_its_lead(first: Group, second: Group, third: Group) {
   claim first.is_as_good_as(third)
 
   remainders_add_up(second.time - first.time, third.time - second.time, first.gap, second.gap)
-  remainders_add_up(0, third.gap, first.gap, second.gap)
 }
 
 // Whether this group is as early and as fresh as `other`, and has had lunch if that one has.

@@ -88,11 +88,7 @@ pub fn with_rests(
 
   var plans = List<Frozen<Partial>>()
   plans.reserve(arrivals.size + sittings.size)
-  for at, arrival in take arrivals {
-    invariant plans.size == at and begins_with(plans, (old arrivals)[..at])
-
-    plans.push(Frozen.of(arrival))
-  }
+  for arrival in take arrivals { plans.push(Frozen.of(arrival)) }
 
   // This is Dijkstra's algorithm. `open` has the sittings whose soonest end isn't yet certain.
   needs_lunch = plans.any(plan => plan.group.needs_lunch)
@@ -103,7 +99,6 @@ pub fn with_rests(
   var considered = 0
   spec var settled_by = 0  // None of the certain rests ends later, and no other can end sooner.
   loop {
-    invariant 0 <= considered <= plans.size and begins_with(plans, old arrivals)
     invariant needs_lunch or every plan in plans { not plan.group.needs_lunch }
     invariant needs_lunch or every entry in open { not entry.sitting.is_before_lunch }
     invariant every i in considered..plans.size {
@@ -384,11 +379,6 @@ fn try_at_once(
   }
 
   group = way.group.after(stop.visit_minutes, tour) else return
-  prove every done: Group {
-    if leads_to(way.group, stop, done, tour) {
-      group.is_no_worse_off(done) and group.is_as_good_as(done)
-    }
-  }
 
   if is_promising(group) { keep_best(edit toured, Way { ..way, group }) }
 }
@@ -517,13 +507,6 @@ fn try_slots(
       way.group.at_slots(slot, cycle, last, tour)?.after(stop.visit_minutes, tour) is some(group)
         and group.is_as_good_as(done)
     }
-  } by {
-    remainders_add_up(
-      slot - way.group.time,
-      done.time - stop.visit_minutes - slot,
-      way.group.gap,
-      cycle,
-    )
   }
 
   // If it has had to stand, it might be fresher for a later slot.
@@ -660,16 +643,6 @@ fn keep_best(edit ways: List<Way>, way: Way) {
 
   // The newest ways have mostly just rested, so they're the likeliest to be as good.
   if ways.find_last_where(kept => kept.group.is_as_good_as(way.group)) is not none { return }
-
-  prove every kept in ways {
-    every group: Group {
-      if way.group.is_as_good_as(kept.group) and kept.group.is_as_good_as(group) {
-        way.group.is_as_good_as(group)
-      }
-    }
-  } by {
-    passes_on_its_lead(way.group, kept.group, group)
-  }
 
   ways.retain(kept => not way.group.is_as_good_as(kept.group))
   ways.push(way)

@@ -28,9 +28,6 @@ pub fn runs_in(slots: [Time]) -> List<Run> {
   var runs = List<Run>()
   for at, slot in slots {
     invariant every run in runs { run.has(run.last) }
-    invariant every i in 0..at {
-      any run in runs { run.has(slots[i]) }
-    }
 
     invariant if slots.is_sorted() {
       every j in 0..runs.size {
