@@ -7,8 +7,7 @@ pub data Group {
   time: Time,
   strain: Minutes,  // The minutes since the last rest.
   // By lingering over that rest, the group can also be here every `gap` minutes until `latest`,
-  // with no more strain. That's at any time until there's a timed entry, which has to move to a
-  // later slot.
+  // with no more strain. Any time will do at first, but each timed entry since has to be at a slot.
   latest: Time,
   gap: Gap = 1,
   needs_lunch: Bool = false,
@@ -60,7 +59,7 @@ pub fn Group.after_being_early(self, pastime: Pastime, door: Place, tour: Tour) 
 }
 
 // How long the group has to stand here until `time`, if it has lingered as long as it can.
-pub fn Group.standing_until(self, time: Int) -> Int {
+pub fn Group.standing_until(self, time: Time) -> Int {
   max(time - @latest, if @gap == 1 { 0 } else { (time - @time) % @gap })
 }
 
@@ -116,7 +115,7 @@ pub proof fn keeps_its_lead(kept: Group, dropped: Group, tour: Tour, minutes: Si
 }
 
 // Whatever the time, a group that's as good is no more tired once it has stood until then.
-pub proof fn stands_no_longer(kept: Group, dropped: Group, time: Int) {
+pub proof fn stands_no_longer(kept: Group, dropped: Group, time: Time) {
   require kept.is_as_good_as(dropped), dropped.time <= time
 
   claim kept.strain + kept.standing_until(time) <= dropped.strain + dropped.standing_until(time)

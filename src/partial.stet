@@ -1,4 +1,6 @@
 // Partial plans, and the moves that extend them.
+part proofs/partial
+
 import ./group { Group, Pastime, keeps_its_lead, passes_on_its_lead, stands_no_longer }
 import ./routes { Routes }
 import ./run { Run, common_cycle, hold_all, remainders_add_up }
@@ -29,7 +31,13 @@ pub spec fn Partial.arrival_at(self, goal: PlaceId, tour: Tour, routes: Routes) 
 }
 
 // Whether the group can be at `goal` at just this time with no more than this strain, and no rest.
-pub spec fn Partial.can_be_at(self, goal: PlaceId, time: Int, strain: Int, routes: Routes) -> Bool {
+pub spec fn Partial.can_be_at(
+  self,
+  goal: PlaceId,
+  time: Time,
+  strain: Int,
+  routes: Routes,
+) -> Bool {
   routes.distance(@place, goal) is some(walk)
     and @group.time + walk <= time
     and @group.strain + walk + @group.standing_until(time - walk) <= strain
@@ -186,23 +194,6 @@ fn add_rests(edit plans: List<Frozen<Partial>>, open: [OpenSitting], latest: Int
   }
 }
 
-// Each rest that the plan could have next is matched by a certain one or an open one.
-spec fn is_considered(
-  plan: Partial,
-  plans: [Frozen<Partial>],
-  open: [OpenSitting],
-  sittings: [Sitting],
-  tour: Tour,
-  routes: Routes,
-) -> Bool {
-  every sitting in sittings {
-    if rest_ends(plan, sitting, tour, routes) is some(time) {
-      has_rested(plans, sitting, time, tour)
-        or any entry in open { entry.sitting == sitting and entry.ends <= time }
-    }
-  }
-}
-
 pub spec fn begins_with(plans: [Frozen<Partial>], arrivals: [Partial]) -> Bool {
   arrivals.size <= plans.size and every i, arrival in arrivals {
     plans[i].place == arrival.place and plans[i].group == arrival.group
@@ -271,9 +262,8 @@ fn OpenSitting.consider(edit self, from: Size, plan: Partial, tour: Tour, routes
 }
 
 // The ways to go on from any of `plans` and tour one stop, apart from those that another beats.
-// `runs` has its slots.
-// `is_promising` is asked of the group after the visit. Once it has turned a group down, it isn't
-// asked about the same strain at a later slot.
+// `runs` has its slots. `is_promising` is asked of the group after the visit. Once it has turned
+// down a group that didn't stand in line, it isn't asked about that way in at a later slot.
 pub fn visits(
   plans: [Frozen<Partial>],
   place: PlaceId,
@@ -379,7 +369,6 @@ fn try_at_once(
   }
 
   group = way.group.after(stop.visit_minutes, tour) else return
-
   if is_promising(group) { keep_best(edit toured, Way { ..way, group }) }
 }
 
@@ -434,44 +423,6 @@ fn try_run(
   }
 
   true
-}
-
-// Whether a slot before `next` has stood for the run's slot at `entry`.
-spec fn is_passed(entry: Int, next: Int, first: Int, cycle: Int, run: Run, group: Group) -> Bool {
-  run.has(entry)
-    and first <= entry
-    and cycle > 0
-    and (entry < next or (entry <= group.latest and first + (entry - first) % cycle < next))
-}
-
-proof fn passes_no_other_slot(
-  tried: Int,
-  next: Int,
-  first: Int,
-  cycle: Int,
-  run: Run,
-  group: Group,
-) {
-  require run.first <= first <= tried, run.has(tried), (first - run.first) % run.gap == 0
-  require cycle > 0, cycle % run.gap == 0, (next - run.first) % run.gap == 0
-  require next == tried + run.gap
-    or (tried + run.gap == first + cycle and next < group.latest + run.gap)
-
-  claim every entry: Int {
-    if is_passed(entry, next, first, cycle, run, group) {
-      is_passed(entry, tried, first, cycle, run, group)
-        or stands_for(tried, entry, cycle, run.last, group)
-    }
-  } by {
-    if first <= entry {
-      remainders_add_up(first - run.first, entry - first, run.gap, cycle)
-    }
-  }
-}
-
-spec fn stands_for(slot: Int, entry: Int, cycle: Int, last: Int, group: Group) -> Bool {
-  entry == slot
-    or (slot < entry <= min(last, group.latest) and cycle > 0 and (entry - slot) % cycle == 0)
 }
 
 // Adds the way to go in at `slot`, or a whole number of cycles later. Returns whether any later
@@ -548,22 +499,6 @@ fn ways_to_be_early(arrivals: [Way], door: Place, tour: Tour) -> List<Way> {
   }
 
   ways
-}
-
-proof fn is_early_as_well(ways: [Way], kept: Group, dropped: Group, door: Place, tour: Tour) {
-  require kept.is_as_good_as(dropped), covers_being_early(ways, kept, door, tour)
-
-  claim covers_being_early(ways, dropped, door, tour)
-
-  prove every pastime: Pastime {
-    if dropped.after_being_early(pastime, door, tour) is some(behind) { covers(ways, behind) }
-  } by {
-    if kept.after_being_early(pastime, door, tour) is some(ahead)
-        and dropped.after_being_early(pastime, door, tour) is some(behind)
-        and ways.first_where(way => way.group.is_as_good_as(ahead)) is some(way) {
-      passes_on_its_lead(way.group, ahead, behind)
-    }
-  }
 }
 
 spec fn covers_being_early(ways: [Way], arrived: Group, door: Place, tour: Tour) -> Bool {
