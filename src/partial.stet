@@ -171,6 +171,8 @@ fn consider_all(
 
 // Adds a plan for each of the open sittings that ends by this time.
 fn add_rests(edit plans: List<Frozen<Partial>>, open: [OpenSitting], latest: Int, tour: Tour) {
+  require latest <= tour.finish_by
+
   claim old plans.size <= plans.size and every i, plan in old plans { identical(plans[i], plan) }
   claim every i in old plans.size..plans.size {
     any entry in open {
