@@ -29,8 +29,6 @@ None.
   and earns no interest, and it may rest there if there's seating.
 - A visit is never a rest, even at a stop with seating. Only a wait is.
 - A walk with no stops isn't a tour, even with lunch. If no stop fits, then nothing fits.
-- Of plans with the same interest, the one that finishes soonest is preferred. In a large search
-  that's only a best effort, and "No plan has more" is about interest alone.
 - A plan may reach a door exactly `early_minutes` before its slot, and may use its whole limit. No
   other margin is added.
 - Spare time before a timed entry goes to the door first, up to `early_minutes`. What's left

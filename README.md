@@ -53,8 +53,31 @@ are 24-hour, such as `14:30`, and lengths are whole minutes.
 | | `lunch` | `yes` if the group can eat there, which needs seating, or else `no` or nothing. Ignored on a day without lunch, unless it holds slots |
 | The walks | `from`, `to`, `minutes` | A walk, which takes as long both ways unless the way back has its own row |
 
-You needn't list every pair of places, since walks are joined up. A slot typed under an extra
-heading, such as "notes", is ignored, since it can't be told from a note.
+You needn't list every pair of places, since walks are joined up. Extra columns, such as "notes", are
+ignored. So are spaces around a heading, including no-break and zero-width ones.
+
+## Slips in your files
+A mistake is pointed out with its file, and its line if it's in a row. The exit code is then 2, and
+nothing is planned. These slips are mistakes too, since any of them could lose you a booking:
+- **Slots under `lunch`.** On a day without lunch, a place's `lunch` cell can't be one that would be
+  read as slots, as in `Castle,no,10,50,,10:00 11:30`. Anything else there is ignored.
+- **A heading that may have been meant for `early_minutes` or lunch.** If the day has no
+  `early_minutes` column, none of its headings can have `early` in it, in any case. If it has none
+  of the three lunch columns, none can have `lunch` in it.
+- **A ditto mark.** In any file and column, a quoted cell can't run onto another line if its opening
+  `"` stands alone, with only spaces before the next separator or the line's end. It would take in
+  the rows below it. Other notes of several lines are fine.
+
+**These go unnoticed:**
+- Any other misspelled heading of an optional column, such as `erly_minutes`. The day is planned
+  without being early, or without lunch if all three of its headings are misspelled so.
+- Any other stray pair of quotation marks, such as `"steep` in one row and `uphill"` in a later one.
+  That's read as one note, and the rows within it are lost.
+- A slot or a number under an extra heading, since it can't be told from a note. The same goes for
+  one in a column with no heading, if that column comes first or follows an extra one.
+- A day's own times on the 12-hour clock. They're 24-hour, so 1:00 to 5:00 is planned at night.
+- A slot of 8:30 written for 20:30. [Earlier ones](#slots-written-on-the-12-hour-clock) may get a
+  warning.
 
 ## Lunch
 To ask for lunch, fill in all three of the day's lunch columns, and give the places a `lunch`
@@ -163,7 +186,7 @@ the plan nor the exit code. A slot at 8:00 or later may be a real morning one, a
 
 ## A search that's cut short
 The search stops after 10 seconds, or after the time you give, as in `--time-limit 5m`, or at
-Ctrl-C. It also stops when it grows too large, which with 40 stops is at about half a gigabyte of
+Ctrl-C. It also stops when it grows too large, which with 40 stops is at about 600 MB of
 memory. It then prints its best plan so far, and says that a better one may exist.
 
 None of those stops it while it gets ready, by finding the routes and sizing up the stops. That took
@@ -172,8 +195,15 @@ about a second for 3,000 stops with a few walks each, but 9 to 16 seconds and 1.
 time, to try without.
 
 **For an eight-hour day, count on 15 stops being settled in the 10 seconds, and no more than that.**
-Beyond 15 it depends on the town, and it's slowest when most of the stops fit. You still get a plan
-that keeps every rule, and a town of 1,000 stops has had one in that time.
+That's with or without lunch and `early_minutes`, and within two limits:
+- **Up to 100 places with seating.** A town that was made to be awkward took 2 seconds with 60 of
+  them, 4 with 100, 8 with 150 and 21 with 300.
+- **Up to 50 unevenly spaced slots at each stop.** Another awkward town took 4 seconds with 50 random
+  slots at every stop, 8 with 75, and 9 to 13 with 100 to 400. Evenly spaced slots have no limit, so
+  you can give opening hours as a slot every minute. That took under 2 seconds in the same town.
+
+Beyond 15 stops it depends on the town, and it's slowest when most of the stops fit. You still get a
+plan that keeps every rule, and a town of 1,000 stops has had one in that time.
 
 | Stops | What to expect | Easy towns | Hard towns |
 |-|-|-|-|
@@ -196,28 +226,26 @@ Lunch gives the search more to try. These are the same towns with 45 minutes of 
 | 18 | all 12, in up to 0.6 s | 11 of 12, in up to 7.9 s |
 | 20 | all 12, in up to 1.3 s | 8 of 12, in up to 7.5 s |
 
-Of 120 towns of 15 stops that were made to be awkward, one wasn't settled with lunch on that
-machine. Most of its stops had slots every 10 minutes, and lunch could be at any time of day. It
-needed 12 seconds, and 9 without lunch. A town of 1,000 stops still gets a plan with lunch.
+A town of 1,000 stops still gets a plan with lunch.
 
-`early_minutes` makes little difference overall. Another 120 awkward towns of 15 stops, most with
-lunch, were each tried with seven values from 2 to 60. All were settled, the slowest in 7.4 seconds,
-against 4.3 without the column.
+Of plans with the same interest, the one that finishes soonest is preferred, but **that's only a best
+effort.** It has been missed with 11 stops, even with time to spare, so a longer `--time-limit` may
+not help. "No plan has more." is about interest alone.
 
 | Exit code | Means |
 |-|-|
 | 0 | A plan was printed, even if the search was cut short |
 | 1 | Nothing fits, or nothing fits with this lunch |
 | 2 | There's a mistake in a file or on the command line |
-| 3 | The output couldn't be written |
+| 3 | The output couldn't be written, whether it's a plan or `--help` |
 | 4 | The search was cut short before it found any plan |
 
 ## How far you can trust it
 The proofs begin at the tour as it was read from your files. They end at the search's verdict, the
 timetable's rows and figures, and a stop's doubtful slots, just before those are put into words.
 
-So they can't tell if a column went unread. **If the `early_minutes` heading is misspelled, or all
-three lunch headings are, the day is planned and checked without them, and you aren't told.**
+So they can't tell if a column or a row went unread. **After one of the
+[slips that go unnoticed](#slips-in-your-files), the day is planned and checked as it was read.**
 
 **Checked on every run,** before a plan is printed. The check is proved to let no plan through that
 breaks one of these:
@@ -263,17 +291,20 @@ If any check fails, the program stops with an error and prints no plan.
 - That the search ends with a verdict and isn't cut short without cause, and that its plan has a
   stop and passes the checks. Its totals are compared with a minute-by-minute brute force on
   thousands of small tours, and with a planner that tries every set of stops on eight-hour days of
-  up to 18 stops. Both are done with lunch too, and with `early_minutes`.
+  up to 18 stops. Both are done with lunch too, with `early_minutes`, and with frequent slots,
+  though the second only has those for 9 stops.
 - That the day which was found without lunch, when lunch is blamed, has a stop.
 - That lunch's row has no other rest or wait next to it, and takes the spare time before a slot.
 - That the time at a door is all in one row, and where the spare time beyond `early_minutes` goes.
 - That of two plans with the same interest, the one that finishes sooner is chosen. That's only
-  tried on small tours, and in a large search it's only a best effort.
-- Reading the files, pointing out their mistakes, and warning of places that no walks lead to.
+  tried on small tours, and is otherwise a best effort.
+- Reading the files, pointing out their mistakes and slips, and warning of places that no walks lead
+  to.
 - That each stop with doubtful slots gets its warning, in order, with each slot once and the right
   afternoon times, and that a warning changes neither the plan nor the exit code.
 - Putting the verdict, the rows and the figures into words, and the exit code. test/guide.stet
   follows the printed text row by row, on the small tours and on the real-sized ones.
-- The time limit and Ctrl-C. Speed and memory are only measured, apart from a test that some hard
-  towns of 15 stops are settled in time, with and without lunch and `early_minutes`, and that one of
-  1,000 stops gets a plan with its lunch.
+- The time limit and Ctrl-C. Speed and memory are only measured, apart from tests that some hard
+  towns of 15 stops are settled in time, with and without lunch and `early_minutes`, and with slots
+  as often as every minute or up to 60 seats. Another tests that one of 1,000 stops gets a plan with
+  its lunch.
