@@ -125,8 +125,9 @@ would fit without lunch, the exit code is 1 and you're told:
 
     Nothing fits with this lunch, though a tour would fit without it.
 
-It's a mistake in your files if no place is a lunch place, or if fewer than `lunch_minutes` of the
-lunch hours are within the day, as with 1:00 to 2:30 on the 12-hour clock.
+The lunch hours may begin before the day or end after it. It's a mistake in your files if fewer than
+`lunch_minutes` of them are within the day, as with 1:00 to 2:30 on the 12-hour clock, or if no place
+is a lunch place.
 
 ## Being early for timed entries
 Give the day `early_minutes`, and the group is at each timed stop at least that long before its slot.
@@ -165,13 +166,15 @@ Left out: Castle
   doesn't, and at the start the group is only there from `start_time`.
 - Spare time goes to the door first, up to `early_minutes`. What's left lengthens the latest rest
   since the last timed entry, which may be at the door itself. If there's none, it's spent at the door.
+  If the door has seating and there's time for a rest, that's the rest which takes the spare time.
 - Nobody need be early for a stop without slots, for lunch or for the finish.
 
 "No plan has more." and "Nothing fits" then speak only of days that are early enough.
 
 ## Slots written on the 12-hour clock
-A slot outside the day is ignored, and `2:30` is half past two at night. So you're warned of each
-slot that's **doubtful**, which is when all three of these hold:
+A slot outside the day is ignored, so that one file of places can serve many tours. But `2:30` is
+half past two at night, so you're warned of each slot that's **doubtful**, which is when all three of
+these hold:
 - It's from 1:00 to 7:59, however it's written (`2:30`, `02:30` or `02:30:00`).
 - It's before `start_time`.
 - Twelve hours later it would be within the day, from `start_time` to `finish_by`, both included.
@@ -179,6 +182,10 @@ slot that's **doubtful**, which is when all three of these hold:
 Each stop that has one gets a line on standard error, before the search begins:
 
     tourplan: warning: ignoring 01:00 02:30 at Castle, since times are 24-hour. Did you mean 13:00 14:30?
+
+The lines are in the order of your places, and each lists only that stop's doubtful slots, earliest
+first and once each. A stop gets its line even if it has other slots within the day, isn't toured or
+can't be reached, and even if nothing fits or the search is cut short.
 
 A doubtful slot is still ignored, and never moved to the afternoon, so the warning changes neither
 the plan nor the exit code. A slot at 8:00 or later may be a real morning one, and gets no warning.
@@ -192,7 +199,8 @@ memory. It then prints its best plan so far, and says that a better one may exis
 None of those stops it while it gets ready, by finding the routes and sizing up the stops. That took
 about a second for 3,000 stops with a few walks each, but 9 to 16 seconds and 1.6 GB for 10,000, and
 4 to 10 seconds for 2,000 with every walk listed. If nothing fits with lunch, it gets ready a second
-time, to try without.
+time, to try without. The time limit starts once the files are read, so getting ready counts toward
+it. A huge town isn't refused, though that time and memory grow with the square of its size.
 
 **For an eight-hour day, count on 15 stops being settled in the 10 seconds, and no more than that.**
 That's with or without lunch and `early_minutes`, and within two limits:
