@@ -10,7 +10,8 @@ fn stop_every(gap: Int) -> Stop {
   Stop { interest: 5, visit_minutes: 10, slots: slots_every(gap) }
 }
 
-// Bug 2 in REVIEWS.md.
+// Fifteen stops among 60 places where the group can sit and eat. Every set of stops has many rests
+// to choose from, and being early multiplies the ways to each door.
 fn town_of_seats() -> Tour {
   var tour = grid_town(60, width: 5, walk: 3)
   tour.lunch = Lunch { minutes: 30, from: 11 * 60 + 30, until: 14 * 60 + 30 }
@@ -23,7 +24,8 @@ fn town_of_seats() -> Tour {
   tour
 }
 
-// Bug 3 in REVIEWS.md.
+// Fifteen stops whose slots are so frequent that they stand for opening hours. A search that made a
+// plan for each slot would run out of room.
 fn town_with_slots_every(gap: Int) -> Tour {
   var tour = Tour { ..grid_town(16, width: 4, walk: 7), rest_minutes: 10, max_between_rests: 60 }
   for id, edit place in tour.places {
