@@ -1,40 +1,68 @@
 // These tests run the real main on a simulated machine.
-import server/scenarios { CommandResult, read_file, run_command, write_file }
+import server/scenarios { CommandResult, run_command, write_file }
+import /test/files { File, Files, day_file, lunch_headings, places_file, walks_file }
 
-const places = """
-  name,seating,interest,visit_minutes,slots
-  Gate,,,,
-  Bridge,,,,
-  Park,yes,,,
-  Tower,,7,20,9:15
-  Crypt,,5,10,10:30
-  Mill,,4,15,
-  Zoo,yes,9,240,
-  """
-
-const walks = """
-  from,to,minutes
-  Gate,Bridge,4
-  Bridge,Tower,6
-  Tower,Park,5
-  Park,Crypt,5
-  Crypt,Mill,3
-  Gate,Zoo,1
-  """
-
-fn set_day(row: Str) {
-  headings = "start,start_time,finish,finish_by,rest_minutes,max_minutes_between_rests"
-  write_file("day", "{headings}\n{row}\n")
-}
-
-fn with_tool(scene: fn()) {
-  scenarios.run(main, autostart: false, files: [("places", places), ("walks", walks)], () => {
-    set_day("Gate,9:00,Mill,11:00,10,40")
-    scene()
+fn run(files: Files, arguments: Str = "day places walks") -> CommandResult {
+  var answer = CommandResult {}
+  scenarios.run(main, autostart: false, () => {
+    for file in File.all { write_file(file.name, "{files.text(file)}\n") }
+    answer = run_command(arguments)
   })
+
+  answer
 }
 
-const best_timetable = """
+fn expect_plan(files: Files, plan: Str, warnings: Str = "") {
+  expect run(files) == CommandResult { stdout: "{plan}\n", stderr: warnings }
+}
+
+fn expect_mistake(files: Files, message: Str) {
+  expect run(files) == CommandResult { exit_code: 2, stderr: "tourplan: {message}\n" }
+}
+
+fn expect_nothing_fits(files: Files, warnings: Str = "") {
+  expect run(files) == CommandResult {
+    exit_code: 1,
+    stdout: "Nothing fits: no stop can be toured within these times and limits.\n",
+    stderr: warnings,
+  }
+}
+
+fn expect_no_verdict_without_time(files: Files, warnings: Str = "") {
+  expect run(files, "day places walks --time-limit 0s") == CommandResult {
+    exit_code: 4,
+    stdout: "The search was cut short with no plan, but one may exist. Give it longer (see --time-limit).\n",
+    stderr: warnings,
+  }
+}
+
+// Plans, verdicts and exit codes.
+
+const mill_town = Files {
+  day: day_file("Gate,9:00,Mill,11:00,10,40"),
+  places: places_file("""
+    Gate,,,,
+    Bridge,,,,
+    Park,yes,,,
+    Tower,,7,20,9:15
+    Crypt,,5,10,10:30
+    Mill,,4,15,
+    Zoo,yes,9,240,
+    """),
+  walks: walks_file("""
+    Gate,Bridge,4
+    Bridge,Tower,6
+    Tower,Park,5
+    Park,Crypt,5
+    Crypt,Mill,3
+    Gate,Zoo,1
+    """),
+}
+
+const mill_town_plan = """
+  Total interest: 16
+  No plan has more.
+
   09:00          Meet at Gate
   09:00  10 min  Walk to Tower, via Bridge
   09:10   5 min  Wait at Tower (not a rest)
@@ -52,33 +80,16 @@ const best_timetable = """
   Left out: Zoo
   """
 
-test "the best plan is printed" with scenarios {
-  with_tool(() => {
-    expect run_command("day places walks")
-      == CommandResult { stdout: "Total interest: 16\nNo plan has more.\n\n{best_timetable}\n" }
-  })
-}
+test "the best plan is printed" with scenarios { expect_plan(mill_town, mill_town_plan) }
 
 test "the guide is told when nothing fits" with scenarios {
-  with_tool(() => {
-    // The finish is out of reach, or there's only time to walk to it, or the limit is too low.
-    set_day(
-      each("Gate,9:00,Mill,9:20,10,40", "Gate,9:00,Mill,9:23,10,40", "Gate,9:00,Mill,11:00,10,12")
-    )
-    expect run_command("day places walks") == CommandResult {
-      exit_code: 1,
-      stdout: "Nothing fits: no stop can be toured within these times and limits.\n",
-    }
-  })
+  // The finish is out of reach, or there's only time to walk to it, or the limit is too low.
+  row = each("Gate,9:00,Mill,9:20,10,40", "Gate,9:00,Mill,9:23,10,40", "Gate,9:00,Mill,11:00,10,12")
+  expect_nothing_fits(Files { ..mill_town, day: day_file(row) })
 }
 
 test "a search that has no time doesn't say that nothing fits" with scenarios {
-  with_tool(() => {
-    expect run_command("day places walks --time-limit 0s") == CommandResult {
-      exit_code: 4,
-      stdout: "The search was cut short with no plan, but one may exist. Give it longer (see --time-limit).\n",
-    }
-  })
+  expect_no_verdict_without_time(mill_town)
 }
 
 test "nor does one that runs out of room" {
@@ -86,53 +97,49 @@ test "nor does one that runs out of room" {
 }
 
 test "a missing file and a mistake in a file exit with 2" with scenarios {
-  with_tool(() => {
-    expect run_command("day places nowhere")
-      == CommandResult { exit_code: 2, stderr: "tourplan: nowhere: no such file or folder\n" }
-    expect run_command("day walks places")
-      == CommandResult { exit_code: 2, stderr: "tourplan: walks: there's no column named name\n" }
-  })
+  expect run(mill_town, "day places nowhere")
+    == CommandResult { exit_code: 2, stderr: "tourplan: nowhere: no such file or folder\n" }
+  expect run(mill_town, "day walks places")
+    == CommandResult { exit_code: 2, stderr: "tourplan: walks: there's no column named name\n" }
 }
 
 test "a slot in the cell beside the slots is pointed out, and not planned around" with scenarios {
-  with_tool(() => {
-    // A spreadsheet saves the spare cell's column with an empty heading.
-    write_file("places", "name,seating,interest,visit_minutes,slots,\nGate,,7,20,8:00,9:15\n")
-    write_file("walks", "from,to,minutes\n")
-    set_day("Gate,9:00,Gate,11:00,10,40")
-    expect run_command("day places walks") == CommandResult {
-      exit_code: 2,
-      stderr: "tourplan: places: line 2: \"9:15\" has no heading. Move it into slots, or give its column a heading\n",
-    }
-  })
+  // A spreadsheet saves the spare cell's column with an empty heading.
+  files = Files {
+    day: day_file("Gate,9:00,Gate,11:00,10,40"),
+    places: places_file("Gate,,7,20,8:00,9:15", more_headings: ""),
+    walks: walks_file(""),
+  }
+
+  expect_mistake(
+    files,
+    "places: line 2: \"9:15\" has no heading. Move it into slots, or give its column a heading",
+  )
 }
 
 test "places that no walks lead to are pointed out, and the rest are planned" with scenarios {
-  with_tool(() => {
-    write_file("places", "{places}\nPier,yes,,,\nIsland,,9,5,")
-    write_file("walks", "{walks}\nPier,Island,2")
-    expect run_command("day places walks") == CommandResult {
-      stdout: "Total interest: 16\nNo plan has more.\n\n{best_timetable}, Island\n",
-      stderr: "tourplan: warning: no walks lead from Gate to Pier, Island\n",
-    }
-  })
+  var files = mill_town
+  files.places.add("\nPier,yes,,,\nIsland,,9,5,")
+  files.walks.add("\nPier,Island,2")
+  warnings = "tourplan: warning: no walks lead from Gate to Pier, Island\n"
+  expect_plan(files, "{mill_town_plan}, Island", warnings)
 }
 
 test "a name can't send commands to the terminal" with scenarios {
-  with_tool(() => {
-    write_file("places", "{places}\nEvil\u{1b}[2J,,1,1,")
-    expect run_command("day places walks").stdout.ends_with("Left out: Zoo, Evil\u{fffd}[2J\n")
-  })
+  var files = mill_town
+  files.places.add("\nEvil\u{1b}[2J,,1,1,")
+  expect run(files).stdout.ends_with("Left out: Zoo, Evil\u{fffd}[2J\n")
 }
 
+// Doubtful slots.
+
 // A walk from Gate to Bridge, by way of a Castle with these slots.
-fn set_castle_day(start_time: Str, finish_by: Str, slots: Str, others: Str = "Bridge,no,3,10,") {
-  set_day("Gate,{start_time},Bridge,{finish_by},15,90")
-  write_file("walks", "from,to,minutes\nGate,Castle,10\nCastle,Bridge,5\n")
-  write_file(
-    "places",
-    "name,seating,interest,visit_minutes,slots\nGate,no,,,\nCastle,no,10,50,{slots}\n{others}\n",
-  )
+fn castle_town(start: Str, finish_by: Str, slots: Str, others: Str = "Bridge,no,3,10,") -> Files {
+  Files {
+    day: day_file("Gate,{start},Bridge,{finish_by},15,90"),
+    places: places_file("Gate,no,,,\nCastle,no,10,50,{slots}\n{others}"),
+    walks: walks_file("Gate,Castle,10\nCastle,Bridge,5"),
+  }
 }
 
 fn warning_at(place: Str, written: Str, meant: Str) -> Text {
@@ -151,7 +158,6 @@ fn plan_without_castle(hour: Int) -> Text {
 
     Longest stretch without a rest: 25 min (limit 90 min)
     Left out: Castle
-
     """
 }
 
@@ -170,534 +176,423 @@ fn plan_with_castle(hour: Int) -> Text {
     {later}:15          Finish at Bridge
 
     Longest stretch without a rest: 75 min (limit 90 min)
-
     """
 }
 
 test "doubtful slots are pointed out, and aren't moved to the afternoon" with scenarios {
-  with_tool(() => {
-    set_castle_day("12:00", "16:00", "1:00 2:30")
-    expect run_command("day places walks") == CommandResult {
-      stdout: plan_without_castle(12),
-      stderr: "tourplan: warning: ignoring 01:00 02:30 at Castle, since times are 24-hour. Did you mean 13:00 14:30?\n",
-    }
+  expect_plan(
+    castle_town("12:00", "16:00", "1:00 2:30"),
+    plan_without_castle(12),
+    "tourplan: warning: ignoring 01:00 02:30 at Castle, since times are 24-hour. Did you mean 13:00 14:30?\n",
+  )
 
-    set_castle_day("12:00", "22:00", "0:59 1:00 7:59 8:00")
-    expect run_command("day places walks") == CommandResult {
-      stdout: plan_without_castle(12),
-      stderr: warning_at("Castle", "01:00 07:59", "13:00 19:59"),
-    }
-  })
+  expect_plan(
+    castle_town("12:00", "22:00", "0:59 1:00 7:59 8:00"),
+    plan_without_castle(12),
+    warning_at("Castle", "01:00 07:59", "13:00 19:59"),
+  )
 }
 
 test "a toured stop's warning has just its doubtful slots, in order, each once" with scenarios {
-  with_tool(() => {
-    set_castle_day("12:00", "16:00", "12:10 02:30:00 1:00 2:30 5:00")
-    expect run_command("day places walks") == CommandResult {
-      stdout: plan_with_castle(12),
-      stderr: warning_at("Castle", "01:00 02:30", "13:00 14:30"),
-    }
+  expect_plan(
+    castle_town("12:00", "16:00", "12:10 02:30:00 1:00 2:30 5:00"),
+    plan_with_castle(12),
+    warning_at("Castle", "01:00 02:30", "13:00 14:30"),
+  )
 
-    set_castle_day("7:00", "20:00", "6:59 7:00 7:10")
-    expect run_command("day places walks") == CommandResult {
-      stdout: plan_with_castle(7),
-      stderr: warning_at("Castle", "06:59", "18:59"),
-    }
-  })
+  expect_plan(
+    castle_town("7:00", "20:00", "6:59 7:00 7:10"),
+    plan_with_castle(7),
+    warning_at("Castle", "06:59", "18:59"),
+  )
 }
 
 test "a real morning slot on an evening tour gets no warning" with scenarios {
-  with_tool(() => {
-    set_castle_day("18:00", "22:00", "8:00 9:30 23:00")
-    expect run_command("day places walks") == CommandResult { stdout: plan_without_castle(18) }
-  })
+  expect_plan(castle_town("18:00", "22:00", "8:00 9:30 23:00"), plan_without_castle(18))
 }
 
 test "doubtful slots are pointed out when nothing fits or the search is cut short" with scenarios {
-  with_tool(() => {
-    set_castle_day("14:00", "16:00", "1:59 2:00 4:00 4:01", others: "Bridge,no,,,")
-    expect run_command("day places walks") == CommandResult {
-      exit_code: 1,
-      stdout: "Nothing fits: no stop can be toured within these times and limits.\n",
-      stderr: warning_at("Castle", "02:00 04:00", "14:00 16:00"),
-    }
+  expect_nothing_fits(
+    castle_town("14:00", "16:00", "1:59 2:00 4:00 4:01", others: "Bridge,no,,,"),
+    warning_at("Castle", "02:00 04:00", "14:00 16:00"),
+  )
 
-    set_castle_day("12:00", "16:00", "1:00")
-    expect run_command("day places walks --time-limit 0s") == CommandResult {
-      exit_code: 4,
-      stdout: "The search was cut short with no plan, but one may exist. Give it longer (see --time-limit).\n",
-      stderr: warning_at("Castle", "01:00", "13:00"),
-    }
-  })
+  expect_no_verdict_without_time(
+    castle_town("12:00", "16:00", "1:00"),
+    warning_at("Castle", "01:00", "13:00"),
+  )
 }
 
 test "slot warnings follow the one about walks, in the order of the places" with scenarios {
-  with_tool(() => {
-    set_castle_day("12:00", "16:00", "2:30", others: "Island,,0,5,3:00\nBridge,,3,10,1:00 12:15")
-    expect run_command("day places walks").stderr
-      == "tourplan: warning: no walks lead from Gate to Island\n"
-        + warning_at("Castle", "02:30", "14:30")
-        + warning_at("Island", "03:00", "15:00")
-        + warning_at("Bridge", "01:00", "13:00")
-  })
+  others = "Island,,0,5,3:00\nBridge,,3,10,1:00 12:15"
+  expect run(castle_town("12:00", "16:00", "2:30", others)).stderr
+    == "tourplan: warning: no walks lead from Gate to Island\n"
+      + warning_at("Castle", "02:30", "14:30")
+      + warning_at("Island", "03:00", "15:00")
+      + warning_at("Bridge", "01:00", "13:00")
 }
 
 test "a mistake in a file is reported with no warning of doubtful slots" with scenarios {
-  with_tool(() => {
-    set_castle_day("12:00", "16:00", "1:00")
-    set_day("Gate,12:00,Bridge,16:00,15,90\nGate,12:00,Bridge,17:00,15,90")
-    expect run_command("day places walks") == CommandResult {
-      exit_code: 2,
-      stderr: "tourplan: day: line 3: there must be only one row below the headings\n",
-    }
-  })
+  var files = castle_town("12:00", "16:00", "1:00")
+  files.day.add("\nGate,12:00,Bridge,17:00,15,90")
+  expect_mistake(files, "day: line 3: there must be only one row below the headings")
 }
 
 test "a name can't break a warning's line, or send commands through it" with scenarios {
-  with_tool(() => {
-    set_castle_day("12:00", "16:00", "", others: "Bridge,,,,\n\"Evil\n\u{1b}[2J\",,1,1,1:00")
-    stderr = run_command("day places walks").stderr
-    expect stderr.ends_with(warning_at("Evil\u{fffd}\u{fffd}[2J", "01:00", "13:00"))
-  })
+  files = castle_town("12:00", "16:00", "", others: "Bridge,,,,\n\"Evil\n\u{1b}[2J\",,1,1,1:00")
+  expect run(files).stderr.ends_with(warning_at("Evil\u{fffd}\u{fffd}[2J", "01:00", "13:00"))
 }
 
 test "a slot under an extra heading is ignored, with no warning" with scenarios {
-  with_tool(() => {
-    set_castle_day("12:00", "16:00", "")
-    write_file(
-      "places",
-      """
-        name,seating,interest,visit_minutes,slots,notes
-        Gate,no,,,,
-        Bridge,no,3,10,,
-        Castle,no,10,50,9:00,1:00 12:10
-        """,
-    )
-    expect run_command("day places walks") == CommandResult { stdout: plan_without_castle(12) }
-  })
+  places = places_file("Gate,no,,,,\nBridge,no,3,10,,\nCastle,no,10,50,9:00,1:00 12:10", "notes")
+  expect_plan(Files { ..castle_town("12:00", "16:00", ""), places }, plan_without_castle(12))
 }
 
-// Writes the files of a day with the lunch columns, given the rows below their headings.
-fn set_lunch_day(day_row: Str, place_rows: Str, walk_rows: Str) {
-  headings = "start,start_time,finish,finish_by,rest_minutes,max_minutes_between_rests"
-  write_file("day", "{headings},lunch_minutes,lunch_from,lunch_until\n{day_row}\n")
-  write_file("places", "name,seating,interest,visit_minutes,slots,lunch\n{place_rows}\n")
-  write_file("walks", "from,to,minutes\n{walk_rows}\n")
-}
+// Lunch.
 
 // A walk from Gate to Bridge, with a Cafe between a Museum and a Castle.
-fn set_cafe_day(day_row: Str, museum_slot: Str = "", castle_slot: Str = "", can_eat: Str = "yes") {
-  set_lunch_day(
-    day_row,
-    "Gate,no,,,,\nMuseum,no,8,60,{museum_slot},\nCafe,yes,,,,{can_eat}\n"
-      + "Castle,no,10,50,{castle_slot},\nBridge,no,,,,",
-    "Gate,Museum,10\nMuseum,Cafe,5\nCafe,Castle,10\nCastle,Bridge,5",
-  )
-}
-
-fn expect_plan(text: Str) {
-  expect run_command("day places walks") == CommandResult { stdout: "{text}\n" }
+fn cafe_town(
+  day: Str,
+  museum_slot: Str = "",
+  castle_slot: Str = "",
+  can_eat: Str = "yes",
+) -> Files {
+  Files {
+    day: day_file(day, lunch_headings),
+    places: places_file(
+      "Gate,no,,,,\nMuseum,no,8,60,{museum_slot},\nCafe,yes,,,,{can_eat}\n"
+        + "Castle,no,10,50,{castle_slot},\nBridge,no,,,,",
+      "lunch",
+    ),
+    walks: walks_file("Gate,Museum,10\nMuseum,Cafe,5\nCafe,Castle,10\nCastle,Bridge,5"),
+  }
 }
 
 test "lunch is the rest between two stops" with scenarios {
-  with_tool(() => {
-    set_cafe_day("Gate,11:00,Bridge,15:00,15,90,45,12:00,14:00")
-    expect_plan("""
-      Total interest: 18
-      No plan has more.
+  files = cafe_town("Gate,11:00,Bridge,15:00,15,90,45,12:00,14:00")
+  expect_plan(files, """
+    Total interest: 18
+    No plan has more.
 
-      11:00          Meet at Gate
-      11:00  10 min  Walk to Museum
-      11:10  60 min  Tour Museum (interest 8)
-      12:10   5 min  Walk to Cafe
-      12:15  45 min  Rest at Cafe, LUNCH from 12:15 to 13:00
-      13:00  10 min  Walk to Castle
-      13:10  50 min  Tour Castle (interest 10)
-      14:00   5 min  Walk to Bridge
-      14:05          Finish at Bridge
+    11:00          Meet at Gate
+    11:00  10 min  Walk to Museum
+    11:10  60 min  Tour Museum (interest 8)
+    12:10   5 min  Walk to Cafe
+    12:15  45 min  Rest at Cafe, LUNCH from 12:15 to 13:00
+    13:00  10 min  Walk to Castle
+    13:10  50 min  Tour Castle (interest 10)
+    14:00   5 min  Walk to Bridge
+    14:05          Finish at Bridge
 
-      Longest stretch without a rest: 75 min (limit 90 min)
-      """)
-  })
+    Longest stretch without a rest: 75 min (limit 90 min)
+    """)
 }
 
 test "an early arrival and spare time before a slot are part of lunch's row" with scenarios {
-  with_tool(() => {
-    set_cafe_day(
-      "Gate,10:40,Bridge,15:00,15,75,45,12:00,13:00",
-      museum_slot: "10:50",
-      castle_slot: "13:30",
-    )
-    expect_plan("""
-      Total interest: 18
-      No plan has more.
+  files = cafe_town(
+    "Gate,10:40,Bridge,15:00,15,75,45,12:00,13:00",
+    museum_slot: "10:50",
+    castle_slot: "13:30",
+  )
+  expect_plan(files, """
+    Total interest: 18
+    No plan has more.
 
-      10:40          Meet at Gate
-      10:40  10 min  Walk to Museum
-      10:50  60 min  Tour Museum (interest 8), TIMED ENTRY at 10:50
-      11:50   5 min  Walk to Cafe
-      11:55  85 min  Rest at Cafe, LUNCH from 12:00 to 12:45
-      13:20  10 min  Walk to Castle
-      13:30  50 min  Tour Castle (interest 10), TIMED ENTRY at 13:30
-      14:20   5 min  Walk to Bridge
-      14:25          Finish at Bridge
+    10:40          Meet at Gate
+    10:40  10 min  Walk to Museum
+    10:50  60 min  Tour Museum (interest 8), TIMED ENTRY at 10:50
+    11:50   5 min  Walk to Cafe
+    11:55  85 min  Rest at Cafe, LUNCH from 12:00 to 12:45
+    13:20  10 min  Walk to Castle
+    13:30  50 min  Tour Castle (interest 10), TIMED ENTRY at 13:30
+    14:20   5 min  Walk to Bridge
+    14:25          Finish at Bridge
 
-      Longest stretch without a rest: 75 min (limit 75 min)
-      """)
-  })
+    Longest stretch without a rest: 75 min (limit 75 min)
+    """)
 }
 
 test "a stop is left out if it would cut lunch short by a minute" with scenarios {
-  with_tool(() => {
-    set_cafe_day("Gate,11:00,Bridge,15:00,15,90,45,12:15,13:00", castle_slot: "13:09")
-    expect_plan("""
-      Total interest: 8
-      No plan has more.
+  files = cafe_town("Gate,11:00,Bridge,15:00,15,90,45,12:15,13:00", castle_slot: "13:09")
+  expect_plan(files, """
+    Total interest: 8
+    No plan has more.
 
-      11:00          Meet at Gate
-      11:00  10 min  Walk to Museum
-      11:10  60 min  Tour Museum (interest 8)
-      12:10   5 min  Walk to Cafe
-      12:15  45 min  Rest at Cafe, LUNCH from 12:15 to 13:00
-      13:00  15 min  Walk to Bridge, via Castle
-      13:15          Finish at Bridge
+    11:00          Meet at Gate
+    11:00  10 min  Walk to Museum
+    11:10  60 min  Tour Museum (interest 8)
+    12:10   5 min  Walk to Cafe
+    12:15  45 min  Rest at Cafe, LUNCH from 12:15 to 13:00
+    13:00  15 min  Walk to Bridge, via Castle
+    13:15          Finish at Bridge
 
-      Longest stretch without a rest: 75 min (limit 90 min)
-      Left out: Castle
-      """)
-  })
+    Longest stretch without a rest: 75 min (limit 90 min)
+    Left out: Castle
+    """)
 }
 
 test "eating at a stop doesn't tour it" with scenarios {
-  with_tool(() => {
-    set_lunch_day(
-      "Gate,11:40,Bridge,15:00,15,90,30,12:00,12:30",
+  files = Files {
+    day: day_file("Gate,11:40,Bridge,15:00,15,90,30,12:00,12:30", lunch_headings),
+    places: places_file(
       "Gate,no,,,,\nBench,yes,,,,\nMarket,yes,4,30,,yes\nCafe,yes,,,,yes\nBridge,no,,,,",
-      "Gate,Bench,10\nBench,Market,10\nGate,Cafe,15\nMarket,Bridge,5",
-    )
-    expect_plan("""
-      Total interest: 4
-      No plan has more.
+      "lunch",
+    ),
+    walks: walks_file("Gate,Bench,10\nBench,Market,10\nGate,Cafe,15\nMarket,Bridge,5"),
+  }
 
-      11:40          Meet at Gate
-      11:40  20 min  Walk to Market, via Bench
-      12:00  30 min  Rest at Market, LUNCH from 12:00 to 12:30
-      12:30  30 min  Tour Market (interest 4)
-      13:00   5 min  Walk to Bridge
-      13:05          Finish at Bridge
+  expect_plan(files, """
+    Total interest: 4
+    No plan has more.
 
-      Longest stretch without a rest: 35 min (limit 90 min)
-      """)
-  })
+    11:40          Meet at Gate
+    11:40  20 min  Walk to Market, via Bench
+    12:00  30 min  Rest at Market, LUNCH from 12:00 to 12:30
+    12:30  30 min  Tour Market (interest 4)
+    13:00   5 min  Walk to Bridge
+    13:05          Finish at Bridge
+
+    Longest stretch without a rest: 35 min (limit 90 min)
+    """)
 }
 
 test "the group waits for its lunch at the finish" with scenarios {
-  with_tool(() => {
-    set_lunch_day(
-      "Gate,10:00,Cafe,12:45,15,90,45,12:00,14:00",
-      "Gate,no,,,,\nMuseum,no,8,60,10:10,\nCafe,yes,,,,yes",
-      "Gate,Museum,10\nMuseum,Cafe,5",
-    )
-    expect_plan("""
-      Total interest: 8
-      No plan has more.
+  files = Files {
+    day: day_file("Gate,10:00,Cafe,12:45,15,90,45,12:00,14:00", lunch_headings),
+    places: places_file("Gate,no,,,,\nMuseum,no,8,60,10:10,\nCafe,yes,,,,yes", "lunch"),
+    walks: walks_file("Gate,Museum,10\nMuseum,Cafe,5"),
+  }
 
-      10:00          Meet at Gate
-      10:00  10 min  Walk to Museum
-      10:10  60 min  Tour Museum (interest 8), TIMED ENTRY at 10:10
-      11:10   5 min  Walk to Cafe
-      11:15  90 min  Rest at Cafe, LUNCH from 12:00 to 12:45
-      12:45          Finish at Cafe
+  expect_plan(files, """
+    Total interest: 8
+    No plan has more.
 
-      Longest stretch without a rest: 75 min (limit 90 min)
-      """)
-  })
+    10:00          Meet at Gate
+    10:00  10 min  Walk to Museum
+    10:10  60 min  Tour Museum (interest 8), TIMED ENTRY at 10:10
+    11:10   5 min  Walk to Cafe
+    11:15  90 min  Rest at Cafe, LUNCH from 12:00 to 12:45
+    12:45          Finish at Cafe
+
+    Longest stretch without a rest: 75 min (limit 90 min)
+    """)
 }
 
 test "the guide is told when it's lunch that doesn't fit" with scenarios {
-  with_tool(() => {
-    set_cafe_day(
-      "Gate,11:00,Bridge,15:00,15,90,45,12:00,12:59",
-      museum_slot: "11:10",
-      castle_slot: "12:30",
-    )
-    expect run_command("day places walks") == CommandResult {
-      exit_code: 1,
-      stdout: "Nothing fits with this lunch, though a tour would fit without it.\n",
-    }
+  files = cafe_town(
+    "Gate,11:00,Bridge,15:00,15,90,45,12:00,12:59",
+    museum_slot: "11:10",
+    castle_slot: "12:30",
+  )
+  expect run(files) == CommandResult {
+    exit_code: 1,
+    stdout: "Nothing fits with this lunch, though a tour would fit without it.\n",
+  }
 
-    expect run_command("day places walks --time-limit 0s") == CommandResult {
-      exit_code: 4,
-      stdout: "The search was cut short with no plan, but one may exist. Give it longer (see --time-limit).\n",
-    }
-  })
+  expect_no_verdict_without_time(files)
 }
 
 test "lunch isn't blamed when nothing fits without it either" with scenarios {
-  with_tool(() => {
-    set_cafe_day("Gate,11:00,Bridge,15:00,15,40,45,12:00,14:00")
-    expect run_command("day places walks") == CommandResult {
-      exit_code: 1,
-      stdout: "Nothing fits: no stop can be toured within these times and limits.\n",
-    }
-  })
+  files = cafe_town("Gate,11:00,Bridge,15:00,15,40,45,12:00,14:00")
+  expect_nothing_fits(files)
 }
 
 test "lunch hours on the 12-hour clock are a mistake" with scenarios {
-  with_tool(() => {
-    set_cafe_day("Gate,11:00,Bridge,15:00,15,90,45,01:00,02:30")
-    expect run_command("day places walks") == CommandResult {
-      exit_code: 2,
-      stderr: "tourplan: day: line 2: fewer than lunch_minutes from lunch_from to lunch_until are within the day. Times are 24-hour\n",
-    }
-  })
+  files = cafe_town("Gate,11:00,Bridge,15:00,15,90,45,01:00,02:30")
+  expect_mistake(
+    files,
+    "day: line 2: fewer than lunch_minutes from lunch_from to lunch_until are within the day. Times are 24-hour",
+  )
 }
 
 test "a day whose lunch cells are empty has no lunch" with scenarios {
-  with_tool(() => {
-    set_cafe_day("Gate,11:00,Bridge,15:00,15,90,,,", can_eat: "closed on Mondays")
-    expect_plan("""
-      Total interest: 18
-      No plan has more.
+  files = cafe_town("Gate,11:00,Bridge,15:00,15,90,,,", can_eat: "closed on Mondays")
+  expect_plan(files, """
+    Total interest: 18
+    No plan has more.
 
-      11:00          Meet at Gate
-      11:00  10 min  Walk to Museum
-      11:10  60 min  Tour Museum (interest 8)
-      12:10   5 min  Walk to Cafe
-      12:15  15 min  Rest at Cafe
-      12:30  10 min  Walk to Castle
-      12:40  50 min  Tour Castle (interest 10)
-      13:30   5 min  Walk to Bridge
-      13:35          Finish at Bridge
+    11:00          Meet at Gate
+    11:00  10 min  Walk to Museum
+    11:10  60 min  Tour Museum (interest 8)
+    12:10   5 min  Walk to Cafe
+    12:15  15 min  Rest at Cafe
+    12:30  10 min  Walk to Castle
+    12:40  50 min  Tour Castle (interest 10)
+    13:30   5 min  Walk to Bridge
+    13:35          Finish at Bridge
 
-      Longest stretch without a rest: 75 min (limit 90 min)
-      """)
-  })
+    Longest stretch without a rest: 75 min (limit 90 min)
+    """)
 }
 
-// Adds the column to the day that has been written.
-fn set_early_minutes(cell: Str) {
-  day = read_file("day") else panic("the day has been written")
-  [headings, row] = day.lines() else panic("a day has one row")
-  write_file("day", "{headings},early_minutes\n{row},{cell}\n")
-}
+// Being early for timed entries.
 
-// Writes the files of a day without lunch, given the rows below their headings.
-fn set_plain_day(day_row: Str, place_rows: Str, walk_rows: Str) {
-  set_day(day_row)
-  write_file("places", "name,seating,interest,visit_minutes,slots\n{place_rows}\n")
-  write_file("walks", "from,to,minutes\n{walk_rows}\n")
+const station_town = Files {
+  day: day_file("Station,09:00,Station,13:00,15,180"),
+  places: places_file("Station,no,,,\nCastle,no,10,50,09:12 09:21 09:22 09:40"),
+  walks: walks_file("Station,Castle,12"),
 }
 
 test "exactly early_minutes at the door is enough" with scenarios {
-  with_tool(() => {
-    set_plain_day(
-      "Station,09:00,Station,13:00,15,180",
-      "Station,no,,,\nCastle,no,10,50,09:12 09:21 09:22 09:40",
-      "Station,Castle,12",
-    )
-    set_early_minutes("10")
-    expect_plan("""
-      Total interest: 10
-      No plan has more.
+  files = station_town.with_day_columns("early_minutes", "10")
+  expect_plan(files, """
+    Total interest: 10
+    No plan has more.
 
-      09:00          Meet at Station
-      09:00  12 min  Walk to Castle
-      09:12  10 min  Wait at Castle (not a rest)
-      09:22  50 min  Tour Castle (interest 10), TIMED ENTRY at 09:22
-      10:12  12 min  Walk to Station
-      10:24          Finish at Station
+    09:00          Meet at Station
+    09:00  12 min  Walk to Castle
+    09:12  10 min  Wait at Castle (not a rest)
+    09:22  50 min  Tour Castle (interest 10), TIMED ENTRY at 09:22
+    10:12  12 min  Walk to Station
+    10:24          Finish at Station
 
-      Longest stretch without a rest: 84 min (limit 180 min)
-      """)
-  })
+    Longest stretch without a rest: 84 min (limit 180 min)
+    """)
 }
 
 test "a day whose early_minutes is empty needn't be early" with scenarios {
-  with_tool(() => {
-    set_plain_day(
-      "Station,09:00,Station,13:00,15,180",
-      "Station,no,,,\nCastle,no,10,50,09:12 09:21 09:22 09:40",
-      "Station,Castle,12",
-    )
-    set_early_minutes("")
-    expect_plan("""
-      Total interest: 10
-      No plan has more.
+  files = station_town.with_day_columns("early_minutes", "")
+  expect_plan(files, """
+    Total interest: 10
+    No plan has more.
 
-      09:00          Meet at Station
-      09:00  12 min  Walk to Castle
-      09:12  50 min  Tour Castle (interest 10), TIMED ENTRY at 09:12
-      10:02  12 min  Walk to Station
-      10:14          Finish at Station
+    09:00          Meet at Station
+    09:00  12 min  Walk to Castle
+    09:12  50 min  Tour Castle (interest 10), TIMED ENTRY at 09:12
+    10:02  12 min  Walk to Station
+    10:14          Finish at Station
 
-      Longest stretch without a rest: 74 min (limit 180 min)
-      """)
-  })
+    Longest stretch without a rest: 74 min (limit 180 min)
+    """)
 }
 
 test "a stop is left out if it would take from the time at the door" with scenarios {
-  with_tool(() => {
-    set_plain_day(
-      "Station,09:00,Castle,10:30,15,180",
-      "Station,no,,,\nFountain,no,3,10,\nCastle,no,10,50,09:30",
-      "Station,Fountain,5\nFountain,Castle,10",
-    )
-    set_early_minutes("10")
-    expect_plan("""
-      Total interest: 10
-      No plan has more.
+  files = Files {
+    day: day_file("Station,09:00,Castle,10:30,15,180,10", "early_minutes"),
+    places: places_file("Station,no,,,\nFountain,no,3,10,\nCastle,no,10,50,09:30"),
+    walks: walks_file("Station,Fountain,5\nFountain,Castle,10"),
+  }
 
-      09:00          Meet at Station
-      09:00  15 min  Walk to Castle, via Fountain
-      09:15  15 min  Wait at Castle (not a rest)
-      09:30  50 min  Tour Castle (interest 10), TIMED ENTRY at 09:30
-      10:20          Finish at Castle
+  expect_plan(files, """
+    Total interest: 10
+    No plan has more.
 
-      Longest stretch without a rest: 80 min (limit 180 min)
-      Left out: Fountain
-      """)
-  })
+    09:00          Meet at Station
+    09:00  15 min  Walk to Castle, via Fountain
+    09:15  15 min  Wait at Castle (not a rest)
+    09:30  50 min  Tour Castle (interest 10), TIMED ENTRY at 09:30
+    10:20          Finish at Castle
+
+    Longest stretch without a rest: 80 min (limit 180 min)
+    Left out: Fountain
+    """)
 }
 
 test "spare time goes to the door first, and what's left to lunch" with scenarios {
-  with_tool(() => {
-    set_lunch_day(
-      "Station,11:30,Castle,14:30,15,180,45,12:00,12:45",
+  files = Files {
+    day: day_file(
+      "Station,11:30,Castle,14:30,15,180,45,12:00,12:45,10",
+      "{lunch_headings},early_minutes",
+    ),
+    places: places_file(
       "Station,no,,,,\nMarket,no,4,15,,\nCafe,yes,,,,yes\nCastle,no,10,50,13:15,",
-      "Station,Market,5\nMarket,Cafe,5\nCafe,Castle,10",
-    )
-    set_early_minutes("10")
-    expect_plan("""
-      Total interest: 14
-      No plan has more.
+      "lunch",
+    ),
+    walks: walks_file("Station,Market,5\nMarket,Cafe,5\nCafe,Castle,10"),
+  }
 
-      11:30          Meet at Station
-      11:30   5 min  Walk to Market
-      11:35  15 min  Tour Market (interest 4)
-      11:50   5 min  Walk to Cafe
-      11:55  60 min  Rest at Cafe, LUNCH from 12:00 to 12:45
-      12:55  10 min  Walk to Castle
-      13:05  10 min  Wait at Castle (not a rest)
-      13:15  50 min  Tour Castle (interest 10), TIMED ENTRY at 13:15
-      14:05          Finish at Castle
+  expect_plan(files, """
+    Total interest: 14
+    No plan has more.
 
-      Longest stretch without a rest: 70 min (limit 180 min)
-      """)
-  })
+    11:30          Meet at Station
+    11:30   5 min  Walk to Market
+    11:35  15 min  Tour Market (interest 4)
+    11:50   5 min  Walk to Cafe
+    11:55  60 min  Rest at Cafe, LUNCH from 12:00 to 12:45
+    12:55  10 min  Walk to Castle
+    13:05  10 min  Wait at Castle (not a rest)
+    13:15  50 min  Tour Castle (interest 10), TIMED ENTRY at 13:15
+    14:05          Finish at Castle
+
+    Longest stretch without a rest: 70 min (limit 180 min)
+    """)
 }
 
 test "lunch at the stop itself counts as being early" with scenarios {
-  with_tool(() => {
-    set_lunch_day(
-      "Station,11:50,Station,15:00,15,180,45,12:00,12:45",
-      "Station,no,,,,\nMuseum,yes,6,40,12:45 13:15,yes",
-      "Station,Museum,10",
-    )
-    set_early_minutes("10")
-    expect_plan("""
-      Total interest: 6
-      No plan has more.
+  files = Files {
+    day: day_file(
+      "Station,11:50,Station,15:00,15,180,45,12:00,12:45,10",
+      "{lunch_headings},early_minutes",
+    ),
+    places: places_file("Station,no,,,,\nMuseum,yes,6,40,12:45 13:15,yes", "lunch"),
+    walks: walks_file("Station,Museum,10"),
+  }
 
-      11:50          Meet at Station
-      11:50  10 min  Walk to Museum
-      12:00  45 min  Rest at Museum, LUNCH from 12:00 to 12:45
-      12:45  40 min  Tour Museum (interest 6), TIMED ENTRY at 12:45
-      13:25  10 min  Walk to Station
-      13:35          Finish at Station
+  expect_plan(files, """
+    Total interest: 6
+    No plan has more.
 
-      Longest stretch without a rest: 50 min (limit 180 min)
-      """)
-  })
+    11:50          Meet at Station
+    11:50  10 min  Walk to Museum
+    12:00  45 min  Rest at Museum, LUNCH from 12:00 to 12:45
+    12:45  40 min  Tour Museum (interest 6), TIMED ENTRY at 12:45
+    13:25  10 min  Walk to Station
+    13:35          Finish at Station
+
+    Longest stretch without a rest: 50 min (limit 180 min)
+    """)
 }
 
 test "a long wait at a door with seating is one rest" with scenarios {
-  with_tool(() => {
-    set_plain_day(
-      "Station,09:00,Station,12:00,15,180",
-      "Station,no,,,\nMuseum,yes,6,40,09:15 09:25 09:35",
-      "Station,Museum,10",
-    )
-    set_early_minutes("20")
-    expect_plan("""
-      Total interest: 6
-      No plan has more.
+  files = Files {
+    day: day_file("Station,09:00,Station,12:00,15,180,20", "early_minutes"),
+    places: places_file("Station,no,,,\nMuseum,yes,6,40,09:15 09:25 09:35"),
+    walks: walks_file("Station,Museum,10"),
+  }
 
-      09:00          Meet at Station
-      09:00  10 min  Walk to Museum
-      09:10  25 min  Rest at Museum
-      09:35  40 min  Tour Museum (interest 6), TIMED ENTRY at 09:35
-      10:15  10 min  Walk to Station
-      10:25          Finish at Station
+  expect_plan(files, """
+    Total interest: 6
+    No plan has more.
 
-      Longest stretch without a rest: 50 min (limit 180 min)
-      """)
-  })
+    09:00          Meet at Station
+    09:00  10 min  Walk to Museum
+    09:10  25 min  Rest at Museum
+    09:35  40 min  Tour Museum (interest 6), TIMED ENTRY at 09:35
+    10:15  10 min  Walk to Station
+    10:25          Finish at Station
+
+    Longest stretch without a rest: 50 min (limit 180 min)
+    """)
 }
 
 test "the group is only at the start from start_time" with scenarios {
-  with_tool(() => {
-    set_plain_day(
-      "Tower,09:00,Station,12:00,15,180",
-      "Station,no,,,\nTower,no,9,25,09:00 09:09",
-      "Station,Tower,10",
-    )
-    set_early_minutes("10")
-    expect run_command("day places walks") == CommandResult {
-      exit_code: 1,
-      stdout: "Nothing fits: no stop can be toured within these times and limits.\n",
-    }
-  })
+  files = Files {
+    day: day_file("Tower,09:00,Station,12:00,15,180,10", "early_minutes"),
+    places: places_file("Station,no,,,\nTower,no,9,25,09:00 09:09"),
+    walks: walks_file("Station,Tower,10"),
+  }
+
+  expect_nothing_fits(files)
 }
 
 test "an early_minutes that can't be read is a mistake" with scenarios {
-  with_tool(() => {
-    set_plain_day(
-      "Station,09:00,Station,13:00,15,180",
-      "Station,no,,,\nCastle,no,10,50,09:40",
-      "Station,Castle,12",
-    )
-    set_early_minutes("ten")
-    expect run_command("day places walks") == CommandResult {
-      exit_code: 2,
-      stderr: "tourplan: day: line 2: early_minutes must be a whole number from 0 to 4,294,967,295, but is \"ten\"\n",
-    }
-  })
-}
-
-// A morning with a Cafe and a Castle, for the slips that a guide can make in the files.
-fn set_castle_morning(
-  more_headings: Str = "",
-  more_cells: Str = "",
-  castle_cells: Str = "09:20 09:30,",
-) {
-  headings = "start,start_time,finish,finish_by,rest_minutes,max_minutes_between_rests"
-  write_file("day", "{headings}{more_headings}\nStation,09:00,Station,13:00,15,180{more_cells}\n")
-  write_file(
-    "places",
-    "name,seating,interest,visit_minutes,slots,lunch\nStation,no,,,,\nCafe,yes,,,,yes\n"
-      + "Castle,no,10,50,{castle_cells}\n",
+  expect_mistake(
+    station_town.with_day_columns("early_minutes", "ten"),
+    "day: line 2: early_minutes must be a whole number from 0 to 4,294,967,295, but is \"ten\"",
   )
-  write_file("walks", "from,to,minutes\nCastle,Cafe,7\nStation,Cafe,5\nCafe,Castle,12\n")
 }
 
-fn expect_mistake(message: Str) {
-  expect run_command("day places walks")
-    == CommandResult { exit_code: 2, stderr: "tourplan: {message}\n" }
+// Slips in the files.
+
+const castle_morning = Files {
+  day: day_file("Station,09:00,Station,13:00,15,180"),
+  places: places_file("Station,no,,,,\nCafe,yes,,,,yes\nCastle,no,10,50,09:20 09:30,", "lunch"),
+  walks: walks_file("Castle,Cafe,7\nStation,Cafe,5\nCafe,Castle,12"),
 }
 
-test "slots that have slipped under lunch are pointed out on a day without it" with scenarios {
-  with_tool(() => {
-    advice = "is under lunch, but looks like slots. Move it into slots, or reword it"
-    set_castle_morning(castle_cells: ",09:20 09:30")
-    expect_mistake("places: line 4: \"09:20 09:30\" {advice}")
-
-    set_castle_morning(",lunch_minutes,lunch_from,lunch_until", ",,,", castle_cells: "09:20,09:30")
-    expect_mistake("places: line 4: \"09:30\" {advice}")
-  })
-}
-
-const castle_morning = """
+// With 5 for early_minutes.
+const castle_morning_plan = """
   Total interest: 10
   No plan has more.
 
@@ -711,91 +606,88 @@ const castle_morning = """
   Longest stretch without a rest: 92 min (limit 180 min)
   """
 
-fn replace_in(file: Str, written: Str, typed: Str) {
-  text = read_file(file) else panic("the file has been written")
-  write_file(file, text.replace(written, typed))
+test "slots that have slipped under lunch are pointed out on a day without it" with scenarios {
+  advice = "is under lunch, but looks like slots. Move it into slots, or reword it"
+  var files = castle_morning
+  files.places = castle_morning.places.replace("09:20 09:30,", ",09:20 09:30")
+  expect_mistake(files, "places: line 4: \"09:20 09:30\" {advice}")
+
+  files = castle_morning.with_day_columns(lunch_headings, ",,")
+  files.places = castle_morning.places.replace("09:20 09:30,", "09:20,09:30")
+  expect_mistake(files, "places: line 4: \"09:30\" {advice}")
 }
 
 test "invisible spaces around a heading are ignored" with scenarios {
-  with_tool(() => {
-    set_castle_morning(",early_minutes\u{a0}", ",5")
-    expect_plan(castle_morning)
+  var files = castle_morning.with_day_columns("early_minutes\u{a0}", "5")
+  expect_plan(files, castle_morning_plan)
 
-    replace_in("places", "slots", "\u{a0}slots")
-    replace_in("walks", "minutes", "minutes\u{200b}")
-    expect_plan(castle_morning)
-  })
+  files.places = files.places.replace("slots", "\u{a0}slots")
+  files.walks = files.walks.replace("minutes", "minutes\u{200b}")
+  expect_plan(files, castle_morning_plan)
 }
 
 test "a heading that may have been meant for early_minutes or lunch is a mistake" with scenarios {
-  with_tool(() => {
-    for heading in ["Minutes Early", "early minutes", "early_mins"] {
-      set_castle_morning(",{heading}", ",5")
-      expect_mistake(
-        "day: there's no column named early_minutes, but there's \"{heading}\". "
-          + "Correct that heading, or take \"early\" out of it"
-      )
-    }
-
-    set_castle_morning(",lunch minutes,lunch from,lunch until", ",30,11:00,12:00")
+  for heading in ["Minutes Early", "early minutes", "early_mins"] {
     expect_mistake(
-      "day: there's no column named lunch_minutes, but there's \"lunch minutes\". "
-        + "Correct that heading, or take \"lunch\" out of it"
+      castle_morning.with_day_columns(heading, "5"),
+      "day: there's no column named early_minutes, but there's \"{heading}\". "
+        + "Correct that heading, or take \"early\" out of it",
     )
-  })
+  }
+
+  expect_mistake(
+    castle_morning.with_day_columns("lunch minutes,lunch from,lunch until", "30,11:00,12:00"),
+    "day: there's no column named lunch_minutes, but there's \"lunch minutes\". "
+      + "Correct that heading, or take \"lunch\" out of it",
+  )
 }
 
 test "ditto marks are pointed out, and don't swallow a row" with scenarios {
-  with_tool(() => {
-    set_castle_morning()
-    write_file(
-      "walks",
-      each(
-        "from,to,minutes,notes\nCastle,Cafe,7,cobbles\nStation,Cafe,5,\"\nCafe,Castle,12,\"\n",
-        "from,to,minutes,notes,checked\nCastle,Cafe,7,cobbles,May\nStation,Cafe,5,\" ,May\n"
-          + "Cafe,Castle,12,\",June\n",
-      ),
-    )
-    expect_mistake(
-      "walks: line 3: a quotation mark on its own takes in the lines below it. "
-        + "If it's a ditto mark, write the words out"
-    )
-  })
+  walks = each(
+    walks_file("Castle,Cafe,7,cobbles\nStation,Cafe,5,\"\nCafe,Castle,12,\"", "notes"),
+    walks_file(
+      "Castle,Cafe,7,cobbles,May\nStation,Cafe,5,\" ,May\nCafe,Castle,12,\",June",
+      "notes,checked",
+    ),
+  )
+  expect_mistake(
+    Files { ..castle_morning, walks },
+    "walks: line 3: a quotation mark on its own takes in the lines below it. "
+      + "If it's a ditto mark, write the words out",
+  )
 }
 
 test "notes that only look like slips are read as they were" with scenarios {
-  with_tool(() => {
-    set_castle_morning(
-      ",early_minutes,why_early,lunch_minutes,lunch_from,lunch_until,lunch_notes",
-      ",5,tickets,,,,none today",
-    )
-    replace_in("places", "Cafe,yes,,,,yes", "Cafe,yes,,,,opens at 12:30")
-    write_file(
-      "walks",
-      "from,to,minutes,notes\nCastle,Cafe,7,\"cobbles,\nthen steps\"\n"
-        + "Station,Cafe,5,\", or by tram\"\nCafe,Castle,12,\"\"\"\"\n",
-    )
-    expect_plan(castle_morning)
-  })
+  var files = castle_morning
+    .with_day_columns("early_minutes,why_early", "5,tickets")
+    .with_day_columns("{lunch_headings},lunch_notes", ",,,none today")
+  files.places = files.places.replace("Cafe,yes,,,,yes", "Cafe,yes,,,,opens at 12:30")
+  files.walks = walks_file(
+    "Castle,Cafe,7,\"cobbles,\nthen steps\"\n"
+      + "Station,Cafe,5,\", or by tram\"\nCafe,Castle,12,\"\"\"\"",
+    "notes",
+  )
+  expect_plan(files, castle_morning_plan)
 }
 
+// The help and README.md.
+
 test "a wrong command line exits with 2, and --help names the columns" with scenarios {
-  with_tool(() => {
-    expect run_command("day places").exit_code == 2
-    expect run_command("day places walks --time-limit soon").exit_code == 2
-    expect run_command("--help").stdout.contains("name, seating, interest, visit_minutes, slots")
-    for words in ["lunch_minutes", "lunch_from", "lunch_until", "lunch column", "early_minutes"] {
-      expect run_command("--help").stdout.contains(words)
-    }
-  })
+  expect run(mill_town, "day places").exit_code == 2
+  expect run(mill_town, "day places walks --time-limit soon").exit_code == 2
+
+  help = run(mill_town, "--help").stdout
+  expect help.contains("name, seating, interest, visit_minutes, slots")
+  for words in ["lunch_minutes", "lunch_from", "lunch_until", "lunch column", "early_minutes"] {
+    expect help.contains(words)
+  }
 }
 
 const readme: [u8] = embed "../README.md"
 const example_files: [(Str, [u8])] = embed "../example/"
 
 test "the examples print what README.md shows" with scenarios {
-  with_tool(() => {
-    for (name, contents) in example_files { write_file(name, contents) }
+  scenarios.run(main, autostart: false, files: example_files, () => {
     output = run_command("{each("day", "lunch_day", "early_day")}.csv places.csv walks.csv").stdout
     expect readme.contains("```\n{output}```\n")
   })
