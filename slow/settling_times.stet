@@ -6,8 +6,9 @@ import error
 import exec
 import io
 import /src/routes { cut_off_places }
+import /test/files { File, files_for }
 import /test/guide { follow }
-import /test/towns { files_for, hard_town, random_town, with_lunch_between }
+import /test/towns { hard_town, random_town, with_lunch_between }
 
 const towns_of_each_size = 12
 
@@ -21,7 +22,8 @@ fn measure(kind: Kind, stop_count: Int, has_lunch: Bool) {
     town = if kind is :hard { hard_town(seed, stop_count) } else { random_town(seed, stop_count) }
     tour = if has_lunch { with_lunch_between(12 * 60, 14 * 60, town) } else { town }
     if not cut_off_places(tour).is_empty() { continue }  // That would be a smaller town.
-    for (name, text) in files_for(tour) { io.save("./{name}", text) }
+    files = files_for(tour)
+    for file in File.all { io.save("./{file.name}.csv", "{files.text(file)}\n") }
 
     began = Clock.monotonic()
     run = exec.run("{program} day.csv places.csv walks.csv", timeout: 1m)

@@ -4,13 +4,14 @@ import exec
 import io
 import /src/tour { Tour }
 import ./exhaustive { most_interest }
+import ./files { File, files_for }
 import ./guide { follow }
-import ./towns { files_for }
 
 pub fn check(title: Str, tour: Tour) { check_against(title, tour, most_interest(tour)) }
 
 pub fn output_for(tour: Tour, in_usual_time: Bool) -> Text {
-  for (name, text) in files_for(tour) { io.save("./{name}", text) }
+  files = files_for(tour)
+  for file in File.all { io.save("./{file.name}.csv", "{files.text(file)}\n") }
   program = Env.get("PROGRAM") else fail error.other("PROGRAM isn't set")
   run = if in_usual_time {
     exec.run("{program} day.csv places.csv walks.csv", timeout: 1m)

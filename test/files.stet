@@ -1,7 +1,9 @@
 // The guide's three files, as the tests write them. The headings here are typed from README.md, and
 // aren't taken from the code that reads them.
+import /src/clock
+import /src/tour { Place, Tour }
 
-// In the order that the command takes them. A test gives each file its case's name.
+// In the order that the command takes them.
 pub type File = day | places | walks
 
 // What each file holds, but for the line break at its end.
@@ -39,4 +41,44 @@ fn file_with(headings: Str, more_headings: Str?, rows: Str) -> Text {
 pub fn Files.with_day_columns(self, headings: Str, cells: Str) -> Files {
   [first_headings, first_cells] = @day.lines() else panic("a day has one row")
   Files { ..self, day: "{first_headings},{headings}\n{first_cells},{cells}" }
+}
+
+// The files that describe a tour.
+pub fn files_for(tour: Tour) -> Files {
+  names = tour.places.map(place => place.name)
+  has_lunch = tour.lunch is not none
+  place_rows = tour.places.map(place => row_for(place, has_lunch))
+  walk_rows = tour.walks.map(((from, to), minutes) => "{names[from]},{names[to]},{minutes}")
+  var files = Files {
+    day: day_file(
+      "{names[tour.start]},{clock.text(tour.start_time)},"
+        + "{names[tour.finish]},{clock.text(tour.finish_by)},"
+        + "{tour.rest_minutes},{tour.max_between_rests}"
+    ),
+    places: places_file(place_rows.join("\n"), if has_lunch { "lunch" } else { none }),
+    walks: walks_file(walk_rows.join("\n")),
+  }
+
+  if tour.lunch is some(lunch) {
+    cells = "{lunch.minutes},{clock.text(lunch.from)},{clock.text(lunch.until)}"
+    files = files.with_day_columns(lunch_headings, cells)
+  }
+
+  if tour.early_minutes == 0 { return files }
+  files.with_day_columns("early_minutes", "{tour.early_minutes}")
+}
+
+fn row_for(place: Place, has_lunch: Bool) -> Text {
+  stop_cells = if place.stop is some(stop) {
+    "{stop.interest},{stop.visit_minutes},{stop.slots.map(slot => clock.text(slot)).join(" ")}"
+  } else {
+    ",,"
+  }
+
+  row = "{place.name},{yes_or_no(place.has_seating)},{stop_cells}"
+  if has_lunch { "{row},{yes_or_no(place.is_lunch_place)}" } else { row }
+}
+
+fn yes_or_no(is_so: Bool) -> Str {
+  if is_so { "yes" } else { "no" }
 }

@@ -1,6 +1,5 @@
-// Random towns of a real size, for tests, and the files that describe a tour.
+// Random towns of a real size, for tests.
 import random
-import /src/clock
 import /src/tour { Lunch, Place, Stop, Time, Tour }
 
 // An eight-hour day, with a rest of 15 minutes at least every 90. Each place has walks to its
@@ -120,45 +119,4 @@ fn random_stop(edit rng: random.Rng) -> Stop {
   }
 
   Stop { interest: 1 + rng.below(10), visit_minutes: 5 + rng.below(56), slots }
-}
-
-// The names and contents of the guide's three files, in the order that the command takes them.
-pub fn files_for(tour: Tour) -> List<(Text, Text)> {
-  names = tour.places.map(place => place.name)
-  var day_headings = "start,start_time,finish,finish_by,rest_minutes,max_minutes_between_rests"
-  var day_row = "{names[tour.start]},{clock.text(tour.start_time)},"
-    + "{names[tour.finish]},{clock.text(tour.finish_by)},"
-    + "{tour.rest_minutes},{tour.max_between_rests}"
-  var places = "name,seating,interest,visit_minutes,slots"
-  if tour.lunch is some(lunch) {
-    day_headings.add(",lunch_minutes,lunch_from,lunch_until")
-    day_row.add(",{lunch.minutes},{clock.text(lunch.from)},{clock.text(lunch.until)}")
-    places.add(",lunch")
-  }
-
-  if tour.early_minutes > 0 {
-    day_headings.add(",early_minutes")
-    day_row.add(",{tour.early_minutes}")
-  }
-
-  for place in tour.places {
-    places.add("\n{place.name},{yes_or_no(place.has_seating)},")
-    places.add(
-      if place.stop is some(stop) {
-        "{stop.interest},{stop.visit_minutes},{stop.slots.map(slot => clock.text(slot)).join(" ")}"
-      } else {
-        ",,"
-      }
-    )
-
-    if tour.lunch is not none { places.add(",{yes_or_no(place.is_lunch_place)}") }
-  }
-
-  var walks = "from,to,minutes\n"
-  for (from, to), minutes in tour.walks { walks.add("{names[from]},{names[to]},{minutes}\n") }
-  [("day.csv", "{day_headings}\n{day_row}\n"), ("places.csv", "{places}\n"), ("walks.csv", walks)]
-}
-
-fn yes_or_no(is_so: Bool) -> Str {
-  if is_so { "yes" } else { "no" }
 }
