@@ -105,16 +105,18 @@ test "a missing file and a mistake in a file exit with 2" with scenarios {
 
 test "a slot in the cell beside the slots is pointed out, and not planned around" with scenarios {
   // A spreadsheet saves the spare cell's column with an empty heading.
+  (rows, expected) = each(
+    ("Gate,,7,20,8:00,9:15\nCastle,,,,,", `line 2: "9:15"`),
+    ("Gate,no,,,,\nCastle,no,10,50,09:05,10:30", `line 3: "10:30"`),
+  )
   files = Files {
-    day: day_file("Gate,9:00,Gate,11:00,10,40"),
-    places: places_file("Gate,,7,20,8:00,9:15", more_headings: ""),
-    walks: walks_file(""),
+    day: day_file("Gate,09:00,Gate,12:00,15,90"),
+    places: places_file(rows, more_headings: ""),
+    walks: walks_file("Gate,Castle,10"),
   }
 
-  expect_mistake(
-    files,
-    "places: line 2: \"9:15\" has no heading. Move it into slots, or give its column a heading",
-  )
+  advice = "Move it into slots, or give its column a heading"
+  expect_mistake(files, "places: {expected} has no heading. {advice}")
 }
 
 test "places that no walks lead to are pointed out, and the rest are planned" with scenarios {
@@ -123,6 +125,101 @@ test "places that no walks lead to are pointed out, and the rest are planned" wi
   files.walks.add("\nPier,Island,2")
   warnings = "tourplan: warning: no walks lead from Gate to Pier, Island\n"
   expect_plan(files, "{mill_town_plan}, Island", warnings)
+}
+
+test "a stop with an interest of 0 makes a tour" with scenarios {
+  files = Files {
+    day: day_file("Gate,09:00,Gate,12:00,15,90"),
+    places: places_file("Gate,no,,,\nFountain,no,0,10,\nPier,yes,,,\nIsland,no,9,20,"),
+    walks: walks_file("Gate,Fountain,4\nPier,Island,2"),
+  }
+
+  plan = """
+    Total interest: 0
+    No plan has more.
+
+    09:00          Meet at Gate
+    09:00   4 min  Walk to Fountain
+    09:04  10 min  Tour Fountain (interest 0)
+    09:14   4 min  Walk to Gate
+    09:18          Finish at Gate
+
+    Longest stretch without a rest: 18 min (limit 90 min)
+    Left out: Island
+    """
+  expect_plan(files, plan, "tourplan: warning: no walks lead from Gate to Pier, Island\n")
+}
+
+test "the group rests as often as it needs on the way to a stop" with scenarios {
+  files = Files {
+    day: day_file("Gate,09:00,Abbey,12:00,10,25"),
+    places: places_file("Gate,no,,,\nGreen,yes,,,\nWell,yes,,,\nAbbey,no,7,15,"),
+    walks: walks_file("Gate,Green,20\nGreen,Well,20\nWell,Abbey,10"),
+  }
+
+  expect_plan(files, """
+    Total interest: 7
+    No plan has more.
+
+    09:00          Meet at Gate
+    09:00  20 min  Walk to Green
+    09:20  10 min  Rest at Green
+    09:30  20 min  Walk to Well
+    09:50  10 min  Rest at Well
+    10:00  10 min  Walk to Abbey
+    10:10  15 min  Tour Abbey (interest 7)
+    10:25          Finish at Abbey
+
+    Longest stretch without a rest: 25 min (limit 25 min)
+    """)
+}
+
+test "a stop's slot is put off, so that there's less standing at the next" with scenarios {
+  slots = "9:20 9:30 9:40 9:50 10:00 10:10 10:20 10:30 10:40 10:50 11:00"
+  files = Files {
+    day: day_file("Park,09:00,Tower,11:25,15,65"),
+    places: places_file("Park,yes,,,\nGallery,no,5,20,{slots}\nTower,no,9,20,11:05"),
+    walks: walks_file("Park,Gallery,10\nGallery,Park,60\nGallery,Tower,10"),
+  }
+
+  expect_plan(files, """
+    Total interest: 14
+    No plan has more.
+
+    09:00          Meet at Park
+    09:00  80 min  Rest at Park
+    10:20  10 min  Walk to Gallery
+    10:30  20 min  Tour Gallery (interest 5), TIMED ENTRY at 10:30
+    10:50  10 min  Walk to Tower
+    11:00   5 min  Wait at Tower (not a rest)
+    11:05  20 min  Tour Tower (interest 9), TIMED ENTRY at 11:05
+    11:25          Finish at Tower
+
+    Longest stretch without a rest: 65 min (limit 65 min)
+    """)
+}
+
+test "each file may have its own separator, and be saved by a spreadsheet" with scenarios {
+  files = Files {
+    day: "\u{feff}Start;Start_Time;Finish;Finish_By;Rest_Minutes;Max_Minutes_Between_Rests\r\n"
+      + "GATE;09:00:00;gate;12:00:00;15;120\r",
+    places: "name\tseating\tinterest\tvisit_minutes\tslots\nGate\t\t\t\t\n\t\t\t\t\n"
+      + "Church, St Mary's\tNo\t6\t30\t",
+    walks: "from|to|minutes\nGate|Church, St Mary's|12\nchurch, st mary's|Gate|7",
+  }
+
+  expect_plan(files, """
+    Total interest: 6
+    No plan has more.
+
+    09:00          Meet at Gate
+    09:00  12 min  Walk to Church, St Mary's
+    09:12  30 min  Tour Church, St Mary's (interest 6)
+    09:42   7 min  Walk to Gate
+    09:49          Finish at Gate
+
+    Longest stretch without a rest: 49 min (limit 120 min)
+    """)
 }
 
 test "a name can't send commands to the terminal" with scenarios {
@@ -397,6 +494,14 @@ test "lunch isn't blamed when nothing fits without it either" with scenarios {
   expect_nothing_fits(files)
 }
 
+test "nor is it when the only stop is a minute too long for the group" with scenarios {
+  expect_nothing_fits(Files {
+    day: day_file("Gate,11:00,Gate,15:00,15,40,45,12:00,14:00", lunch_headings),
+    places: places_file("Gate,no,,,,\nCafe,yes,,,,yes\nCastle,no,10,31,,", "lunch"),
+    walks: walks_file("Gate,Cafe,5\nCafe,Castle,5"),
+  })
+}
+
 test "lunch hours on the 12-hour clock are a mistake" with scenarios {
   files = cafe_town("Gate,11:00,Bridge,15:00,15,90,45,01:00,02:30")
   expect_mistake(
@@ -566,6 +671,61 @@ test "a long wait at a door with seating is one rest" with scenarios {
     """)
 }
 
+test "a rest at the door takes the spare time, and an earlier rest doesn't" with scenarios {
+  files = Files {
+    day: day_file("Station,09:00,Museum,12:00,15,60,5", "early_minutes"),
+    places: places_file("Station,no,,,\nPark,yes,,,\nMuseum,yes,6,30,11:00"),
+    walks: walks_file("Station,Park,40\nPark,Museum,25"),
+  }
+
+  expect_plan(files, """
+    Total interest: 6
+    No plan has more.
+
+    09:00          Meet at Station
+    09:00  40 min  Walk to Park
+    09:40  15 min  Rest at Park
+    09:55  25 min  Walk to Museum
+    10:20  40 min  Rest at Museum
+    11:00  30 min  Tour Museum (interest 6), TIMED ENTRY at 11:00
+    11:30          Finish at Museum
+
+    Longest stretch without a rest: 40 min (limit 60 min)
+    """)
+}
+
+// The search has the group stand at the Museum for the slot at 10:46, and later puts that off to
+// 11:04 to suit the Tower. Only then is there time for a rest.
+test "so does a rest that there's only time for once its slot has been put off" with scenarios {
+  slots = "10:46 10:48 10:50 10:52 10:54 10:56 10:58 11:00 11:02 11:04"
+  files = Files {
+    day: day_file(
+      "Cafe,9:00,Museum,12:51,20,67,26,10:07,10:33,10",
+      "{lunch_headings},early_minutes",
+    ),
+    places: places_file("Cafe,yes,,,,yes\nMuseum,yes,1,35,{slots},\nTower,no,5,10,11:49,", "lunch"),
+    walks: walks_file("Cafe,Museum,2\nMuseum,Tower,0"),
+  }
+
+  expect_plan(files, """
+    Total interest: 6
+    No plan has more.
+
+    09:00          Meet at Cafe
+    09:00  93 min  Rest at Cafe, LUNCH from 10:07 to 10:33
+    10:33   2 min  Walk to Museum
+    10:35  29 min  Rest at Museum
+    11:04  35 min  Tour Museum (interest 1), TIMED ENTRY at 11:04
+    11:39   0 min  Walk to Tower
+    11:39  10 min  Wait at Tower (not a rest)
+    11:49  10 min  Tour Tower (interest 5), TIMED ENTRY at 11:49
+    11:59   0 min  Walk to Museum
+    11:59          Finish at Museum
+
+    Longest stretch without a rest: 55 min (limit 67 min)
+    """)
+}
+
 test "the group is only at the start from start_time" with scenarios {
   files = Files {
     day: day_file("Tower,09:00,Station,12:00,15,180,10", "early_minutes"),
@@ -653,6 +813,14 @@ test "ditto marks are pointed out, and don't swallow a row" with scenarios {
   expect_mistake(
     Files { ..castle_morning, walks },
     "walks: line 3: a quotation mark on its own takes in the lines below it. "
+      + "If it's a ditto mark, write the words out",
+  )
+}
+
+test "so is a ditto mark that hides the headings" with scenarios {
+  expect_mistake(
+    Files { ..station_town, walks: "notes;\";from;to;minutes\r\ncobbles;\";Station;Castle;10\r" },
+    "walks: line 1: a quotation mark on its own takes in the lines below it. "
       + "If it's a ditto mark, write the words out",
   )
 }
