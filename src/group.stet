@@ -24,6 +24,9 @@ pub fn Group.rested(time: Int, needs_lunch: Bool, tour: Tour) -> Group? {
   Group { time, strain: 0, latest: tour.finish_by, needs_lunch }
 }
 
+// When its last rest ended, or else when it met.
+pub fn Group.fresh_at(self) -> Int { @time - @strain }
+
 // The group after it has walked, toured or stood for this long.
 pub fn Group.after(self, minutes: Size, tour: Tour) -> Group? {
   time = @time + minutes
@@ -43,7 +46,8 @@ pub fn Group.after_lunch(self, tour: Tour) -> Group? {
   if time > lunch.until { none } else { Group.rested(time, needs_lunch: false, tour: tour) }
 }
 
-// What a group does at the door while it's early for a timed entry.
+// What a group does at the door while it's early for a timed entry. If it needn't be early, it
+// stands, since any rest there is then a move of its own.
 pub type Pastime = stand | rest | lunch
 
 // The group once it has been at `door` for `early_minutes`, and has finished any rest or lunch.

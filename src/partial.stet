@@ -12,7 +12,6 @@ pub type Partial {
   pub readonly place: PlaceId,
   pub readonly group: Group,
   came_by: (Frozen<Partial>, Action)?,
-  has_rested: Bool = false,  // Whether that move had a rest in it, as one at a door does.
 }
 
 pub fn Partial.at_start(tour: Tour) -> Partial {
@@ -44,13 +43,27 @@ pub spec fn Partial.can_be_at(
 }
 
 // The moves that have the group here `delay` minutes after its time, which it can linger for.
+//
+// A timed entry is recorded at the soonest of the slots that it stands for, so the one that's taken
+// depends on what follows. Say that a plan gets up from a rest at 9:20, for a Gallery that admits
+// at 9:30 and every ten minutes after. The next plan goes on to a Tower at 11:05, and to get in it
+// was last fresh at 10:20. So the group lingers for an hour, and the Gallery is put off to 10:30.
 pub fn Partial.moves(self, delay: Int = 0) -> List<Move> {
   (earlier, action) = @came_by else return []
 
-  // Without a rest in this move, the earlier plan's last rest has to end just when this one's does.
-  rested_at = @group.time + delay - @group.strain
-  lingering = if @has_rested { 0 } else { rested_at - (earlier.group.time - earlier.group.strain) }
-  delayed: Action = if action is :visit_at(slot) { :visit_at(slot + delay) } else { action }
+  // A rest in this move takes up the delay. Otherwise, the two plans have the same last rest.
+  lingering = if action.includes_rest() {
+    0
+  } else {
+    @group.fresh_at() + delay - earlier.group.fresh_at()
+  }
+
+  delayed: Action = if action is :visit_at(slot, pastime) {
+    :visit_at(slot + delay, pastime)
+  } else {
+    action
+  }
+
   earlier.moves(lingering) + [Move { place: @place, action: delayed }]
 }
 
@@ -191,8 +204,7 @@ fn add_rests(edit plans: List<Frozen<Partial>>, open: [OpenSitting], latest: Int
       else panic("a certain rest ends within the day")
     earlier = plans[entry.from]
     action: Action = if group.needs_lunch == earlier.group.needs_lunch { :rest } else { :lunch }
-    came_by = (earlier, action)
-    plans.push(Frozen.of(Partial { place: entry.sitting.seat, group, came_by, has_rested: true }))
+    plans.push(Frozen.of(Partial { place: entry.sitting.seat, group, came_by: (earlier, action) }))
   }
 }
 
@@ -293,7 +305,7 @@ pub fn visits(
     }
 
     group = plan.walk_to(place, tour, routes) else continue
-    keep_best(edit at_door, Way { from, group, action: :visit })
+    keep_best(edit at_door, Way { from, group })
   }
 
   if tour.minutes_early_for(stop) > 0 {
@@ -344,12 +356,7 @@ pub fn visits(
     stands_no_longer(way.group, arrived, done.time - stop.visit_minutes)
   }
 
-  toured.map(way => Partial {
-    place,
-    group: way.group,
-    came_by: (plans[way.from], way.action),
-    has_rested: way.has_rested,
-  })
+  toured.map(way => Partial { place, group: way.group, came_by: (plans[way.from], way.action()) })
 }
 
 // Adds the way to go straight in, at a stop with no slots.
@@ -466,7 +473,7 @@ fn try_slots(
   standing = way.group.standing_until(slot)
   group = way.group.at_slots(slot, cycle, last, tour)?.after(stop.visit_minutes, tour)
   if group is some(toured_by) and is_promising(toured_by) {
-    keep_best(edit toured, Way { ..way, group: toured_by, action: :visit_at(slot) })
+    keep_best(edit toured, Way { ..way, group: toured_by, slot })
   } else if standing == 0 {
     return false
   }
@@ -488,7 +495,7 @@ fn ways_to_be_early(arrivals: [Way], door: Place, tour: Tour) -> List<Way> {
 
     for pastime in Pastime.all {
       group = way.group.after_being_early(pastime, door, tour) else continue
-      keep_best(edit ways, Way { ..way, group, has_rested: pastime is not :stand })
+      keep_best(edit ways, Way { ..way, group, pastime })
     }
   }
 
@@ -555,8 +562,12 @@ pub spec fn is_turned_down(done: Group, is_promising: fn(Group) -> Bool) -> Bool
 // To a proof, this is none if the call panics, so that only a real answer turns a group down.
 fn answer_of(is_promising: fn(Group) -> Bool, group: Group) -> Bool? { is_promising(group) }
 
-// A move from the plan at position `from`, and the group that results.
-type Way { from: Size, action: Action, group: Group, has_rested: Bool = false }
+// A way to tour a stop from the plan at position `from`, and the group as far as it has got.
+type Way { from: Size, group: Group, pastime: Pastime = :stand, slot: Time? = none }
+
+fn Way.action(self) -> Action {
+  if @slot is some(slot) { :visit_at(slot, @pastime) } else { :visit }
+}
 
 // Room for this many saves growing a list of ways a few times over.
 const usual_ways = 8

@@ -57,5 +57,5 @@ test "one visit stands for a whole day of slots, and its moves can be put off to
   tour = street([bench(), sight(1, 5, List.filled_by(900, minute => 20 + minute))])
   [way] = visits_to(1, seat: 0, tour: tour, is_promising: _ => true) else panic("there's one way")
   expect way.moves(delay: 77)
-    == [Move { place: 0, action: :rest }, Move { place: 1, action: :visit_at(97) }]
+    == [Move { place: 0, action: :rest }, Move { place: 1, action: :visit_at(97, :stand) }]
 }

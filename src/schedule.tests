@@ -13,8 +13,9 @@ test "a walk has a step for each place on its way" {
 
 test "with no rest before it, the group stands in line for a slot" {
   tour = street([corner(), sight(1, 5, [10, 25])])
-  expect timetable([Move { place: 1, action: :visit_at(10) }], tour) == "0-10 walk 1, 10-15 visit 1"
-  expect timetable([Move { place: 1, action: :visit_at(25) }], tour)
+  expect timetable([Move { place: 1, action: :visit_at(10, :stand) }], tour)
+    == "0-10 walk 1, 10-15 visit 1"
+  expect timetable([Move { place: 1, action: :visit_at(25, :stand) }], tour)
     == "0-10 walk 1, 10-25 wait 1, 25-30 visit 1"
 }
 
@@ -23,8 +24,8 @@ test "spare time goes to the last rest, but never moves an earlier timed entry" 
   moves = [
     Move { place: 0, action: :rest },
     Move { place: 1, action: :visit },
-    Move { place: 2, action: :visit_at(60) },
-    Move { place: 3, action: :visit_at(80) },
+    Move { place: 2, action: :visit_at(60, :stand) },
+    Move { place: 3, action: :visit_at(80, :stand) },
   ]
   expect timetable(moves, tour)
     == "0-35 wait 0, 35-45 walk 1, 45-50 visit 1, 50-60 walk 2, 60-65 visit 2, 65-75 walk 3, "
@@ -36,7 +37,11 @@ test "lunch is one wait, which begins on arrival and takes any spare time before
   lunch = Move { place: 1, action: :lunch }
   expect timetable([lunch], tour) == "0-10 walk 1, 10-60 wait 1, 60-70 walk 2"
 
-  moves = [Move { place: 0, action: :rest }, lunch, Move { place: 2, action: :visit_at(100) }]
+  moves = [
+    Move { place: 0, action: :rest },
+    lunch,
+    Move { place: 2, action: :visit_at(100, :stand) },
+  ]
   expect timetable(moves, tour)
     == "0-10 wait 0, 10-20 walk 1, 20-90 wait 1, 90-100 walk 2, 100-105 visit 2"
 }
@@ -45,8 +50,8 @@ test "spare time goes to the door first, and what's left to the last rest or els
   tour = Tour { ..street([bench(), sight(1, 5, [60]), sight(1, 5, [90])]), early_minutes: 4 }
   moves = [
     Move { place: 0, action: :rest },
-    Move { place: 1, action: :visit_at(60) },
-    Move { place: 2, action: :visit_at(90) },
+    Move { place: 1, action: :visit_at(60, :stand) },
+    Move { place: 2, action: :visit_at(90, :stand) },
   ]
   expect timetable(moves, tour)
     == "0-46 wait 0, 46-56 walk 1, 56-60 wait 1, 60-65 visit 1, 65-75 walk 2, 75-90 wait 2, "
@@ -56,8 +61,14 @@ test "spare time goes to the door first, and what's left to the last rest or els
 test "a door with seating takes all of the spare time, once that makes a rest" {
   tour = Tour { ..street([bench(), with_seats(sight(1, 5, [29, 30]))]), early_minutes: 4 }
   rest = Move { place: 0, action: :rest }
-  expect timetable([rest, Move { place: 1, action: :visit_at(29) }], tour)
+  expect timetable([rest, Move { place: 1, action: :visit_at(29, :stand) }], tour)
     == "0-15 wait 0, 15-25 walk 1, 25-29 wait 1, 29-34 visit 1"
-  expect timetable([rest, Move { place: 1, action: :visit_at(30) }], tour)
+  expect timetable([rest, Move { place: 1, action: :visit_at(30, each(:stand, :rest)) }], tour)
     == "0-10 wait 0, 10-20 walk 1, 20-30 wait 1, 30-35 visit 1"
+}
+
+test "it doesn't on a day when the group needn't be early" {
+  tour = street([bench(), with_seats(sight(1, 5, [30]))])
+  moves = [Move { place: 0, action: :rest }, Move { place: 1, action: :visit_at(30, :stand) }]
+  expect timetable(moves, tour) == "0-20 wait 0, 20-30 walk 1, 30-35 visit 1"
 }
