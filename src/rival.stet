@@ -7,12 +7,11 @@ import ./itinerary {
   Itinerary, interest_of, is_long_seated_wait, is_timed_entry, place_after, time_after,
   would_do_for_lunch,
 }
-import ./partial {
-  Partial, Sitting, can_tour, gets_in, has_every_rest, has_every_sitting, has_rested, leads_to,
-  rest_ends,
-}
+import ./partial { Partial }
+import ./rest { Sitting, has_every_rest, has_every_sitting, rest_ends }
 import ./routes { Routes }
 import ./tour { PlaceId, Stop, Time, is_among }
+import ./visit { can_tour, gets_in, leads_to }
 
 pub spec fn place_at(rival: Itinerary, at: Int) -> PlaceId {
   place_after(rival.tour, rival.steps, at)

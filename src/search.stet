@@ -15,15 +15,14 @@ import ./ceiling { Ceilings, Prospect, is_listed }
 import ./group { Group }
 import ./itinerary { Itinerary, interest_of }
 import ./lunch { LunchWalks }
-import ./partial {
-  Partial, Sitting, begins_with, can_tour, has_every_rest, has_every_sitting, sittings_in, visits,
-  with_rests,
-}
+import ./partial { Partial }
+import ./rest { Sitting, begins_with, has_every_rest, has_every_sitting, sittings_in, with_rests }
 import ./rival
 import ./routes { Routes }
 import ./run { Run, hold_all, runs_in }
 import ./schedule { steps_for }
 import ./tour { PlaceId, Stop, Time, Tour, is_among }
+import ./visit { can_tour, visits }
 
 // `best` is none if no plan was found. Only a complete search shows that there's nothing better.
 pub data Outcome {
