@@ -31,8 +31,7 @@ pub fn visits(
     }
   }
 
-  var at_door = List<Way>()
-  at_door.reserve(usual_ways)
+  var at_door = room_for_ways()
   for from, plan in plans {
     invariant every i in 0..from {
       if plans[i].arrival_at(place, tour, routes) is some(arrived) { covers(at_door, arrived) }
@@ -46,36 +45,15 @@ pub fn visits(
     at_door = ways_to_be_early(at_door, tour.places[place], tour)
   }
 
-  var toured = List<Way>()
-  toured.reserve(usual_ways)
+  var entrance = Entrance { stop, tour, toured: room_for_ways() }
   for at, way in at_door {
     invariant every done: Group {
       if any i in 0..at { leads_to(at_door[i].group, stop, done, tour) } {
-        covers(toured, done) or is_turned_down(done, is_promising)
+        covers(entrance.toured, done) or is_turned_down(done, is_promising)
       }
     }
 
-    spec before = toured
-    if stop.slots.is_empty() { try_at_once(edit toured, way, stop, tour, is_promising) }
-
-    // The first slot isn't always the best. After a longer rest, a later one can mean less standing
-    // at the next stop.
-    for tried, run in runs {
-      invariant every done: Group {
-        if covers(before, done) { covers(toured, done) }
-      }
-
-      invariant every done: Group {
-        if leads_to(way.group, stop, done, tour)
-            and (stop.slots.size == 0
-              or any i in 0..tried { runs[i].has(done.time - stop.visit_minutes) }) {
-          covers(toured, done) or is_turned_down(done, is_promising)
-        }
-      }
-
-      if run.last < way.group.time { continue }
-      if not try_run(edit toured, way, run, stop, tour, is_promising) { break }
-    }
+    entrance.admit(way, runs, is_promising)
   }
 
   prove every done: Group {
@@ -90,51 +68,59 @@ pub fn visits(
     stands_no_longer(way.group, arrived, done.time - stop.visit_minutes)
   }
 
-  toured.map(way => {
+  entrance.toured.map(way => {
     Partial.following(plans[way.from], Move { place, action: way.action() }, way.group)
   })
 }
 
-// Adds the way to go straight in, at a stop with no slots.
-fn try_at_once(
-  edit toured: List<Way>,
-  way: Way,
-  stop: Stop,
-  tour: Tour,
-  is_promising: fn(Group) -> Bool,
-) {
-  claim every done: Group {
-    if covers(old toured, done) { covers(toured, done) }
-  }
+// Takes in the ways to a stop's door, and keeps the best of the ways to have toured it.
+type Entrance { stop: read Stop, tour: read Tour, toured: List<Way> }
 
+// Lets a group at the door go straight in, or if the stop has slots, at each one that's worthwhile.
+fn Entrance.admit(edit self, way: Way, runs: [Run], is_promising: fn(Group) -> Bool) {
+  proved require hold_all(runs, @stop.slots)
+  claim still_covers(@toured, old @toured)
   claim every done: Group {
-    if leads_to(way.group, stop, done, tour) {
-      covers(toured, done) or is_turned_down(done, is_promising)
+    if leads_to(way.group, @stop, done, @tour) {
+      covers(@toured, done) or is_turned_down(done, is_promising)
     }
   }
 
-  group = way.group.after(stop.visit_minutes, tour) else return
-  if is_promising(group) { keep_best(edit toured, Way { ..way, group }) }
-}
-
-// Adds the ways to go in at the run's slots. Returns whether any later slots are worth trying.
-fn try_run(
-  edit toured: List<Way>,
-  way: Way,
-  run: Run,
-  stop: Stop,
-  tour: Tour,
-  is_promising: fn(Group) -> Bool,
-) -> Bool {
-  claim every done: Group {
-    if covers(old toured, done) { covers(toured, done) }
+  if @stop.slots.is_empty() {
+    group = way.group.after(@stop.visit_minutes, @tour) else return
+    if is_promising(group) { keep_best(edit @toured, Way { ..way, group }) }
+    return
   }
 
+  // The first slot isn't always the best. After a longer rest, a later one can mean less standing
+  // at the next stop.
+  for tried, run in runs {
+    invariant still_covers(@toured, old @toured)
+    invariant every done: Group {
+      if leads_to(way.group, @stop, done, @tour)
+          and any i in 0..tried { runs[i].has(done.time - @stop.visit_minutes) } {
+        covers(@toured, done) or is_turned_down(done, is_promising)
+      }
+    }
+
+    if run.last < way.group.time { continue }
+    if not @admit_at_each_slot(way, run, is_promising) { break }
+  }
+}
+
+// Lets the group in at each of the run's slots. Returns whether any later ones are worth trying.
+fn Entrance.admit_at_each_slot(
+  edit self,
+  way: Way,
+  run: Run,
+  is_promising: fn(Group) -> Bool,
+) -> Bool {
+  claim still_covers(@toured, old @toured)
   claim every done: Group {
-    entry = done.time - stop.visit_minutes
-    if leads_to(way.group, stop, done, tour)
+    entry = done.time - @stop.visit_minutes
+    if leads_to(way.group, @stop, done, @tour)
         and (run.has(entry) or (not result and run.last <= entry)) {
-      covers(toured, done) or is_turned_down(done, is_promising)
+      covers(@toured, done) or is_turned_down(done, is_promising)
     }
   }
 
@@ -145,21 +131,16 @@ fn try_run(
   var slot = first
   while slot <= run.last {
     invariant first <= slot and (slot - run.first) % run.gap == 0
+    invariant still_covers(@toured, old @toured)
     invariant every done: Group {
-      if covers(old toured, done) { covers(toured, done) }
-    }
-
-    invariant every done: Group {
-      entry = done.time - stop.visit_minutes
-      if leads_to(way.group, stop, done, tour)
+      entry = done.time - @stop.visit_minutes
+      if leads_to(way.group, @stop, done, @tour)
           and is_passed(entry, slot, first, cycle, run, way.group) {
-        covers(toured, done) or is_turned_down(done, is_promising)
+        covers(@toured, done) or is_turned_down(done, is_promising)
       }
     }
 
-    if not try_slots(edit toured, way, slot, cycle, run.last, stop, tour, is_promising) {
-      return false
-    }
+    if not @admit_at_one_slot(way, slot, cycle, run.last, is_promising) { return false }
 
     spec tried = slot
     slot += run.gap
@@ -170,46 +151,41 @@ fn try_run(
   true
 }
 
-// Adds the way to go in at `slot`, or a whole number of cycles later. Returns whether any later
-// slots are worth trying.
-fn try_slots(
-  edit toured: List<Way>,
+// Lets the group in at one slot, which also stands for those a whole number of cycles later, up to
+// `last`. Returns whether any later slots are worth trying.
+fn Entrance.admit_at_one_slot(
+  edit self,
   way: Way,
   slot: Time,
   cycle: Int,
   last: Time,
-  stop: Stop,
-  tour: Tour,
   is_promising: fn(Group) -> Bool,
 ) -> Bool {
   proved require way.group.time <= slot, cycle > 0, cycle % way.group.gap == 0
+  claim still_covers(@toured, old @toured)
   claim every done: Group {
-    if covers(old toured, done) { covers(toured, done) }
-  }
-
-  claim every done: Group {
-    entry = done.time - stop.visit_minutes
-    if leads_to(way.group, stop, done, tour)
+    entry = done.time - @stop.visit_minutes
+    if leads_to(way.group, @stop, done, @tour)
         and (stands_for(slot, entry, cycle, last, way.group) or (not result and slot <= entry)) {
-      covers(toured, done) or is_turned_down(done, is_promising)
+      covers(@toured, done) or is_turned_down(done, is_promising)
     }
   }
 
   prove every done: Group {
-    entry = done.time - stop.visit_minutes
-    if leads_to(way.group, stop, done, tour)
+    entry = done.time - @stop.visit_minutes
+    if leads_to(way.group, @stop, done, @tour)
         and (stands_for(slot, entry, cycle, last, way.group)
           or (slot <= entry and way.group.standing_until(slot) == slot - way.group.latest)) {
-      way.group.at_slots(slot, cycle, last, tour)?.after(stop.visit_minutes, tour) is some(group)
+      way.group.at_slots(slot, cycle, last, @tour)?.after(@stop.visit_minutes, @tour) is some(group)
         and group.is_as_good_as(done)
     }
   }
 
   // If it has had to stand, it might be fresher for a later slot.
   standing = way.group.standing_until(slot)
-  group = way.group.at_slots(slot, cycle, last, tour)?.after(stop.visit_minutes, tour)
+  group = way.group.at_slots(slot, cycle, last, @tour)?.after(@stop.visit_minutes, @tour)
   if group is some(toured_by) and is_promising(toured_by) {
-    keep_best(edit toured, Way { ..way, group: toured_by, slot })
+    keep_best(edit @toured, Way { ..way, group: toured_by, slot })
   } else if standing == 0 {
     return false
   }
@@ -225,7 +201,7 @@ fn ways_to_be_early(arrivals: [Way], door: Place, tour: Tour) -> List<Way> {
     if covers(arrivals, arrived) { covers_being_early(result, arrived, door, tour) }
   }
 
-  var ways = List<Way>()
+  var ways = room_for_ways()
   for at, way in arrivals {
     invariant every i in 0..at { covers_being_early(ways, arrivals[i].group, door, tour) }
 
@@ -253,8 +229,12 @@ fn Way.action(self) -> Action {
   if @slot is some(slot) { :visit_at(slot, @pastime) } else { :visit }
 }
 
-// Room for this many saves growing a list of ways a few times over.
-const usual_ways = 8
+// An empty list, with enough room to save growing it a few times over.
+fn room_for_ways() -> List<Way> {
+  var ways = List<Way>()
+  ways.reserve(8)
+  ways
+}
 
 fn keep_best(edit ways: List<Way>, way: Way) {
   // A way is only dropped for one that's as good, which `keeps_its_lead` shows to be safe.

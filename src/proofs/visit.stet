@@ -51,6 +51,12 @@ spec fn covers(ways: [Way], group: Group) -> Bool {
   any way in ways { way.group.is_as_good_as(group) }
 }
 
+spec fn still_covers(ways: [Way], earlier: [Way]) -> Bool {
+  every group: Group {
+    if covers(earlier, group) { covers(ways, group) }
+  }
+}
+
 spec fn covers_being_early(ways: [Way], arrived: Group, door: Place, tour: Tour) -> Bool {
   every pastime: Pastime {
     if arrived.after_being_early(pastime, door, tour) is some(ready) { covers(ways, ready) }
