@@ -4,9 +4,12 @@
 // that have toured the same stops share a branch, where the ones that are beaten are dropped. So is
 // any plan whose ceiling is below the best so far.
 //
-// A pass keeps only so many plans in each layer, and each pass is wider than the last. So a good
-// plan comes early, and it's known to be the best once a pass drops nothing that could beat it.
-// proofs/search.stet says why.
+// A pass keeps only so many plans in each layer, and each pass is four times as wide as the last.
+// So a good plan comes early, and the interest is settled once a pass drops nothing that could beat
+// it. proofs/search.stet says why. In a town of many seats, where a narrow pass soon costs nearly
+// as much as a wide one, the search skips ahead to the widest.
+//
+// If the interest is settled by a narrow pass, a few wider ones look for an earlier finish.
 part proofs/search
 
 import bitset { BitSet }
@@ -75,6 +78,7 @@ pub fn plan(tour: Tour, should_stop: fn() -> Bool, max_width: Width = widest_pas
     return outcome
   }
 
+  // Any plan at all shows that lunch is to blame, even if this search is stopped just after.
   other = look_for(:any_plan, tour.without_lunch(), should_stop, max_width)
   Outcome {
     best: none,
@@ -85,40 +89,38 @@ pub fn plan(tour: Tour, should_stop: fn() -> Bool, max_width: Width = widest_pas
 
 type Goal = best_plan | any_plan
 
+// The outcome is complete if the search has met its goal.
 fn look_for(goal: Goal, tour: Tour, should_stop: fn() -> Bool, max_width: Width) -> Outcome {
   claim result.without_lunch is none
   claim if result.best is some(best) { identical(best.tour, tour) }
   claim if result.ending is :complete {
     every day: Itinerary {
-      if is_plan_for(day, tour) { result.best is some(best) and total(day) <= total(best) }
+      if is_plan_for(day, tour) {
+        result.best is some(best) and (goal is :any_plan or total(day) <= total(best))
+      }
     }
   }
 
-  var search = Search(tour), width = 1, is_settled = false
-  loop {
-    invariant not is_settled or search.is_unbeaten(none)
-
-    highest_dropped = search.pass(width, should_stop) catch Stopped {} {
-      return search.outcome(if is_settled { :complete } else { :stopped })
-    }
-
-    ceiling = highest_dropped else break
-    if goal is :any_plan and search.best is not none { return search.outcome(:stopped) }
-    if search.best is some(best) and best.interest >= ceiling {
-      is_settled = true
-      if best.interest > ceiling { break }
-    }
-
-    if is_settled and width >= min(tie_breaking_width, max_width) { break }
-    if width >= max_width { return search.outcome(:out_of_room) }
-    skips_ahead = not is_settled and search.is_near_its_full_cost()
-    width = if skips_ahead { max_width } else { min(width * 4, max_width) }
+  var search = Search(tour)
+  last = search.widen_until(goal, should_stop, max_width) catch Stopped {} {
+    return search.outcome(:stopped)
   }
 
+  if not search.has_met(goal, last) { return search.outcome(:out_of_room) }
+  if goal is :best_plan { search.break_ties(last, should_stop, max_width) }
   search.outcome(:complete)
 }
 
 type Stopped {}
+
+// A pass that has run to its end.
+type Pass {
+  width: Width,
+  highest_dropped: Int?,  // The highest ceiling among any plans that there wasn't room for.
+  branches_tried: Int,
+}
+
+fn Pass.next_width(self, max_width: Width) -> Width { min(@width * 4, max_width) }
 
 // The plans that have toured just these stops, and have done nothing since the last of them.
 type Branch { toured: BitSet, interest: Int, arrivals: List<Partial> }
@@ -138,7 +140,6 @@ type Search {
   stops: List<(PlaceId, Stop)>,
   runs: List<List<Run>>,  // The slots of each of those stops.
   best: Finished? = none,
-  branches_tried: Int = 0,  // In the latest pass.
 }
   claim @routes.are_quickest(@tour) and @ceilings.are_fair(@stops, @tour, @routes)
   claim has_every_sitting(@sittings, @tour) and @tour.are_stops(@stops)
@@ -172,13 +173,6 @@ fn Search.new(tour: Tour) -> Search {
   Search { tour, routes, ceilings, lunch_walks, sittings, stops, runs }
 }
 
-// With many seats, a pass spends its time on each branch's rests, however few plans it keeps. Once
-// it has tried an eighth of all the sets of stops, the widest pass costs less than working up to
-// it.
-fn Search.is_near_its_full_cost(self) -> Bool {
-  @sittings.size > 2 * @stops.size and @stops.size < 32 and 8 * @branches_tried >= 1 << @stops.size
-}
-
 fn can_visit(
   place: PlaceId,
   stop: Stop,
@@ -193,14 +187,65 @@ fn can_visit(
   not visits(plans, place, stop, runs_in(stop.slots), tour, routes, _ => true).is_empty()
 }
 
-// Returns the highest ceiling among the plans that there wasn't room for, if there were any.
-fn Search.pass(edit self, width: Width, should_stop: fn() -> Bool) -> Int? {
-  claim identical(@tour, old @tour) and is_no_worse(@best, old @best)
-  claim if succeeds { @is_unbeaten(result) }
+// Runs ever wider passes until one meets the goal or is the widest, and returns that one.
+fn Search.widen_until(edit self, goal: Goal, should_stop: fn() -> Bool, max_width: Width) -> Pass {
+  claim identical(@tour, old @tour)
+  claim if succeeds { @is_unbeaten(result.highest_dropped) }
 
-  @branches_tried = 0
+  var last = @pass(1, should_stop)
+  while not @has_met(goal, last) and last.width < max_width {
+    invariant @is_unbeaten(last.highest_dropped)
+
+    width = if @is_near_its_full_cost(last) { max_width } else { last.next_width(max_width) }
+    last = @pass(width, should_stop)
+  }
+
+  last
+}
+
+// A pass that dropped nothing has tried every plan, so it meets either goal even if it found none.
+fn Search.has_met(self, goal: Goal, last: Pass) -> Bool {
+  ceiling = last.highest_dropped else return true
+  best = @best else return false
+  match goal {
+    :any_plan => true
+    :best_plan => best.interest >= ceiling
+  }
+}
+
+// Whether to skip to the widest pass. With many seats, a pass spends its time on each branch's
+// rests, however few plans it keeps. Once it has tried an eighth of all the sets of stops, the
+// widest has at most eight times as many to try, and costs less than working up to it.
+fn Search.is_near_its_full_cost(self, last: Pass) -> Bool {
+  // A branch's rests take work for each pair of sittings, and its visits for each sitting and stop.
+  // The 2 is a rough line for where the rests take over. With few seats, skipping can be slower.
+  has_many_seats = @sittings.size > 2 * @stops.size
+
+  // No pass has room for an eighth of the sets of 32 stops, and with many more the shift overflows.
+  has_many_seats and @stops.size < 32 and 8 * last.branches_tried >= 1 << @stops.size
+}
+
+// Once the interest is settled, looks for a plan that has as much and finishes sooner. That's only
+// a best effort, so to be stopped here doesn't cut the search short.
+fn Search.break_ties(edit self, settling: Pass, should_stop: fn() -> Bool, max_width: Width) {
+  claim identical(@tour, old @tour) and is_no_worse(@best, old @best)
+
+  var last = settling
+  while @may_have_dropped_a_tie(last) and last.width < min(tie_breaking_width, max_width) {
+    last = @pass(last.next_width(max_width), should_stop) catch Stopped {} { return }
+  }
+}
+
+fn Search.may_have_dropped_a_tie(self, last: Pass) -> Bool {
+  last.highest_dropped is some(ceiling) and @best is some(best) and ceiling >= best.interest
+}
+
+fn Search.pass(edit self, width: Width, should_stop: fn() -> Bool) -> Pass {
+  claim identical(@tour, old @tour) and is_no_worse(@best, old @best)
+  claim if succeeds { @is_unbeaten(result.highest_dropped) }
+
   start = Branch { toured: BitSet(), interest: 0, arrivals: [Partial.at_start(@tour)] }
-  var layer: List<Branch> = [start], dropped = List<Int>()
+  var layer: List<Branch> = [start], dropped = List<Int>(), branches_tried = 0
   proof @follows_from_the_start(layer[0])
   while not layer.is_empty() {
     // Every plan is matched by the best so far, or by a ceiling that was dropped, or has a branch
@@ -222,7 +267,7 @@ fn Search.pass(edit self, width: Width, should_stop: fn() -> Bool) -> Int? {
       }
 
       if should_stop() { fail Stopped {} }
-      @branches_tried += 1
+      branches_tried += 1
       plans = with_rests(branch.arrivals, @sittings, @tour, @routes)
       proof @follows_through_the_rests(branch, plans)
 
@@ -238,7 +283,7 @@ fn Search.pass(edit self, width: Width, should_stop: fn() -> Bool) -> Int? {
     proof @follows_into_the_next_layer(layer, offered, parents)
   }
 
-  dropped.max()
+  Pass { width, highest_dropped: dropped.max(), branches_tried }
 }
 
 // Offers each way to add a stop to the branch that could still match the best plan.
