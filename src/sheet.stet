@@ -15,7 +15,7 @@ pub data Sheet { name: Text, text: Text }
 
 pub fn Sheet.mistake(self, message: Str) -> Mistake { Mistake { file: @name, line: none, message } }
 
-pub type Row { file: Str, headings: [Text], reader: read csv.Reader }
+pub type Row { file: Str, headings: read Headings, reader: read csv.Reader }
 
 // Columns that may be left out together. They then can't be told from misspelled ones, so it's a
 // mistake if another heading has `word` in it.
@@ -30,35 +30,15 @@ pub fn Sheet.each_row(
   optional: [OptionalColumns] = [],
   handle: fn(Row) fails Mistake,
 ) {
-  separator = @separator_for(required)
-  if @line_of_ditto_mark(separator) is some(line) {
-    message = "a quotation mark on its own takes in the lines below it. "
-      + "If it's a ditto mark, write the words out"
-    fail Mistake { file: @name, line, message }
-  }
+  likeliest = @likeliest_separators(required)
+  for separator in likeliest { @check_for_ditto_mark(separator) }
 
   {
-    var reader = csv.reader(@text, separator)
+    var reader = csv.reader(@text, likeliest[0])
     headings = read_headings(edit reader)
-    var columns = copy required
-    for group in optional {
-      if group.columns.any(column => headings.has(column)) { columns.extend(group.columns) }
-    }
-
-    for column in columns {
-      count = headings.count(heading => heading == column)
-      if count == 0 { fail @mistake("there's no column named {column}") }
-      if count > 1 { fail @mistake("there's more than one column named {column}") }
-    }
-
-    for group in optional {
-      if columns.has(group.columns[0]) { continue }
-      at = headings.find_where(heading => heading.contains(group.word)) else continue
-      fail @mistake(
-        "there's no column named {group.columns[0]}, but there's \"{trim_blanks(reader.row[at])}\". "
-          + "Correct that heading, or take \"{group.word}\" out of it"
-      )
-    }
+    columns = headings.columns_to_read(required, optional)
+    for column in columns { @check_listed_once(column, headings) }
+    for group in optional { @check_for_near_miss(group, headings) }
 
     while next_filled_row(edit reader) {
       row = Row { file: @name, headings, reader }
@@ -73,22 +53,27 @@ pub fn Sheet.each_row(
 const separators: [csv.Separator] = [',', ';', '\t', '|']
 
 // The separator that finds the most of `columns` among the headings. The other rows aren't a safe
-// guide, since blank ones have any width, and names and notes hold commas. If a ditto mark hides
-// the headings from all of them, it's the one that shows up the mark.
-fn Sheet.separator_for(self, columns: [Str]) -> csv.Separator {
-  best = separators.max_by(separator => {
-    var reader = csv.reader(@text, separator)
-    found = {
-      headings = read_headings(edit reader)
-      columns.count(column => headings.has(column))
-    } catch csv.ParseError(_) {
-      -1
-    }
+// guide, since blank ones have any width, and names and notes hold commas. If none of them finds a
+// column, there's no telling which was meant, so this has all that do equally well.
+fn Sheet.likeliest_separators(self, columns: [Str]) -> List<csv.Separator> {
+  counts = separators.map(separator => (separator, @count_found(columns, separator)))
+  (best, most) = counts.max_by(((_, count)) => count) else panic("there are separators")
+  if most > 0 { return [best] }
+  counts.filter_map(((separator, count)) => if count == most { separator } else { none })
+}
 
-    (found, found <= 0 and @line_of_ditto_mark(separator) is not none)
-  })
+// How many of `columns` are among the headings, or -1 if those can't even be read this way.
+fn Sheet.count_found(self, columns: [Str], separator: csv.Separator) -> Int {
+  var reader = csv.reader(@text, separator)
+  headings = read_headings(edit reader) catch csv.ParseError(_) { return -1 }
+  columns.count(column => headings.has(column))
+}
 
-  best else panic("there are separators")
+fn Sheet.check_for_ditto_mark(self, separator: csv.Separator) {
+  line = @line_of_ditto_mark(separator) else return
+  message = "a quotation mark on its own takes in the lines below it. "
+    + "If it's a ditto mark, write the words out"
+  fail Mistake { file: @name, line, message }
 }
 
 // To CSV, a ditto mark opens a cell that takes in every row down to the next quotation mark. This
@@ -112,9 +97,55 @@ fn Sheet.line_of_ditto_mark(self, separator: csv.Separator) -> Size? {
   none
 }
 
-fn read_headings(edit reader: csv.Reader) -> List<Text> {
-  if not next_filled_row(edit reader) { return [] }
-  reader.row.map(heading => trim_blanks(heading).lower_ascii())
+fn Sheet.check_listed_once(self, column: Str, headings: Headings) {
+  count = headings.positions_of(column).size
+  if count == 0 { fail @mistake("there's no column named {column}") }
+  if count > 1 { fail @mistake("there's more than one column named {column}") }
+}
+
+// Fails if the group is left out, but some heading may have been meant for it.
+fn Sheet.check_for_near_miss(self, group: OptionalColumns, headings: Headings) {
+  if headings.has_any_of(group) { return }
+  at = headings.names.find_where(name => name.contains(group.word)) else return
+  fail @mistake(
+    "there's no column named {group.columns[0]}, but there's \"{headings.typed[at]}\". "
+      + "Correct that heading, or take \"{group.word}\" out of it"
+  )
+}
+
+// A file's first row that isn't blank.
+type Headings {
+  typed: List<Text>,                 // Without the spaces around them.
+  names: List<Text>,                 // The same, in lower case.
+  positions: Map<Text, List<Size>>,  // By name.
+}
+
+fn read_headings(edit reader: csv.Reader) -> Headings {
+  typed = if next_filled_row(edit reader) { reader.row.map(cell => trim_blanks(cell)) } else { [] }
+  names = typed.map(heading => heading.lower_ascii())
+  var positions = Map<Text, List<Size>>()
+  for at, name in names { positions.get_or_insert(name, []).push(at) }
+  Headings { typed, names, positions }
+}
+
+// Where the column is, which for an extra or an optional one may be nowhere, or in several places.
+fn Headings.positions_of(self, column: Str) -> [Size] {
+  if @positions.get(column) is some(found) { found } else { [] }
+}
+
+fn Headings.has(self, column: Str) -> Bool { not @positions_of(column).is_empty() }
+
+fn Headings.has_any_of(self, group: OptionalColumns) -> Bool {
+  group.columns.any(column => @has(column))
+}
+
+fn Headings.columns_to_read(self, required: [Str], optional: [OptionalColumns]) -> List<Str> {
+  var columns = copy required
+  for group in optional {
+    if @has_any_of(group) { columns.extend(group.columns) }
+  }
+
+  columns
 }
 
 // Unlike `unicode.trim`, this takes off zero-width spaces too.
@@ -136,14 +167,14 @@ fn next_filled_row(edit reader: csv.Reader) -> Bool {
 
 // Fails if a cell may not be under the heading that it was meant for.
 fn Row.check_layout(self, columns: [Str]) {
-  if @reader.row.size != @headings.size {
+  if @reader.row.size != @headings.names.size {
     fail @mistake("the row has a different number of cells than the headings")
   }
 
   // A cell with no heading most likely goes with the nearest heading to its left, as a second slot
   // would. If we read that column, then to ignore the cell would be to plan around it.
   var nearest: Str = ""
-  for at, heading in @headings {
+  for at, heading in @headings.names {
     cell = @reader.row[at]
     if not heading.is_blank() {
       nearest = heading
@@ -164,16 +195,21 @@ pub fn Row.misfit(self, column: Str, expected: Str) -> Mistake {
   @mistake("{column} must be {expected}, but is \"{@cell(column)}\"")
 }
 
-// Whether an optional column is there, with something in this row's cell.
-pub fn Row.is_filled(self, column: Str) -> Bool {
-  @headings.has(column) and not @cell(column).is_empty()
+// The cell of a column that `each_row` has found to be there, once.
+pub fn Row.cell(self, column: Str) -> Str {
+  [at] = @headings.positions_of(column) else panic("each_row was told of every column")
+  @cell_at(at)
 }
 
-pub fn Row.cell(self, column: Str) -> Str {
-  at = @headings.find_where(heading => heading == column)
-    else panic("each_row was told of every column")
-  unicode.trim(@reader.row[at])
+// What's under every heading of this name, which may be that of an extra column.
+pub fn Row.cells(self, column: Str) -> List<Str> {
+  @headings.positions_of(column).map(at => @cell_at(at))
 }
+
+// Whether an optional column is there, with something in this row's cell.
+pub fn Row.is_filled(self, column: Str) -> Bool { @cells(column).any(cell => not cell.is_empty()) }
+
+fn Row.cell_at(self, at: Size) -> Str { unicode.trim(@reader.row[at]) }
 
 pub fn Row.number(self, column: Str, least: u32 = 0) -> u32 {
   if @cell(column).to_u64() is some(digits) and u32.of(digits) is some(number) and number >= least {
@@ -185,16 +221,6 @@ pub fn Row.number(self, column: Str, least: u32 = 0) -> u32 {
 
 pub fn Row.time(self, column: Str) -> Time {
   clock.parse(@cell(column)) else fail @misfit(column, "a 24-hour time such as 14:30")
-}
-
-// What's under every heading of this name, which may be that of an extra column.
-pub fn Row.cells(self, column: Str) -> List<Str> {
-  var cells = List<Str>()
-  for at, heading in @headings {
-    if heading == column { cells.push(unicode.trim(@reader.row[at])) }
-  }
-
-  cells
 }
 
 pub fn Row.times(self, column: Str) -> List<Time> {
