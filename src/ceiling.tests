@@ -1,4 +1,4 @@
-import ./model { best_by_brute_force, random_early_tour, random_tour, random_tour_with_lunch }
+import ./model { TourKind, best_by_brute_force }
 import ./sample { corner, sight, street, with_lunch, with_seats }
 
 // The ceiling for a group that has toured the street's first place by minute 0.
@@ -50,18 +50,11 @@ test "each rest gives back its overlap, but no more than its length" {
   expect most_minutes_on_foot(Group { ..hungry, needs_lunch: false }, tour, overlap: 4) == 88
 }
 
-type DayKind = plain | with_lunch | early
-
 test "the ceiling is never below what the model gains after the same stop" {
   set_time_limit(120s)
-  (batch, kind) = (each(0..8), each(DayKind.all))
+  (batch, kind) = (each(0..8), each(TourKind.all))
   for seed in batch * 500..(batch + 1) * 500 {
-    var tour = match kind {
-      :plain => random_tour(u64(seed))
-      :with_lunch => random_tour_with_lunch(u64(seed))
-      :early => random_early_tour(u64(seed))
-    }
-
+    var tour = kind.draw(u64(seed))
     if tour.places[tour.start].stop is none { continue }
     routes = Routes(tour)
     ceilings = Ceilings(tour.stops(), tour, routes)

@@ -90,9 +90,21 @@ fn interest_of(toured: Int, tour: Tour) -> Int {
   total
 }
 
+// The kinds of random tour. A test that takes `each(TourKind.all)` also gets any that's added.
+pub type TourKind = plain | with_lunch | early | with_runs
+
+pub fn TourKind.draw(self, seed: u64, max_places: Int = 6) -> Tour {
+  match self {
+    :plain => random_tour(seed, max_places)
+    :with_lunch => random_tour_with_lunch(seed, max_places)
+    :early => random_early_tour(seed, max_places)
+    :with_runs => random_tour_with_runs(seed, max_places)
+  }
+}
+
 // The numbers are small, so that limits are often met exactly and plans often tie. Walks may be
 // missing, take no time, or differ by direction.
-pub fn random_tour(seed: u64, max_places: Int = 6) -> Tour {
+fn random_tour(seed: u64, max_places: Int) -> Tour {
   var rng = random.new(seed)
   count = 1 + max(rng.below(max_places), rng.below(max_places))
   start_time = rng.below(3)
@@ -118,7 +130,7 @@ pub fn random_tour(seed: u64, max_places: Int = 6) -> Tour {
 }
 
 // The lunch hours are often no longer than the meal, and may reach outside the day.
-pub fn random_tour_with_lunch(seed: u64, max_places: Int = 6) -> Tour {
+fn random_tour_with_lunch(seed: u64, max_places: Int) -> Tour {
   var tour = random_tour(seed, max_places), rng = random.new(~seed)
   minutes = tour.rest_minutes + rng.below(5)
   from = rng.below(tour.finish_by - minutes + 1)
@@ -134,7 +146,7 @@ pub fn random_tour_with_lunch(seed: u64, max_places: Int = 6) -> Tour {
 }
 
 // Half of these have lunch. The time at the door may be shorter or longer than a rest or the meal.
-pub fn random_early_tour(seed: u64, max_places: Int = 6) -> Tour {
+fn random_early_tour(seed: u64, max_places: Int) -> Tour {
   tour = if seed % 2 == 0 {
     random_tour(seed, max_places)
   } else {
@@ -146,8 +158,13 @@ pub fn random_early_tour(seed: u64, max_places: Int = 6) -> Tour {
 
 // Most stops have a few runs of evenly spaced slots. The days are longer, so that the group can
 // linger for many of them.
-pub fn random_tour_with_runs(seed: u64) -> Tour {
-  var tour = if seed % 3 == 0 { random_tour(seed) } else { random_early_tour(seed / 3) }
+fn random_tour_with_runs(seed: u64, max_places: Int) -> Tour {
+  var tour = if seed % 3 == 0 {
+    random_tour(seed, max_places)
+  } else {
+    random_early_tour(seed / 3, max_places)
+  }
+
   var rng = random.new(seed +% 1)
   if seed % 3 == 1 { tour.early_minutes = 0 }
   tour.finish_by += rng.below(20)

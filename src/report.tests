@@ -1,7 +1,7 @@
 import /test/guide { follow }
 import /test/towns { random_town }
 import ./itinerary { Step }
-import ./model { random_early_tour, random_tour, random_tour_with_lunch, random_tour_with_runs }
+import ./model { TourKind }
 import ./sample { cafe, corner, sight, street, with_lunch }
 
 test "the guide is told that a better plan may exist just when the search was cut short" {
@@ -18,18 +18,14 @@ test "what's printed can be followed, and its figures are right, on many tours" 
   batch = each(0..8)
   var seen = Set<Text>()
   for seed in batch * 500..(batch + 1) * 500 {
-    for tour in [
-      random_tour(u64(seed), max_places: 8),
-      random_tour_with_lunch(u64(seed), max_places: 8),
-      random_early_tour(u64(seed), max_places: 8),
-      random_tour_with_runs(u64(seed)),
-    ] {
+    for kind in TourKind.all {
+      tour = kind.draw(u64(seed), max_places: 8)
       outcome = search.plan(tour, () => false)
       day = outcome.best else continue
       text = describe(outcome)
       expect (seed, follow(text, tour)) == (seed, day.interest())
-      for kind in kinds_of_row {
-        if text.contains(kind) { seen.add(kind) }
+      for words in kinds_of_row {
+        if text.contains(words) { seen.add(words) }
       }
     }
   }

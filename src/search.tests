@@ -1,9 +1,6 @@
 import /test/exhaustive { most_interest }
 import /test/towns { random_town, with_lunch_between }
-import ./model {
-  Best, best_by_brute_force, random_early_tour, random_tour, random_tour_with_lunch,
-  random_tour_with_runs,
-}
+import ./model { Best, TourKind, best_by_brute_force }
 import ./tour { Place }
 import ./sample { bench, cafe, corner, sight, street, with_lunch, with_seats }
 
@@ -33,18 +30,30 @@ fn plan_in_turns(tour: Tour, turns: Int) -> Outcome {
   })
 }
 
+// Checks all of the search's verdict, and the total of the planner that the scripts use.
+fn expect_agreement_with_model(kind: TourKind, seed: u64, max_places: Int = 6) {
+  tour = kind.draw(seed, max_places)
+  expected = best_by_brute_force(tour)
+  outcome = plan(tour, () => false)
+  expect (seed, outcome.ending) == (seed, :complete)
+  expect (seed, outcome.best.map(day => summary(day))) == (seed, expected)
+  expect (seed, most_interest(tour)) == (seed, expected.map(best => best.interest))
+
+  is_only_lunch = expected is none and best_by_brute_force(tour.without_lunch()) is not none
+  expect (seed, outcome.without_lunch is not none) == (seed, is_only_lunch)
+}
+
 test "the plan has the most interest, and none is found only if none exists" (seed: u64) {
-  tour = each(random_tour(seed), random_tour_with_lunch(seed), random_early_tour(seed))
-  expect best_plan(tour).map(day => summary(day)) == best_by_brute_force(tour)
+  expect_agreement_with_model(each(TourKind.all), seed)
 }
 
 test "a search that's stopped never passes off a lesser plan as the best" (seed: u64, turns: u8) {
-  tour = each(random_tour(seed), random_tour_with_lunch(seed), random_early_tour(seed))
+  tour = each(TourKind.all).draw(seed)
   expect is_honest(plan_in_turns(tour, turns % 32), tour)
 }
 
 test "nor does a search that runs out of room" (seed: u64, extra: u8) {
-  tour = each(random_tour(seed), random_tour_with_lunch(seed), random_early_tour(seed))
+  tour = each(TourKind.all).draw(seed)
   expect is_honest(plan(tour, () => false, max_width: 1 + Int(extra) % 4), tour)
 }
 
@@ -174,37 +183,10 @@ test "a group that can never be early enough still tours the stops without slots
 // Some slips only show in one tour in thousands, which is more than a generated test tries.
 test "the search, and the planner that the scripts use, agree with the model on many tours" {
   set_time_limit(120s)
-  batch = each(0..8)
+  (kind, batch) = (each(TourKind.all), each(0..8))
+  max_places = if kind is :plain { 7 } else { 6 }  // The model is slower on the other kinds.
   for seed in batch * 500..(batch + 1) * 500 {
-    tour = random_tour(u64(seed), max_places: 7)
-    expected = best_by_brute_force(tour)
-    expect (seed, best_plan(tour).map(day => summary(day))) == (seed, expected)
-    expect (seed, most_interest(tour)) == (seed, expected.map(best => best.interest))
-  }
-}
-
-test "they agree with it on many tours with lunch too, or where the group has to be early" {
-  set_time_limit(120s)
-  (batch, is_early) = (each(0..8), each(false, true))
-  for seed in batch * 500..(batch + 1) * 500 {
-    tour = if is_early { random_early_tour(u64(seed)) } else { random_tour_with_lunch(u64(seed)) }
-    expected = best_by_brute_force(tour)
-    outcome = plan(tour, () => false)
-    expect (seed, outcome.ending) == (seed, :complete)
-    expect (seed, outcome.best.map(day => summary(day))) == (seed, expected)
-    expect (seed, most_interest(tour)) == (seed, expected.map(best => best.interest))
-
-    is_only_lunch = expected is none and best_by_brute_force(tour.without_lunch()) is not none
-    expect (seed, outcome.without_lunch is not none) == (seed, is_only_lunch)
-  }
-}
-
-test "the search agrees with the model on many tours whose slots come in runs" {
-  set_time_limit(120s)
-  batch = each(0..8)
-  for seed in batch * 400..(batch + 1) * 400 {
-    tour = random_tour_with_runs(u64(seed))
-    expect (seed, best_plan(tour).map(day => summary(day))) == (seed, best_by_brute_force(tour))
+    expect_agreement_with_model(kind, u64(seed), max_places)
   }
 }
 
