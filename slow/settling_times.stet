@@ -2,11 +2,8 @@
 // takes some minutes, and writes each town's files to the working folder:
 //
 //     stet build -o tmp/tourplan && cd tmp && PROGRAM=./tourplan stet run ../slow/settling_times.stet
-import error
-import exec
-import io
 import /src/routes { cut_off_places }
-import /test/files { File, files_for }
+import /test/command { Answer, answer_for }
 import /test/guide { follow }
 import /test/towns { hard_town, random_town, with_lunch_between }
 
@@ -15,20 +12,14 @@ const towns_of_each_size = 12
 type Kind = easy | hard
 
 fn measure(kind: Kind, stop_count: Int, has_lunch: Bool) {
-  program = Env.get("PROGRAM") else fail error.other("PROGRAM isn't set")
   var settled_in = List<Duration>(), tried = 0, seed: u64 = 0
   while tried < towns_of_each_size {
     seed += 1
     town = if kind is :hard { hard_town(seed, stop_count) } else { random_town(seed, stop_count) }
     tour = if has_lunch { with_lunch_between(12 * 60, 14 * 60, town) } else { town }
     if not cut_off_places(tour).is_empty() { continue }  // That would be a smaller town.
-    files = files_for(tour)
-    for file in File.all { io.save("./{file.name}.csv", "{files.text(file)}\n") }
 
-    began = Clock.monotonic()
-    run = exec.run("{program} day.csv places.csv walks.csv", timeout: 1m)
-    took = Clock.monotonic() - began
-    output = run.unchecked_output.utf8_lossy()
+    Answer { output, took } = answer_for(tour, in_usual_time: true)
     if output.starts_with("Nothing fits") { continue }
     _ = follow(output, tour)
     tried += 1

@@ -1,10 +1,8 @@
 // Runs the built program, $PROGRAM, on towns of a real size. When it says that no plan has more, or
 // that nothing fits, a planner that tries every set of stops has to agree. Each timetable is
 // followed too.
-import error
 import /src/tour { Tour }
-import ./command { check, check_against, output_for }
-import ./guide { follow }
+import ./command { check, check_plan, check_settled }
 import ./towns { hard_town, random_town, with_lunch_between }
 
 fn main() {
@@ -15,7 +13,7 @@ fn main() {
   // README.md says that a guide can count on these being settled in the usual time. The totals are
   // from `most_interest`, which takes most of a minute over them.
   for (seed, most) in [(1, 81), (2, 75), (3, 80)] {
-    check_against("hard town {seed}", hard_town(u64(seed), 15), most, in_usual_time: true)
+    check_settled("hard town {seed}", hard_town(u64(seed), 15), most)
   }
 
   // Lunch is at a booked table, within two hours, or at any time.
@@ -27,7 +25,7 @@ fn main() {
   // These are to be settled in the usual time too, and their totals came the same way.
   for (seed, from, until, most) in [(1, 750, 795, 77), (2, 720, 840, 75), (3, 540, 1020, 80)] {
     tour = with_lunch_between(from, until, hard_town(u64(seed), 15))
-    check_against("lunch in hard town {seed}", tour, most, in_usual_time: true)
+    check_settled("lunch in hard town {seed}", tour, most)
   }
 
   // The time at the door is shorter than a rest, as long, longer, or longer than lunch.
@@ -39,13 +37,12 @@ fn main() {
   // Being early mustn't keep the hard towns from being settled in the usual time.
   for (seed, early_minutes, most) in [(1, 5, 79), (2, 10, 75), (3, 20, 79)] {
     tour = Tour { ..with_lunch_between(720, 840, hard_town(u64(seed), 15)), early_minutes }
-    check_against("early in hard town {seed}", tour, most, in_usual_time: true)
+    check_settled("early in hard town {seed}", tour, most)
   }
 
   // This town can't be settled, but it gets a plan that has its lunch.
   city = with_lunch_between(750, 795, random_town(1, 1000, nearest: 12))
-  output = output_for(city, in_usual_time: true)
-  _ = follow(output, city) catch e { fail error.other("1,000 stops: {e}, in {output}") }
+  check_plan("1,000 stops", city, "LUNCH")
 
   // A frail group has few plans or none, and they're hard to find.
   for seed in 0..30 {

@@ -1,9 +1,7 @@
 // README.md says to count on an eight-hour day of 15 stops being settled in the usual time. This
 // holds the built program, $PROGRAM, to that where there are frequent slots or many seats.
-import error
 import /src/tour { Lunch, Stop, Tour }
-import ./command { check, check_against, output_for }
-import ./guide { follow }
+import ./command { check, check_settled }
 import ./towns { grid_town, slots_every, town_with_frequent_slots }
 
 fn stop_every(gap: Int) -> Stop {
@@ -38,16 +36,13 @@ fn town_with_slots_every(gap: Int) -> Tour {
 
 fn main() {
   for gap in 1..=3 {
-    check_against("slots every {gap}", town_with_slots_every(gap), 70, in_usual_time: true)
+    check_settled("slots every {gap}", town_with_slots_every(gap), most: 70)
   }
 
-  check_against("60 seats", town_of_seats(), 70, in_usual_time: true)
+  check_settled("60 seats", town_of_seats(), most: 70)
 
   for seed in 0..12 {
-    tour = town_with_frequent_slots(u64(seed), 15, most_places: 60)
-    output = output_for(tour, in_usual_time: true)
-    if not output.contains("No plan has more.") { fail error.other("town {seed}: {output}") }
-    _ = follow(output, tour) catch e { fail error.other("town {seed}: {e}, in {output}") }
+    check_settled("town {seed}", town_with_frequent_slots(u64(seed), 15, most_places: 60))
   }
 
   // These are small enough for their totals to be checked. They end early, or all would fit.
