@@ -2,18 +2,15 @@
 # Runs the built program, $PROGRAM, on towns of a real size and a real clock. Each printed timetable
 # is checked against the files that it came from.
 import math
-import os
 import random
 import re
 import signal
 import subprocess
 import time
 
+from command import clock, plan_command, write_files
+
 START, FINISH_BY, REST, LIMIT = 9 * 60, 17 * 60, 15, 90
-
-
-def clock(minutes):
-    return "%02d:%02d" % divmod(minutes, 60)
 
 
 class Town:
@@ -29,19 +26,16 @@ class Town:
             slots = range(START, FINISH_BY, rng.choice([30, 60, 120])) if rng.random() < 0.3 else []
             self.stops[name] = (rng.randint(1, 10), rng.choice([10, 20, 30, 60]), slots)
 
-        with open("day.csv", "w") as file:
-            file.write("start,start_time,finish,finish_by,rest_minutes,max_minutes_between_rests\n")
-            file.write(f"P0,{clock(START)},P0,{clock(FINISH_BY)},{REST},{LIMIT}\n")
-        with open("places.csv", "w") as file:
-            file.write("name,seating,interest,visit_minutes,slots\n")
-            for name in names:
-                interest, visit, slots = self.stops.get(name, ("", "", []))
-                seating = "yes" if name in self.seats else "no"
-                file.write(f"{name},{seating},{interest},{visit},{' '.join(map(clock, slots))}\n")
-        with open("walks.csv", "w") as file:
-            file.write("from,to,minutes\n")
-            for at, a in enumerate(names):
-                file.writelines(f"{a},{b},{self.walk(a, b)}\n" for b in names[:at])
+        write_files(
+            day=f"P0,{clock(START)},P0,{clock(FINISH_BY)},{REST},{LIMIT}",
+            places=[self.row_for(name) for name in names],
+            walks=[f"{a},{b},{self.walk(a, b)}" for at, a in enumerate(names) for b in names[:at]],
+        )
+
+    def row_for(self, name):
+        interest, visit, slots = self.stops.get(name, ("", "", []))
+        seating = "yes" if name in self.seats else "no"
+        return f"{name},{seating},{interest},{visit},{clock(*slots)}"
 
     def walk(self, a, b):
         return math.ceil(math.dist(self.spots[a], self.spots[b]))
@@ -69,10 +63,7 @@ class Town:
 
 
 def start(time_limit):
-    files = ["day.csv", "places.csv", "walks.csv"]
-    options = ["--time-limit", time_limit] if time_limit else []
-    command = [os.environ["PROGRAM"], *files, *options]
-    return subprocess.Popen(command, stdout=subprocess.PIPE, text=True)
+    return subprocess.Popen(plan_command(time_limit), stdout=subprocess.PIPE, text=True)
 
 
 def expect_plan(process, town, verdict):

@@ -1,20 +1,17 @@
 #!/usr/bin/env python3
 # The built program, $PROGRAM, writes even the longest warnings of doubtful slots in full, and before
 # it searches. They never change its answer, even if they can't be written.
-import os
 import select
 import subprocess
+
+from command import clock, closed_pipe, plan_command, read_only_file, write_files
 
 # On a tour from 12:00 to 20:00, these are all the slots that are doubtful.
 DOUBTFUL = range(1 * 60, 8 * 60)
 
 
-def clock(times):
-    return " ".join("%02d:%02d" % divmod(time, 60) for time in times)
-
-
 def warnings(stop_count):
-    written, meant = clock(DOUBTFUL), clock(range(13 * 60, 20 * 60))
+    written, meant = clock(*DOUBTFUL), clock(*range(13 * 60, 20 * 60))
     return "".join(
         f"tourplan: warning: ignoring {written} at P{n}, since times are 24-hour. Did you mean {meant}?\n"
         for n in range(stop_count)
@@ -24,29 +21,17 @@ def warnings(stop_count):
 def command_for(stop_count, slots, time_limit):
     """Writes a town whose stops all have these slots, and are each a short walk from the Gate."""
     stops = range(stop_count)
-    files = {
-        "day.csv": "start,start_time,finish,finish_by,rest_minutes,max_minutes_between_rests\n"
-        + "Gate,12:00,Gate,20:00,15,90\n",
-        "places.csv": "name,seating,interest,visit_minutes,slots\nGate,yes,,,\n"
-        + "".join(f"P{n},,{20 + n % 17},{5 + n % 13},{clock(slots)}\n" for n in stops),
-        "walks.csv": "from,to,minutes\n" + "".join(f"Gate,P{n},{1 + n % 5}\n" for n in stops),
-    }
-    for name, text in files.items():
-        with open(name, "w") as file:
-            file.write(text)
-
-    return [os.environ["PROGRAM"], *files, "--time-limit", time_limit]
+    write_files(
+        day="Gate,12:00,Gate,20:00,15,90",
+        places=["Gate,yes,,,", *(f"P{n},,{20 + n % 17},{5 + n % 13},{clock(*slots)}" for n in stops)],
+        walks=[f"Gate,P{n},{1 + n % 5}" for n in stops],
+    )
+    return plan_command(time_limit)
 
 
 def run(command, stderr=subprocess.PIPE):
     result = subprocess.run(command, stdout=subprocess.PIPE, stderr=stderr, text=True, timeout=50)
     return result.returncode, result.stdout, result.stderr
-
-
-def closed_pipe():
-    reader, writer = os.pipe()
-    os.close(reader)
-    return writer
 
 
 for slot, time_limit, usual_code in [(14 * 60, "30s", 0), (9 * 60, "30s", 1), (14 * 60, "0s", 4)]:
@@ -55,7 +40,7 @@ for slot, time_limit, usual_code in [(14 * 60, "30s", 0), (9 * 60, "30s", 1), (1
 
     command = command_for(3, [slot, *DOUBTFUL], time_limit)
     assert run(command) == (code, answer, warnings(3))
-    for broken_stderr in [closed_pipe(), os.open("walks.csv", os.O_RDONLY)]:
+    for broken_stderr in [closed_pipe(), read_only_file()]:
         assert run(command, broken_stderr) == (code, answer, None)
 
 # Each of 1,000 stops has a slot at every minute.
