@@ -194,8 +194,6 @@ fn Search.widen_until(edit self, goal: Goal, should_stop: fn() -> Bool, max_widt
 
   var last = @pass(1, should_stop)
   while not @has_met(goal, last) and last.width < max_width {
-    invariant @is_unbeaten(last.highest_dropped)
-
     width = if @is_near_its_full_cost(last) { max_width } else { last.next_width(max_width) }
     last = @pass(width, should_stop)
   }

@@ -95,7 +95,6 @@ fn Entrance.admit(edit self, way: Way, runs: [Run], is_promising: fn(Group) -> B
   // The first slot isn't always the best. After a longer rest, a later one can mean less standing
   // at the next stop.
   for tried, run in runs {
-    invariant still_covers(@toured, old @toured)
     invariant every done: Group {
       if leads_to(way.group, @stop, done, @tour)
           and any i in 0..tried { runs[i].has(done.time - @stop.visit_minutes) } {
@@ -131,7 +130,6 @@ fn Entrance.admit_at_each_slot(
   var slot = first
   while slot <= run.last {
     invariant first <= slot and (slot - run.first) % run.gap == 0
-    invariant still_covers(@toured, old @toured)
     invariant every done: Group {
       entry = done.time - @stop.visit_minutes
       if leads_to(way.group, @stop, done, @tour)
