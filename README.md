@@ -1,11 +1,62 @@
 # Timed Entry Tour Planner
 
-`tourplan` picks and orders a walking tour's stops for the most interest, while meeting timed
-entries and resting the group often enough. It can plan the group's lunch too, and have it at the door a few
-minutes before each timed entry.
+`tourplan` is a terminal program for a walking tour guide who has more sights than fit in a day. You
+describe the day, the places and the walks between them. It picks the stops with the most interest,
+puts them in order and prints a timetable. The group meets every timed entry, and never goes longer
+than its limit without a rest. If you ask, the program also plans [lunch](#lunch), and has the group
+[at the door early](#being-early-for-timed-entries).
+
+## Planning a day
+You write three files, in a spreadsheet or a text editor. The ones below are in [example/](example).
+
+The first is **the day**, example/day.csv. This group meets at the Station at 9:00, and has to be at
+the Harbour by 13:00. It needs a rest of 15 minutes after at most 75 on its feet.
+
+```csv
+start,start_time,finish,finish_by,rest_minutes,max_minutes_between_rests
+Station,9:00,Harbour,13:00,15,75
+```
+
+The second lists **the places**, example/places.csv. A place that has an interest and a visit length
+is a stop. Its slots are the fixed times when it admits a group.
+
+```csv
+name,seating,interest,visit_minutes,slots,lunch
+Station,no,,,,
+Market Square,yes,4,15,,yes
+Cathedral,no,8,30,,
+Clock Tower,no,9,25,9:20 11:20,
+Rose Garden,yes,,,,yes
+Castle,no,10,50,10:00 11:30,
+Print Museum,yes,6,45,10:30 12:00,
+Old Bridge,no,3,10,,
+Harbour,yes,,,,
+```
+
+The third lists **the walks**, example/walks.csv. You needn't list every pair of places, since walks
+are joined up.
+
+```csv
+from,to,minutes
+Station,Market Square,8
+Market Square,Clock Tower,4
+Market Square,Cathedral,6
+Clock Tower,Cathedral,5
+Cathedral,Rose Garden,4
+Rose Garden,Castle,12
+Castle,Rose Garden,7
+Market Square,Print Museum,7
+Rose Garden,Old Bridge,6
+Print Museum,Old Bridge,5
+Old Bridge,Harbour,6
+```
+
+From this project's folder, build the program once, and then give it the three files in that order:
 
     stet build -o tmp/tourplan
     tmp/tourplan example/day.csv example/places.csv example/walks.csv
+
+It prints this timetable:
 
 ```
 Total interest: 31
@@ -33,9 +84,26 @@ Longest stretch without a rest: 69 min (limit 75 min)
 Left out: Print Museum, Old Bridge
 ```
 
-## The files
-All three are CSV in UTF-8, with a row of headings, and [example/](example) has one of each. Times
-are 24-hour, such as `14:30`, and lengths are whole minutes.
+## What the answer means
+"No plan has more." means that no day which keeps your rules has more interest. If the search is
+[cut short](#a-search-thats-cut-short), you're told instead that a better plan may exist. If no stop
+can be toured, you're told that nothing fits.
+
+Of plans with the same interest, the one that finishes soonest is preferred, but **that's only a best
+effort.** It has been missed with 11 stops, even with time to spare, so a longer `--time-limit` may
+not help. "No plan has more." is about interest alone.
+
+| Exit code | What happened |
+|-|-|
+| 0 | A plan was printed, even if the search was cut short. |
+| 1 | Nothing fits, or nothing fits with this lunch. |
+| 2 | There's a mistake in a file or on the command line. |
+| 3 | The output couldn't be written, whether it's a plan or `--help`. |
+| 4 | The search was cut short before it found any plan. |
+
+## The columns
+All three files are CSV in UTF-8, with a row of headings. Times are 24-hour, such as `14:30`, and
+lengths are whole minutes.
 
 | File | Column | Holds |
 |-|-|-|
@@ -53,36 +121,20 @@ are 24-hour, such as `14:30`, and lengths are whole minutes.
 | | `lunch` | `yes` if the group can eat there, which needs seating, or else `no` or nothing. Ignored on a day without lunch, unless it holds slots |
 | The walks | `from`, `to`, `minutes` | A walk, which takes as long both ways unless the way back has its own row |
 
-You needn't list every pair of places, since walks are joined up. Extra columns, such as "notes", are
-ignored. So are spaces around a heading, including no-break and zero-width ones.
-
-## Slips in your files
-A mistake is pointed out with its file, and its line if it's in a row. The exit code is then 2, and
-nothing is planned. These slips are mistakes too, since any of them could lose you a booking:
-- **Slots under `lunch`.** On a day without lunch, a place's `lunch` cell can't be one that would be
-  read as slots, as in `Castle,no,10,50,,10:00 11:30`. Anything else there is ignored.
-- **A heading that may have been meant for `early_minutes` or lunch.** If the day has no
-  `early_minutes` column, none of its headings can have `early` in it, in any case. If it has none
-  of the three lunch columns, none can have `lunch` in it.
-- **A ditto mark.** In any file and column, a quoted cell can't run onto another line if its opening
-  `"` stands alone, with only spaces before the next separator or the line's end. It would take in
-  the rows below it. Other notes of several lines are fine.
-
-**These go unnoticed:**
-- Any other misspelled heading of an optional column, such as `erly_minutes`. The day is planned
-  without being early, or without lunch if all three of its headings are misspelled so.
-- Any other stray pair of quotation marks, such as `"steep` in one row and `uphill"` in a later one.
-  That's read as one note, and the rows within it are lost.
-- A slot or a number under an extra heading, since it can't be told from a note. The same goes for
-  one in a column with no heading, if that column comes first or follows an extra one.
-- A day's own times on the 12-hour clock. They're 24-hour, so 1:00 to 5:00 is planned at night.
-- A slot of 8:30 written for 20:30. [Earlier ones](#slots-written-on-the-12-hour-clock) may get a
-  warning.
+Extra columns, such as "notes", are ignored. So are spaces around a heading, including no-break and
+zero-width ones.
 
 ## Lunch
 To ask for lunch, fill in all three of the day's lunch columns, and give the places a `lunch`
-column. For a day without it, leave all three out, or leave all three empty. This day has 45 minutes
-for lunch, between 12:00 and 14:00:
+column. For a day without it, leave all three out, or leave all three empty. This day,
+example/lunch_day.csv, has 45 minutes for lunch, between 12:00 and 14:00:
+
+```csv
+start,start_time,finish,finish_by,rest_minutes,max_minutes_between_rests,lunch_minutes,lunch_from,lunch_until
+Station,10:00,Harbour,14:30,15,75,45,12:00,14:00
+```
+
+It uses the same places and walks:
 
     tmp/tourplan example/lunch_day.csv example/places.csv example/walks.csv
 
@@ -131,7 +183,15 @@ is a lunch place.
 
 ## Being early for timed entries
 Give the day `early_minutes`, and the group is at each timed stop at least that long before its slot.
-It stays there, and still goes in exactly at the slot. Here's the first day again, with 5 minutes:
+It stays there, and still goes in exactly at the slot. Here's the first day again with 5 minutes, as
+example/early_day.csv:
+
+```csv
+start,start_time,finish,finish_by,rest_minutes,max_minutes_between_rests,early_minutes
+Station,9:00,Harbour,13:00,15,75,5
+```
+
+The Castle is now left out:
 
     tmp/tourplan example/early_day.csv example/places.csv example/walks.csv
 
@@ -164,12 +224,56 @@ Left out: Castle
 - The time at the door is one row. It counts toward the limit, unless it's a rest.
 - A rest or lunch at that stop, just before going in, counts as being early. Passing by earlier
   doesn't, and at the start the group is only there from `start_time`.
-- Spare time goes to the door first, up to `early_minutes`. What's left lengthens the latest rest
-  since the last timed entry, which may be at the door itself. If there's none, it's spent at the door.
-  If the door has seating and there's time for a rest, that's the rest which takes the spare time.
 - Nobody need be early for a stop without slots, for lunch or for the finish.
 
 "No plan has more." and "Nothing fits" then speak only of days that are early enough.
+
+## Spare time before a slot
+Spare time goes to the door first, up to any `early_minutes`. What's left lengthens the latest rest
+since the last timed entry, which may be at the door itself. If there's no such rest, the group waits
+at the door. When the group has to be early, and the door has seating and there's time for a rest,
+it rests there and that rest takes all of the spare time.
+
+## A search that's cut short
+The search stops after 10 seconds, or after the time you give, as in `--time-limit 5m`, or at
+Ctrl-C. It also stops when it grows too large, which with 40 stops is at about 600 MB of
+memory. It then prints its best plan so far, and says that a better one may exist. A day is
+*settled* if the search ends before then, knowing that no plan has more or that nothing fits.
+
+**For an eight-hour day, count on 15 stops being settled in the 10 seconds, and no more than that.**
+That's with or without lunch and `early_minutes`, and within two limits:
+- **Up to 100 places with seating.** A town that was made to be awkward took 2 seconds with 60 of
+  them, 4 with 100, 8 with 150 and 21 with 300.
+- **Up to 50 unevenly spaced slots at each stop.** Another awkward town took 4 seconds with 50 random
+  slots at every stop, 8 with 75, and 9 to 13 with 100 to 400. Evenly spaced slots have no limit, so
+  you can give opening hours as a slot every minute. That took under 2 seconds in the same town.
+
+Beyond 15 stops it depends on the town, and it's slowest when most of the stops fit. You still get a
+plan that keeps every rule, and a town of 1,000 stops has had one in that time, with or without
+lunch.
+
+This table shows how many of 12 random towns were settled in the 10 seconds, and how long the slowest
+of those took. It comes from one run of slow/settling_times.stet, and your machine may be slower.
+
+| Stops | What to expect | Easy towns | Easy, with lunch | Hard towns | Hard, with lunch |
+|-|-|-|-|-|-|
+| 15 | Settled | 12, in 0.3 s | 12, in 0.6 s | 12, in 2.0 s | 12, in 1.4 s |
+| 18 | Usually settled | 12, in 1.2 s | 12, in 0.9 s | 12, in 4.2 s | 12, in 7.9 s |
+| 20 | May be cut short | 12, in 1.7 s | 12, in 1.3 s | 8, in 6.4 s | 9, in 7.8 s |
+| 25 | Expect it to be cut short | 12, in 5.7 s | 12, in 3.5 s | 1, in 8.8 s | 1, in 3.2 s |
+
+In those towns each place has walks to its four nearest, visits take 5 to 60 minutes, and a third of
+the stops have slots every 20 to 120 minutes. A hard town has shorter walks, more seats and more
+short visits. Lunch gives the search more to try. Here it takes 45 minutes between 12:00 and 14:00,
+and every other seat is a lunch place. Other towns of 18 stops have taken 9 seconds, or with lunch
+have been cut short.
+
+Before it searches, the program gets ready by finding the routes and sizing up the stops. The time
+limit starts once the files are read, so getting ready counts toward it, but neither the limit nor
+Ctrl-C interrupts that. A huge town isn't refused, though the time and memory grow with the square of
+its size. Getting ready took about a second for 3,000 stops with a few walks each, but 9 to 16
+seconds and 1.6 GB for 10,000, and 4 to 10 seconds for 2,000 with every walk listed. If nothing fits
+with lunch, the program gets ready a second time, to try without.
 
 ## Slots written on the 12-hour clock
 A slot outside the day is ignored, so that one file of places can serve many tours. But `2:30` is
@@ -191,72 +295,42 @@ A doubtful slot is still ignored, and never moved to the afternoon, so the warni
 the plan nor the exit code. A slot at 8:00 or later may be a real morning one, and gets no warning.
 **So 8:30 written for 20:30 goes unnoticed.**
 
-## A search that's cut short
-The search stops after 10 seconds, or after the time you give, as in `--time-limit 5m`, or at
-Ctrl-C. It also stops when it grows too large, which with 40 stops is at about 600 MB of
-memory. It then prints its best plan so far, and says that a better one may exist.
+## Slips in your files
+A mistake is pointed out with its file, and its line if it's in a row. The exit code is then 2, and
+nothing is planned. These slips are mistakes too, since any of them could lose you a booking:
+- **Slots under `lunch`.** On a day without lunch, a place's `lunch` cell can't be one that would be
+  read as slots, as in `Castle,no,10,50,,10:00 11:30`. Anything else there is ignored.
+- **A heading that may have been meant for `early_minutes` or lunch.** If the day has no
+  `early_minutes` column, none of its headings can have `early` in it, in any case. If it has none
+  of the three lunch columns, none can have `lunch` in it.
+- **A ditto mark.** In any file and column, a quoted cell can't run onto another line if its opening
+  `"` stands alone, with only spaces before the next separator or the line's end. It would take in
+  the rows below it. Other notes of several lines are fine.
 
-None of those stops it while it gets ready, by finding the routes and sizing up the stops. That took
-about a second for 3,000 stops with a few walks each, but 9 to 16 seconds and 1.6 GB for 10,000, and
-4 to 10 seconds for 2,000 with every walk listed. If nothing fits with lunch, it gets ready a second
-time, to try without. The time limit starts once the files are read, so getting ready counts toward
-it. A huge town isn't refused, though that time and memory grow with the square of its size.
+**The program doesn't notice these slips:**
+- Any other misspelled heading of an optional column, such as `erly_minutes`, is taken for an extra
+  one. The day is planned without being early, or without lunch if all three of its headings are
+  misspelled so.
+- Any other stray pair of quotation marks, such as `"steep` in one row and `uphill"` in a later one,
+  is read as one note, and the rows within it are lost.
+- A slot or a number under an extra heading is ignored, since it can't be told from a note. The same
+  goes for one in a column with no heading, if that column comes first or follows an extra one.
+- A day's own times are read as 24-hour, so a day from 1:00 to 5:00 is planned at night.
+- A slot of 8:30 that's written for 20:30 is read as a morning one.
+  [Earlier ones](#slots-written-on-the-12-hour-clock) may get a warning.
 
-**For an eight-hour day, count on 15 stops being settled in the 10 seconds, and no more than that.**
-That's with or without lunch and `early_minutes`, and within two limits:
-- **Up to 100 places with seating.** A town that was made to be awkward took 2 seconds with 60 of
-  them, 4 with 100, 8 with 150 and 21 with 300.
-- **Up to 50 unevenly spaced slots at each stop.** Another awkward town took 4 seconds with 50 random
-  slots at every stop, 8 with 75, and 9 to 13 with 100 to 400. Evenly spaced slots have no limit, so
-  you can give opening hours as a slot every minute. That took under 2 seconds in the same town.
+## What's proved, and what's only tested
+The compiler has shown that what's proved holds for every input. What's tested has only been tried on
+examples, though often on thousands of them.
 
-Beyond 15 stops it depends on the town, and it's slowest when most of the stops fit. You still get a
-plan that keeps every rule, and a town of 1,000 stops has had one in that time.
-
-| Stops | What to expect | Easy towns | Hard towns |
-|-|-|-|-|
-| 15 | Settled | all 12, in up to 0.2 s | all 12, in up to 0.7 s |
-| 18 | Usually settled, though other towns have taken 9 s | all 12, in up to 0.4 s | all 12, in up to 1.8 s |
-| 20 | May be cut short | all 12, in up to 1.1 s | 11 of 12, in up to 6.3 s |
-| 25 | Expect it to be cut short | all 12, in up to 3.4 s | 1 of 12 |
-
-Those are how many random towns were settled on one machine, by slow/settling_times.stet, and yours
-may be slower. Each place has walks to its four nearest, visits take 5 to 60 minutes, and a third of
-the stops have slots every 20 to 120 minutes. A hard town has shorter walks, more seats and more
-short visits.
-
-Lunch gives the search more to try. These are the same towns with 45 minutes of it between 12:00 and
-14:00, at every other seat, on a machine that took up to twice the times above:
-
-| Stops | Easy towns with lunch | Hard towns with lunch |
-|-|-|-|
-| 15 | all 12, in up to 0.4 s | all 12, in up to 1.0 s |
-| 18 | all 12, in up to 0.6 s | 11 of 12, in up to 7.9 s |
-| 20 | all 12, in up to 1.3 s | 8 of 12, in up to 7.5 s |
-
-A town of 1,000 stops still gets a plan with lunch.
-
-Of plans with the same interest, the one that finishes soonest is preferred, but **that's only a best
-effort.** It has been missed with 11 stops, even with time to spare, so a longer `--time-limit` may
-not help. "No plan has more." is about interest alone.
-
-| Exit code | Means |
-|-|-|
-| 0 | A plan was printed, even if the search was cut short |
-| 1 | Nothing fits, or nothing fits with this lunch |
-| 2 | There's a mistake in a file or on the command line |
-| 3 | The output couldn't be written, whether it's a plan or `--help` |
-| 4 | The search was cut short before it found any plan |
-
-## How far you can trust it
 The proofs begin at the tour as it was read from your files. They end at the search's verdict, the
 timetable's rows and figures, and a stop's doubtful slots, just before those are put into words.
 
 So they can't tell if a column or a row went unread. **After one of the
 [slips that go unnoticed](#slips-in-your-files), the day is planned and checked as it was read.**
 
-**Checked on every run,** before a plan is printed. The check is proved to let no plan through that
-breaks one of these:
+**Every plan is checked before it's printed.** That check is proved to let no plan through that breaks
+one of these rules:
 - A timed stop is entered at one of its slots.
 - If `early_minutes` is above 0, each timed entry comes straight after a wait or a rest at that
   stop which is at least that long.
@@ -266,8 +340,8 @@ breaks one of these:
 - If you ask for lunch, the group has a rest at a lunch place, with the whole meal within both that
   rest and the lunch hours.
 
-**Proved of the search** (`plan` in src/search.stet), for a town of any size. Unless it says that it
-was cut short:
+**The search is proved to miss no plan with more interest,** in a town of any size (`plan` in
+src/search.stet). These hold unless it says that it was cut short:
 - No day that keeps the rules above has more interest than its plan.
 - If it finds that nothing fits and doesn't blame lunch, then no stop can be toured within those
   rules, with or without lunch.
@@ -279,7 +353,8 @@ rests on three facts that are checked as the search runs: the plan has the inter
 for it, plans that are filed together have toured the same stops, and a route's length is in range.
 If any check fails, the program stops with an error and prints no plan.
 
-**Proved of the timetable** (src/timetable.stet and src/itinerary.stet):
+**The timetable's rows and figures are proved to match the plan** (src/timetable.stet and
+src/itinerary.stet):
 - Its rows show all of the checked plan, in order, and run from start to finish with no gap.
 - A walk's row takes as long as your walks by way of each "via" place, in that order.
 - A wait is called a rest just when it has seating and lasts long enough.
@@ -291,28 +366,29 @@ If any check fails, the program stops with an error and prints no plan.
 - The total is the sum of the interest beside the stops, which is the interest that you gave them.
 - The longest stretch without a rest is exact, and a stop is left out just when it isn't toured.
 
-**Proved of a stop's doubtful slots** (src/doubt.stet):
+**A stop's doubtful slots are proved to be the right ones** (src/doubt.stet):
 - Every one is found, earliest first, and no other slot is.
 - None of them is within the day.
 
-**Only tested:**
-- That the search ends with a verdict and isn't cut short without cause, and that its plan has a
-  stop and passes the checks. Its totals are compared with a minute-by-minute brute force on
-  thousands of small tours, and with a planner that tries every set of stops on eight-hour days of
-  up to 18 stops. Both are done with lunch too, with `early_minutes`, and with frequent slots,
-  though the second only has those for 9 stops.
-- That the day which was found without lunch, when lunch is blamed, has a stop.
-- That lunch's row has no other rest or wait next to it, and takes the spare time before a slot.
-- That the time at a door is all in one row, and where the spare time beyond `early_minutes` goes.
-- That of two plans with the same interest, the one that finishes sooner is chosen. That's only
-  tried on small tours, and is otherwise a best effort.
-- Reading the files, pointing out their mistakes and slips, and warning of places that no walks lead
-  to.
-- That each stop with doubtful slots gets its warning, in order, with each slot once and the right
-  afternoon times, and that a warning changes neither the plan nor the exit code.
-- Putting the verdict, the rows and the figures into words, and the exit code. test/guide.stet
-  follows the printed text row by row, on the small tours and on the real-sized ones.
-- The time limit and Ctrl-C. Speed and memory are only measured, apart from tests that some hard
-  towns of 15 stops are settled in time, with and without lunch and `early_minutes`, and with slots
-  as often as every minute or up to 60 seats. Another tests that one of 1,000 stops gets a plan with
-  its lunch.
+**Everything else is only tested:**
+- The search ends with a verdict and isn't cut short without cause, and its plan has a stop and
+  passes the checks. Its totals are compared with a minute-by-minute brute force on thousands of
+  small tours, and with a planner that tries every set of stops on eight-hour days of up to 18 stops.
+  Both are done with lunch too, with `early_minutes`, and with frequent slots, though the second only
+  has those for 9 stops.
+- When lunch is blamed, the day that was found without it has a stop.
+- Lunch's row has no other rest or wait next to it, and takes the spare time before a slot.
+- The time at a door is all in one row, and spare time goes [where it should](#spare-time-before-a-slot).
+- Of two plans with the same interest, the one that finishes sooner is chosen. That's only tried on
+  small tours, and is otherwise a best effort.
+- The files are read rightly, their mistakes and slips are pointed out, and you're warned of places
+  that no walks lead to.
+- Each stop with doubtful slots gets its warning, in order, with each slot once and the right
+  afternoon times. A warning changes neither the plan nor the exit code.
+- The verdict, the rows and the figures are put into the right words, with the right exit code.
+  test/guide.stet follows the printed text row by row, on the small tours and on the real-sized ones.
+- The time limit and Ctrl-C stop the search. Some hard towns of 15 stops are settled in time, with
+  and without lunch and `early_minutes`, and with slots as often as every minute or up to 60 seats.
+  A town of 1,000 stops gets a plan with its lunch. Speed and memory are otherwise only measured.
+
+To run the proofs and the tests yourself, use `stet prove` and `stet test --scripts`.

@@ -854,6 +854,12 @@ test "a wrong command line exits with 2, and --help names the columns" with scen
 const readme: [u8] = embed "../README.md"
 const example_files: [(Str, [u8])] = embed "../example/"
 
+test "README.md shows each of the example files as it is" {
+  for (_, contents) in example_files {
+    expect readme.contains(concat(["```csv\n", contents, "```\n"]))
+  }
+}
+
 test "the examples print what README.md shows" with scenarios {
   scenarios.run(main, autostart: false, files: example_files, () => {
     output = run_command("{each("day", "lunch_day", "early_day")}.csv places.csv walks.csv").stdout
